@@ -1,0 +1,1 @@
+dad desk eight key letter read school shelf wardrobe
