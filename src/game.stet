@@ -1,0 +1,199 @@
+// The state of a game, and all the ways to change it. There's no prose here.
+import ./body { Age, Body, Cm }
+import ./mind { Idea, Mind }
+import ./room { Spot, Thing, slot_width }
+import ./timeline { Place, Timeline }
+
+pub type Stance = on_floor | on_stool | inside(Spot)
+
+// What keeps the character from a spot.
+pub type Obstacle = unnoticed | too_high | too_narrow | covered | locked
+
+pub type Refusal =
+  | not_here
+  | blocked(Spot, Obstacle)
+  | too_heavy(Thing)
+  | hands_full(Thing)
+  | no_room(Thing, Spot)
+  | already_there(Thing, Place)
+  | stool_not_on_rug
+
+pub type Game {
+  pub readonly mind: Mind,
+  pub readonly timeline: Timeline,
+  pub readonly stance: Stance,
+}
+  claim every method { keeps_the_past(old self, self) }
+  claim every method { obeys_the_measurements(old self, self) }
+
+// Nothing that's moved or learned changes an earlier visit.
+spec fn keeps_the_past(before: Game, after: Game) -> Bool {
+  every age: Age {
+    if age.years < before.mind.age.years {
+      (every thing: Thing {
+        after.timeline.place(age, thing) == before.timeline.place(age, thing)
+      })
+        and every idea: Idea {
+          after.mind.knows_at(age, idea) == before.mind.knows_at(age, idea)
+        }
+    }
+  }
+}
+
+// A thing only moves in this visit if this body can lift it, and can get to both ends of the move.
+spec fn obeys_the_measurements(before: Game, after: Game) -> Bool {
+  age = before.mind.age
+  every thing: Thing {
+    from = before.timeline.place(age, thing)
+    to = after.timeline.place(age, thing)
+    boost = if before.stance == :on_stool and thing != :stool { 25 } else { 0 }
+    from == to
+      or (thing.weight <= age.body.strength
+        and gets_to(age.body, boost, from)
+        and gets_to(age.body, boost, to))
+  }
+}
+
+spec fn gets_to(body: Body, boost: Int, place: Place) -> Bool {
+  match place {
+    :at(spot) =>
+      spot.height <= body.reach + boost and not (spot.gap is some(gap) and gap < body.depth)
+    :held => true
+    :elsewhere => false
+  }
+}
+
+pub fn Game.new() -> Game {
+  Game { mind: Mind.new(), timeline: Timeline.new(), stance: :on_floor }
+}
+
+pub fn Game.age(self) -> Age { @mind.age }
+pub fn Game.body(self) -> Body { @age().body }
+pub fn Game.place(self, thing: Thing) -> Place { @timeline.place(@age(), thing) }
+pub fn Game.things_in(self, place: Place) -> List<Thing> { @timeline.things_in(@age(), place) }
+
+pub fn Game.footing(self) -> Cm {
+  if @stance == :on_stool { Thing.stool.thickness } else { 0 }
+}
+
+pub fn Game.is_box_open(self) -> Bool { @place(:key) == :at(:keyhole) }
+
+pub fn Game.notices(self, spot: Spot) -> Bool {
+  if spot == :keyhole { return @mind.knows(:keys) }
+  if spot == :under_board { return @mind.knows(:loose_board) }
+  true
+}
+
+pub fn Game.obstacle(self, spot: Spot) -> Obstacle? { @obstacle_from(@footing(), spot) }
+
+fn Game.obstacle_from(self, footing: Cm, spot: Spot) -> Obstacle? {
+  // Of a spot that's been noticed, size is given as the reason exactly when the measurements say
+  // so.
+  claim if @notices(spot) {
+    (result == :too_high or result == :too_narrow) == not gets_to(@body(), footing, :at(spot))
+  }
+
+  if not @notices(spot) { return :unnoticed }
+  if not @body().can_reach(footing, spot.height) { return :too_high }
+  if spot.gap is some(gap) and not @body().fits_through(gap) { return :too_narrow }
+  if spot == :under_board and @place(:trunk) == :at(:corner) { return :covered }
+  if spot == :post_box and not @is_box_open() { return :locked }
+  none
+}
+
+// Why the character can't lay a hand on this thing, or none if they can.
+pub fn Game.out_of_touch(self, thing: Thing) -> Refusal? {
+  match @place(thing) {
+    :held => none
+    :elsewhere => :not_here
+    :at(spot) => {
+      obstacle = try @obstacle_from(@footing_to_move(thing), spot)
+      if spot.hides { :not_here } else { :blocked(spot, obstacle) }
+    }
+  }
+}
+
+// Nobody can stand on the stool while moving it.
+fn Game.footing_to_move(self, thing: Thing) -> Cm {
+  if thing == :stool { 0 } else { @footing() }
+}
+
+fn Game.cannot_lift(self, thing: Thing) -> Refusal? {
+  claim (result == :too_heavy(thing)) == (thing.weight > @body().strength)
+
+  if not @body().can_lift(thing.weight) { return :too_heavy(thing) }
+  others = @things_in(:held).sum(held => if held == thing { 0 } else { held.weight })
+  if @body().can_lift(others + thing.weight) { none } else { :hands_full(thing) }
+}
+
+fn Game.cannot_leave(self, thing: Thing, spot: Spot) -> Refusal? {
+  if @obstacle_from(@footing_to_move(thing), spot) is some(obstacle) {
+    goes_through_slot = obstacle == :locked and thing.thickness <= slot_width
+    if not goes_through_slot { return :blocked(spot, obstacle) }
+  }
+
+  // Taking the key out locks the box, so the key can never be shut inside it.
+  if thing == :key and spot == :post_box { return :no_room(thing, spot) }
+  if spot.has_room_for(thing) { none } else { :no_room(thing, spot) }
+}
+
+pub fn Game.pick_up(edit self, thing: Thing) {
+  claim if succeeds { @place(thing) == :held } else { self == old self }
+
+  @carry(thing, :held)
+}
+
+// Picks the thing up first, if need be.
+pub fn Game.put(edit self, thing: Thing, spot: Spot) {
+  claim if succeeds { @place(thing) == :at(spot) } else { self == old self }
+
+  // What's hidden is there at every later age.
+  claim every age: Age {
+    if succeeds and spot.hides and @age().years < age.years {
+      @timeline.place(age, thing) == :at(spot)
+    }
+  }
+
+  @carry(thing, :at(spot))
+}
+
+fn Game.carry(edit self, thing: Thing, to: Place) {
+  proved require to != :elsewhere
+
+  if @out_of_touch(thing) is some(refusal) { fail refusal }
+  from = @place(thing)
+  if from == to { fail Refusal.already_there(thing, to) }
+  if @cannot_lift(thing) is some(refusal) { fail refusal }
+  if to is :at(spot) and @cannot_leave(thing, spot) is some(refusal) { fail refusal }
+
+  @timeline.move(@age(), thing, to)
+  has_to_shift = match @stance {
+    :on_floor => false
+    :on_stool => thing == :stool
+    :inside(nook) => [from, to].any(place => place is :at(spot) and spot != nook)
+  }
+
+  if has_to_shift { @stance = :on_floor }
+}
+
+pub fn Game.climb_stool(edit self) {
+  if @place(:stool) != :at(:rug) { fail Refusal.stool_not_on_rug }
+  @stance = :on_stool
+}
+
+pub fn Game.squeeze_into(edit self, spot: Spot) {
+  require spot.gap is not none
+  claim succeeds == (spot.gap is some(gap) and (old self).body().depth <= gap)
+
+  if @obstacle(spot) is some(obstacle) { fail Refusal.blocked(spot, obstacle) }
+  @stance = :inside(spot)
+}
+
+pub fn Game.stand_on_floor(edit self) { @stance = :on_floor }
+
+pub fn Game.visit(edit self, age: Age) {
+  claim @age() == age and @timeline == old @timeline
+
+  @mind.become(age)
+  @stance = :on_floor
+}
