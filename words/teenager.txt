@@ -1,1 +1,7 @@
-fifteen handwriting paperwork
+boatyard brass
+certificate
+exercise
+fifteen
+handwriting hollow
+manual
+paperwork

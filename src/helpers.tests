@@ -1,0 +1,16 @@
+import ./mind { Phrase }
+import ./vocabulary { knows_word, plain_form }
+
+// Lists the words that would be too hard at the youngest age when their phrase could be chosen.
+pub fn early_words(phrases: [Phrase]) -> List<Text> {
+  var early = List<Text>()
+  for (idea, text) in phrases {
+    for word in text.words() {
+      if not knows_word(idea.earliest, word) {
+        early.push_unique("{idea.earliest}:{plain_form(word)}")
+      }
+    }
+  }
+
+  early
+}

@@ -1,0 +1,106 @@
+// What the character calls things. A name changes as they grow, and as they find things out.
+import ./mind { Mind, Phrase }
+import ./room { Spot, Thing }
+
+pub type Target = thing(Thing) | spot(Spot)
+
+pub fn Target.every() -> List<Target> {
+  Thing.all.map(thing => Target.thing(thing)) + Spot.all.map(spot => Target.spot(spot))
+}
+
+pub fn Target.names(self) -> [Phrase] {
+  match self {
+    :thing(thing) => thing_names(thing)
+    :spot(spot) => spot_names(spot)
+  }
+}
+
+// The words that can stand for the target by themselves, when the player types them.
+pub fn Target.nouns(self) -> Str {
+  match self {
+    :thing(thing) => thing_nouns(thing)
+    :spot(spot) => spot_nouns(spot)
+  }
+}
+
+pub fn thing_name(mind: Mind, thing: Thing) -> Str { mind.choose(thing_names(thing)) }
+pub fn spot_name(mind: Mind, spot: Spot) -> Str { mind.choose(spot_names(spot)) }
+
+// Such as "on the rug".
+pub fn at_spot(mind: Mind, spot: Spot) -> Text { "{preposition(spot)} {spot_name(mind, spot)}" }
+
+table thing_names(thing: Thing) -> [Phrase] {
+  :stool     => [(:school, "the stool"), (:play, "the step")]
+  :trunk     => [(:doubt, "the trunk"), (:school, "the pirate chest"), (:play, "the sleeping bear")]
+  :blue_book => [(:boat_book, "the boat book"), (:school, "the blue book"), (:play, "the Fox book")]
+  :fox       => [(:school, "the wooden fox"), (:play, "Little Fox")]
+  :key       => [(:doubt, "the brass key"), (:keys, "the fish key"), (:play, "the shiny fish")]
+  :letter    => [
+    (:refused_job, "the boatyard letter"),
+    (:print, "the typed letter"),
+    (:play, "the squiggle paper"),
+  ]
+  :reader    => [(:doubt, "the school reader"), (:school, "your red reading book")]
+  :gold_star => [(:doubt, "the certificate"), (:school, "your gold star")]
+  :note      => [(:tuesdays, "Margaret's note"), (:handwriting, "the note"), (:school, "the loopy note")]
+  :copybook  => [(:truth, "Dad's exercise book"), (:doubt, "the green exercise book")]
+  :postcard  => [(:hindsight, "the postcard")]
+  :last_page => [(:story_ending, "the last page"), (:hindsight, "the folded page")]
+}
+
+table spot_names(spot: Spot) -> [Phrase] {
+  :rug             => [(:play, "the rug")]
+  :bed             => [(:school, "the bed"), (:play, "the big bed")]
+  :under_bed       => [
+    (:doubt, "the space under the bed"),
+    (:school, "your den under the bed"),
+    (:play, "the cave"),
+  ]
+  :desk            => [(:school, "the desk"), (:play, "the table")]
+  :windowsill      => [(:school, "the windowsill"), (:play, "the sunny place")]
+  :shelf           => [(:school, "the shelf"), (:play, "the high place")]
+  :wardrobe        => [(:school, "the wardrobe"), (:play, "the giant")]
+  :behind_wardrobe => [(:school, "the gap behind the wardrobe"), (:play, "the crack")]
+  :post_box        => [(:doubt, "the toy post box"), (:school, "the post box"), (:play, "the red mouth")]
+  :keyhole         => [(:keys, "the keyhole")]
+  :door_frame      => [(:school, "the door frame"), (:play, "the door")]
+  :corner          => [(:play, "the corner")]
+  :under_board     => [(:loose_board, "the hollow under the loose board")]
+}
+
+table thing_nouns(thing: Thing) -> Str {
+  :stool     => "stool step"
+  :trunk     => "trunk chest bear"
+  :blue_book => "book manual"
+  :fox       => "fox"
+  :key       => "key fish"
+  :letter    => "letter paper squiggle squiggles"
+  :reader    => "reader book"
+  :gold_star => "star certificate"
+  :note      => "note"
+  :copybook  => "book"
+  :postcard  => "postcard card"
+  :last_page => "page"
+}
+
+table spot_nouns(spot: Spot) -> Str {
+  :rug             => "rug floor"
+  :bed             => "bed"
+  :under_bed       => "cave den space"
+  :desk            => "desk table"
+  :windowsill      => "windowsill window sill place"
+  :shelf           => "shelf place"
+  :wardrobe        => "wardrobe giant"
+  :behind_wardrobe => "crack gap"
+  :post_box        => "box postbox mouth slot"
+  :keyhole         => "keyhole lock"
+  :door_frame      => "door frame marks"
+  :corner          => "corner"
+  :under_board     => "hollow board floorboard"
+}
+
+table preposition(spot: Spot) -> Str {
+  :rug or :bed or :desk or :windowsill or :shelf or :door_frame => "on"
+  :wardrobe => "on top of"
+  :under_bed or :behind_wardrobe or :post_box or :keyhole or :corner or :under_board => "in"
+}
