@@ -1,3 +1,4 @@
+import ./body { Age }
 import ./mind { Phrase }
 import ./vocabulary { knows_word, plain_form }
 
@@ -13,4 +14,9 @@ pub fn early_words(phrases: [Phrase]) -> List<Text> {
   }
 
   early
+}
+
+// The same, for a text that's told at one age.
+pub fn unknown_words(age: Age, text: Str) -> List<Text> {
+  text.words().filter(word => not knows_word(age, word)).map(word => "{age}:{plain_form(word)}")
 }

@@ -65,7 +65,7 @@ pub fn Mind.learn(edit self, idea: Idea) {
 }
 
 // One way to put something, and the idea that it depends on.
-pub type Phrase = (Idea, Str)
+pub type Phrase = (Idea, Text)
 
 // Picks the first phrase that's understood, so a list goes from the most knowing to the least.
 pub fn Mind.choose(self, phrases: [Phrase]) -> Str {

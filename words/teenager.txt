@@ -1,7 +1,15 @@
-boatyard brass
-certificate
+brass
+certificate charge
+dented direction dusts
 exercise
-fifteen
-handwriting hollow
+fifteen form
+handwriting hollow humped
+jargon
+kid
 manual
-paperwork
+outgrown
+paperwork press pressed prints
+rag revising rows
+screwed sloping stapled supposed
+trained
+ugly unfolded
