@@ -71,7 +71,11 @@ pub fn describe_spot(game: Game, spot: Spot) -> Text {
   }
 
   if against_body(game.body(), game.footing(), spot) is some(size) { text += " {size}" }
-  "{text}\n{contents(game, spot) else "There is nothing {at_spot(game.mind, spot)}."}"
+  "{text}\n{describe_contents(game, spot)}"
+}
+
+pub fn describe_contents(game: Game, spot: Spot) -> Text {
+  contents(game, spot) else "There is nothing {at_spot(game.mind, spot)}."
 }
 
 // How big a spot seems to a body that can get to it.

@@ -112,7 +112,8 @@ fn Context.placing(self, words: [Str]) -> Command? {
   thing = @thing(words[..split])
   match @target(words[split..]) {
     :spot(spot) => :put(thing, spot)
-    :thing(other) => fail Puzzlement.not_a_place(other)
+    :thing(other) if @is_at_hand(:thing(other)) => fail Puzzlement.not_a_place(other)
+    :thing(_) => fail Puzzlement.no_such_thing
   }
 }
 

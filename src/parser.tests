@@ -36,6 +36,7 @@ test "old words still work, and words that are yet to come don't" {
 
 test "what hasn't been noticed can't be named" {
   expect parse_at(:adult, "look at board") fails :no_such_thing
+  expect parse_at(:child, "put stool in postcard") fails :no_such_thing
 }
 
 test "a shared noun means the one at hand" {

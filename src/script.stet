@@ -8,14 +8,25 @@ import ./mind { Idea, Mind, Phrase }
 import ./room { Spot, Thing }
 
 // The sections that aren't about one spot or one thing.
-pub type Remark = heading | opening | room | locked
+pub type Remark =
+  | heading
+  | opening
+  | room
+  | locked
+  | help
+  | welcome
+  | goodbye
+  | bounce
+  | unlocked
+  | tidied
 
 pub fn remark(mind: Mind, which: Remark) -> Str { mind.choose(section(which.name)) }
 pub fn spot_view(mind: Mind, spot: Spot) -> Text { mind.choose(section("spot {spot.name}")) }
 pub fn thing_view(mind: Mind, thing: Thing) -> Text { mind.choose(section("thing {thing.name}")) }
 
 const room_file: [u8] = embed "../story/room.txt"
-const sections: Map<Text, List<Phrase>> = read_sections(room_file)
+const remarks_file: [u8] = embed "../story/remarks.txt"
+const sections: Map<Text, List<Phrase>> = read_sections(concat([room_file, remarks_file]))
 
 fn section(name: Str) -> [Phrase] { sections.get(name) else panic("the script lacks a section") }
 

@@ -23,7 +23,14 @@ test "no phrase is hidden by a plainer one above it" {
 test "there's something to say of all that can be met at each age" {
   var mind = Mind.new()
   mind.become(each(Age.all))
-  for which in Remark.all { expect not remark(mind, which).is_empty() }
+
+  // A toddler can't use a key, and has no past to be tidied.
+  for which in Remark.all.filter(
+    which => mind.age != :toddler or which is not :unlocked | :tidied
+  ) {
+    expect not remark(mind, which).is_empty()
+  }
+
   for thing in Thing.all.filter(thing => not mind.age.is_before(thing.arrives)) {
     expect not thing_view(mind, thing).is_empty()
   }

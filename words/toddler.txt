@@ -1,25 +1,25 @@
-a all and are at away
-back bear bed behind big bit blue boat book box brown but by
-can candles cave chin climb coat cold come comes corner crack crawl
+a all already and are at away
+back be bear bed behind big bigger bit blue boat book bounce box brown but by bye
+can candles cave chin climb climbing coat cold come comes corner crack crawl
 daddy dark dip do does door down draws
 ear eats empty end ever
-feel feet fish floor for four fox
-get giant go goes green
-hands has have he head heavy here high him his how
+feel feet first fish floor for four fox from
+get giant go goes good green
+hands has have he head heavy help here hide high him his how
 if in inside is it its
 just
 knees know
 legs lift like line little lives long look looked looking
-made makes morning mouth mummy
-nearly never nice night no not nothing
-of on one only open opens out
-paper people place
+made makes more morning mouth move mummy
+nearly never nice night no not nothing now
+of on one only open opens or out
+paper people place put
 reach red right room round rug
-sad safe said sea see shh shiny sits sleeping sleeps smells so something squeeze squiggle squiggles
-stands star stays step sun sunny
-table tail take tall tastes teeth the them then there thin things this three time tiny to too top
-toy tree trees tummy two
+sad safe said say sea see shh shiny sits sleeping sleeps smaller smells so something squeeze
+squiggle squiggles stands star stays step still sun sunny
+table tail take tall tastes teeth that the them then there thin thing things this three time tiny to
+too top toy tree trees tummy two
 under up
 very
-wakes walks wall warm was what when where window with would
-you your yours
+wakes walks wall warm was what when where which will window with word would
+yet you your yours

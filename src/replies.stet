@@ -1,0 +1,49 @@
+// What's said when a command can't be understood or can't be done. These are used at every age, so
+// they keep to a toddler's words.
+import ./game { Refusal }
+import ./mind { Mind }
+import ./names { Target, at_spot, spot_name, thing_name }
+import ./narrator { capitalized, explain, listed }
+import ./parser { Puzzlement }
+
+const not_seen = "You can not see that here."
+
+pub fn to_refusal(mind: Mind, refusal: Refusal) -> Text {
+  match refusal {
+    :not_here => not_seen
+    :blocked(spot, obstacle) => explain(mind, spot, obstacle)
+    :too_heavy(thing) => "{capitalized(thing_name(mind, thing))} is too heavy for you."
+    :hands_full(thing) =>
+      "You can not lift {thing_name(mind, thing)} too. Put something down first."
+    :no_room(thing, spot) =>
+      "{capitalized(thing_name(mind, thing))} will not go {at_spot(mind, spot)}."
+    :already_there(thing, :at(spot)) => {
+      "{capitalized(thing_name(mind, thing))} is {at_spot(mind, spot)} already."
+    }
+    :already_there(thing, _) => "You have {thing_name(mind, thing)} already."
+    :stool_not_on_rug => "{capitalized(thing_name(mind, :stool))} has to be on the rug first."
+  }
+}
+
+// The player's own words are never repeated, since the character may not know them.
+pub fn to_puzzlement(mind: Mind, puzzlement: Puzzlement) -> Text {
+  match puzzlement {
+    :unknown_verb => "You do not know how to do that. You can say \"help\"."
+    :missing_thing => "Say what, too."
+    :missing_place => "Say where, too."
+    :unlearned_word => "You do not know that word yet."
+    :no_such_thing => not_seen
+    :ambiguous(targets) => "Which one: {listed(targets.map(target => name(mind, target)), "or")}?"
+    :cannot_move(spot) => "You can not move {spot_name(mind, spot)}."
+    :not_a_place(thing) => "{capitalized(thing_name(mind, thing))} is not a good place for things."
+    :nothing_there => "There is nothing there, and no room to hide things."
+    :no_such_age => "The room does not know you that big, or that little."
+  }
+}
+
+fn name(mind: Mind, target: Target) -> Str {
+  match target {
+    :thing(thing) => thing_name(mind, thing)
+    :spot(spot) => spot_name(mind, spot)
+  }
+}

@@ -1,0 +1,146 @@
+// One sitting: takes each typed line, plays it, and answers.
+import ./body { Age }
+import ./game { Game, Refusal }
+import ./names { Target, at_spot, thing_name }
+import ./narrator {
+  capitalized, describe_contents, describe_hands, describe_room, describe_spot, describe_thing,
+  listed_things,
+}
+import ./parser { Command, Context, Puzzlement, parse }
+import ./replies
+import ./room { Spot, Thing }
+import ./script { Remark, remark }
+import ./speech { Speech }
+
+pub type Session {
+  pub readonly game: Game,
+  pub readonly has_quit: Bool = false,
+  visited: Set<Age>,
+  last_thing: Thing? = none,
+}
+
+pub fn Session.new() -> Session { Session { game: Game.new(), visited: Set.of([Age.toddler]) } }
+
+pub fn Session.greeting(self) -> Speech {
+  claim result.listener == @game.age()
+
+  Speech(@game.age(), "{@scene(is_first: true)}\n\n{@say(:welcome)}")
+}
+
+pub fn Session.respond(edit self, line: Str) -> Speech {
+  claim result.listener == @game.age()
+
+  text = @answer(line)
+  Speech(@game.age(), text)
+}
+
+fn Session.answer(edit self, line: Str) -> Text {
+  @play(parse(line, Context { game: @game, last: @last_thing })) catch e {
+    match e {
+      Puzzlement(puzzlement) => replies.to_puzzlement(@game.mind, puzzlement)
+      Refusal(refusal) => replies.to_refusal(@game.mind, refusal)
+    }
+  }
+}
+
+fn Session.play(edit self, command: Command) -> Text {
+  match command {
+    :look => describe_room(@game)
+    :examine(target) | :enter(target) => @examine(target)
+    :open(:spot(:post_box | :keyhole)) if @can_unlock() => @put(:key, :keyhole)
+    :open(target) => @examine(target)
+    :shift(:trunk) if @game.place(:trunk) == :at(:corner) => @put(:trunk, :rug)
+    :pick_up(thing) | :shift(thing) => @pick_up(thing)
+    :put(thing, spot) => @put(thing, spot)
+    :drop(thing) => @drop(thing)
+    :climb(target) => @climb(target)
+    :get_down => {
+      @game.stand_on_floor()
+      "You are on the rug."
+    }
+    :inventory => describe_hands(@game)
+    :visit(age) => @visit(age)
+    :help => @say(:help)
+    :quit => {
+      @has_quit = true
+      @say(:goodbye)
+    }
+  }
+}
+
+fn Session.say(self, which: Remark) -> Text { remark(@game.mind, which) }
+fn Session.name(self, thing: Thing) -> Text { thing_name(@game.mind, thing) }
+
+fn Session.examine(edit self, target: Target) -> Text {
+  match target {
+    :spot(spot) => {
+      if spot.gap is not none and @game.obstacle(spot) is none { @game.squeeze_into(spot) }
+      describe_spot(@game, spot)
+    }
+    :thing(thing) => {
+      if @game.out_of_touch(thing) is some(refusal) { fail refusal }
+      @last_thing = thing
+      describe_thing(@game, thing)
+    }
+  }
+}
+
+fn Session.can_unlock(self) -> Bool {
+  @game.notices(:keyhole) and not @game.is_box_open() and @game.out_of_touch(:key) is none
+}
+
+fn Session.pick_up(edit self, thing: Thing) -> Text {
+  @game.pick_up(thing)
+  @last_thing = thing
+  "You take {@name(thing)}."
+}
+
+fn Session.put(edit self, thing: Thing, spot: Spot) -> Text {
+  @game.put(thing, spot)
+  @last_thing = thing
+  if spot == :keyhole {
+    return "{@say(:unlocked)}\n{describe_contents(@game, :post_box)}"
+  }
+
+  done = "You put {@name(thing)} {at_spot(@game.mind, spot)}."
+  if spot.hides { "{done} It will be safe there." } else { done }
+}
+
+fn Session.drop(edit self, thing: Thing) -> Text {
+  if @game.out_of_touch(thing) is some(refusal) { fail refusal }
+  if @game.place(thing) != :held { return "You do not have {@name(thing)}." }
+  @put(thing, if @game.stance is :inside(nook) { nook } else { :rug })
+}
+
+fn Session.climb(edit self, target: Target) -> Text {
+  match target {
+    :thing(:stool) => {
+      if @game.place(:stool) == :held { @game.put(:stool, :rug) }
+      @game.climb_stool()
+      "You climb on {@name(:stool)}. Now you can reach more."
+    }
+    :spot(:bed) => @say(:bounce)
+    :spot(spot) if spot.gap is not none => @examine(target)
+    else => "You can not climb on that. {capitalized(@name(:stool))} is good for climbing."
+  }
+}
+
+fn Session.visit(edit self, age: Age) -> Text {
+  previous = @game.age()
+  @game.visit(age)
+  @last_thing = none
+  scene = @scene(is_first: not @visited.has(age))
+  @visited.add(age)
+
+  gone = Thing.all.filter(thing => {
+    @game.timeline.place(previous, thing) != :elsewhere and @game.place(thing) == :elsewhere
+  })
+
+  if gone.is_empty() or age.is_before(previous) { return scene }
+  "{scene}\n\n{@say(:tidied)} {listed_things(@game.mind, gone)}."
+}
+
+fn Session.scene(self, is_first: Bool) -> Text {
+  opening = if is_first { "{@say(:opening)}\n\n" } else { "" }
+  "* {@say(:heading)} *\n\n{opening}{describe_room(@game)}"
+}

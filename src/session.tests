@@ -1,0 +1,93 @@
+import ./helpers { unknown_words }
+
+// Plays lines that are separated by semicolons, and returns the last answer on one line.
+fn Session.after(edit self, lines: Str) -> Text {
+  var answer = ""
+  for line in lines.split(';') { answer = @respond(line).lines().join(" ") }
+  answer
+}
+
+fn after(lines: Str) -> Text {
+  var session = Session.new()
+  session.after(lines)
+}
+
+test "what a toddler hides, a child finds under another name" {
+  expect after("hide fish in cave; bigger; look under bed")
+    .ends_with("In your den under the bed: the fish key.")
+}
+
+test "what's left out is tidied away, and I'm told so" {
+  expect after("hide book in cave; take paper; bigger")
+    .ends_with("tidied away since then: the wooden fox and the typed letter.")
+}
+
+test "what I do later doesn't reach back" {
+  expect after("be 44; move trunk; be 15; look").contains("In the corner: the trunk.")
+  expect after("be 8; put stool on bed; be 15; look").contains("On the bed: the stool.")
+}
+
+test "a dropped thing stays in the nook that I'm in" {
+  expect after("take paper; go in crack; drop it")
+    == "You put the squiggle paper in the crack. It will be safe there."
+}
+
+test "the key opens the post box" {
+  expect after("post paper; hide fish in cave; be 8; open box")
+    .ends_with("swings open. In the post box: the typed letter.")
+  expect after("be 8; open box").contains("The post box is locked.")
+}
+
+test "refusals give the measurement that's in the way" {
+  expect after("take step") == "The step is too heavy for you."
+  expect after("take fox") == "You can not reach what is on the sunny place. It is too high."
+  expect after("be 15; put stool under bed") == "You are too big to get in the space under the bed."
+  expect after("put book in crack") == "The Fox book will not go in the crack."
+}
+
+test "a visit's opening is told once" {
+  expect after("bigger").contains("It is raining")
+  expect not after("bigger; smaller; bigger").contains("It is raining")
+}
+
+const verbs = ["look at", "take", "drop", "open", "climb", "go in", "move", "look under", "hide"]
+
+const bare_commands = [
+  "look", "hands", "help", "climb", "down", "take", "be 9", "xyzzy", "look at place", "bye",
+]
+
+const setups = [
+  "look",
+  "take book; climb",
+  "hide fish in cave; post paper; be 8; open box",
+  "be 8; put stool on bed",
+]
+
+// Lines that try each verb on each thing and spot, and each thing in each spot. They use the
+// plainest names, which work at every age.
+fn every_line() -> List<Text> {
+  nouns = Target.every().map(target => copy target.names()[target.names().size - 1].1)
+  single = nouns.flat_map(noun => verbs[..].map(verb => "{verb} {noun}"))
+  double = nouns[..Thing.all.size].flat_map(thing => nouns.map(place => "put {thing} in {place}"))
+  single + double + bare_commands[..].map(line => "{line}")
+}
+
+// Speech would turn an unknown word into a squiggle. This checks that the narrator never needs it
+// to, by looking at the answer before it's spoken.
+test "every answer is in words that the character knows" {
+  var unknown = Set<Text>()
+  for setup in setups {
+    for age in Age.all {
+      var start = Session.new()
+      _ = start.after(setup)
+      if start.game.age() != age { _ = start.after("be {age.years}") }
+      for line in every_line() {
+        var session = copy start
+        answer = session.answer(line)
+        unknown.extend(unknown_words(session.game.age(), answer))
+      }
+    }
+  }
+
+  expect unknown.keys() == []
+}

@@ -1,0 +1,40 @@
+# What's said in answer to commands. src/script.stet explains the format.
+
+[help]
+school: You can type things like these:
+  | look, look at the desk, look under the bed
+  | take the note, drop it, put it on the shelf, read it
+  | climb on the stool, get down, go under the bed
+  | open the post box
+  | hands - what you are holding
+  | older, younger, be 3, be 8, be 15, be 44
+  | quit
+
+  Whatever is left lying about gets tidied away as the years go by. Hidden things stay.
+play: You can say:
+  | look, look at the bed, go in the cave
+  | take the book, put it in the cave
+  | climb on the step, get down
+  | hands - what you have
+  | bigger, smaller - to be big, and to come back
+  | bye
+
+  Big people take things away. If you hide a thing, it will still be there when you are big.
+
+[welcome]
+play: Say "look at the book". Say "bigger" to be big. Say "help" for more.
+
+[goodbye]
+hindsight: You pull the door to. The room will keep.
+school: You turn off the light.
+play: Bye bye, room.
+
+[bounce]
+doubt: You sit on the bed for a while. Nothing high is any nearer, so you get up again.
+play: Bounce, bounce, bounce. But there is nothing to reach from here, so you get down.
+
+[unlocked]
+keys: The key turns, and the little door of the post box swings open.
+
+[tidied]
+school: Left lying about, and tidied away since then:
