@@ -1,6 +1,7 @@
 // The state of a game, and all the ways to change it. There's no prose here.
 import ./body { Age, Body, Cm }
 import ./mind { Idea, Mind }
+import ./reading { clues_in }
 import ./room { Spot, Thing, slot_width }
 import ./timeline { Place, Timeline }
 
@@ -174,6 +175,12 @@ fn Game.carry(edit self, thing: Thing, to: Place) {
   }
 
   if has_to_shift { @stance = :on_floor }
+}
+
+// Looks closely at a thing, and learns what it has to teach at this age.
+pub fn Game.study(edit self, thing: Thing) {
+  if @out_of_touch(thing) is some(refusal) { fail refusal }
+  for clue in clues_in(@mind, thing) { @mind.learn(clue) }
 }
 
 pub fn Game.climb_stool(edit self) {

@@ -16,7 +16,11 @@ pub fn early_words(phrases: [Phrase]) -> List<Text> {
   early
 }
 
-// The same, for a text that's told at one age.
+// The same, for a text that's told at one age. Indented lines are left out, since they quote what's
+// written on things.
 pub fn unknown_words(age: Age, text: Str) -> List<Text> {
-  text.words().filter(word => not knows_word(age, word)).map(word => "{age}:{plain_form(word)}")
+  narration = text.lines().filter(line => not line.starts_with(" ")).join(" ")
+  narration.words()
+    .filter(word => not knows_word(age, word))
+    .map(word => "{age}:{plain_form(word)}")
 }

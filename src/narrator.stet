@@ -4,8 +4,9 @@ import ./body { Body, Cm }
 import ./game { Game, Obstacle }
 import ./mind { Mind }
 import ./names { at_spot, spot_name, thing_name }
+import ./reading { clues_in, holds_more, writings_on }
 import ./room { Spot, Thing }
-import ./script { remark, spot_view, thing_view }
+import ./script { remark, spot_view, thing_view, thought }
 
 pub fn describe_room(game: Game) -> Text {
   landmarks =
@@ -112,6 +113,17 @@ table glimpse(obstacle: Obstacle) -> Str {
 }
 
 pub fn describe_thing(game: Game, thing: Thing) -> Text {
+  var paragraphs: List<Text> = [describe_outside(game, thing)]
+  for writing in writings_on(thing) { paragraphs.push(" {writing.as_seen(game.mind)}") }
+  for clue in clues_in(game.mind, thing).filter(clue => game.mind.knows(clue)) {
+    paragraphs.push(thought(game.mind, clue))
+  }
+
+  if holds_more(game.mind, thing) { paragraphs.push(remark(game.mind, :too_hard)) }
+  paragraphs.join("\n\n")
+}
+
+fn describe_outside(game: Game, thing: Thing) -> Text {
   view = thing_view(game.mind, thing)
   if not game.body().can_lift(thing.weight) { return "{view} It is too heavy for you." }
   if game.body().can_lift(3 * thing.weight) {

@@ -8,7 +8,9 @@ test "lines are joined into phrases" {
 }
 
 test "no phrase has a word that comes too early" {
-  expect early_words(sections.values().flat_map(phrases => phrases)) == []
+  // A writing isn't in the narrator's voice, and is meant to have words that are too hard.
+  narrated = sections.keys().filter(name => not name.starts_with("writing "))
+  expect early_words(narrated.flat_map(name => copy section(name))) == []
 }
 
 test "no phrase is hidden by a plainer one above it" {

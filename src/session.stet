@@ -78,7 +78,7 @@ fn Session.examine(edit self, target: Target) -> Text {
       describe_spot(@game, spot)
     }
     :thing(thing) => {
-      if @game.out_of_touch(thing) is some(refusal) { fail refusal }
+      @game.study(thing)
       @last_thing = thing
       describe_thing(@game, thing)
     }

@@ -91,3 +91,9 @@ test "every answer is in words that the character knows" {
 
   expect unknown.keys() == []
 }
+
+test "reading a thing can change its name" {
+  expect after("hide book in cave; be 8; read book").contains("There isn't a fox in it anywhere.")
+  expect after("hide book in cave; be 8; read book; take it") == "You take the boat book."
+  expect after("hide book in cave; be 8; read book; be 3; take book") == "You take the Fox book."
+}

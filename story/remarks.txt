@@ -38,3 +38,8 @@ keys: The key turns, and the little door of the post box swings open.
 
 [tidied]
 school: Left lying about, and tidied away since then:
+
+[too_hard]
+doubt: Some of that might as well be in Latin. One day it may mean something, if it is still here.
+school: You can't read all of that yet. If you hid it, you could try again when you are older.
+play: When you are big, you will know what squiggles say. You could hide it for then.

@@ -1,15 +1,17 @@
 brass
 certificate charge
-dented direction dusts
+declined dented direction driven dusts
 exercise
-fifteen form
-handwriting hollow humped
+fifteen foreman form
+handwriting heron hollow humped
 jargon
 kid
-manual
+latin
+mallet manual
 outgrown
-paperwork press pressed prints
-rag revising rows
-screwed sloping stapled supposed
+paperwork position press pressed prints
+rag reconsider regret revising rows
+screwed seams slight sloping stapled supposed
 trained
-ugly unfolded
+ugly unfolded usual
+wonderful

@@ -1,25 +1,25 @@
 a all already and are at away
 back be bear bed behind big bigger bit blue boat book bounce box brown but by bye
-can candles cave chin climb climbing coat cold come comes corner crack crawl
+came can candles cave chin climb climbing coat cold come comes corner could crack crawl
 daddy dark dip do does door down draws
 ear eats empty end ever
-feel feet first fish floor for four fox from
-get giant go goes good green
-hands has have he head heavy help here hide high him his how
+feel feet fell first fish floor for four fox from
+get giant go goes good got green
+hands has have he head heavy help here hid hide high him his home how
 if in inside is it its
 just
 knees know
-legs lift like line little lives long look looked looking
-made makes more morning mouth move mummy
+legs lift like line little lives long look looked looking looks
+made makes moon more morning mouth move mummy
 nearly never nice night no not nothing now
 of on one only open opens or out
 paper people place put
 reach red right room round rug
-sad safe said say sea see shh shiny sits sleeping sleeps smaller smells so something squeeze
-squiggle squiggles stands star stays step still sun sunny
+sad safe said same say sea see shh shiny sits sleeping sleeps smaller smells so something squeeze
+squiggle squiggles stands star stays step still story sun sunny
 table tail take tall tastes teeth that the them then there thin thing things this three time tiny to
-too top toy tree trees tummy two
-under up
+too took top toy tree trees tummy two
+under up upside
 very
 wakes walks wall warm was what when where which will window with word would
 yet you your yours
