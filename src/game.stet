@@ -1,6 +1,7 @@
 // The state of a game, and all the ways to change it. There's no prose here.
 import ./body { Age, Body, Cm }
 import ./mind { Idea, Mind }
+import ./mystery { Deduction }
 import ./reading { clues_in }
 import ./room { Spot, Thing, slot_width }
 import ./timeline { Place, Timeline }
@@ -181,6 +182,19 @@ fn Game.carry(edit self, thing: Thing, to: Place) {
 pub fn Game.study(edit self, thing: Thing) {
   if @out_of_touch(thing) is some(refusal) { fail refusal }
   for clue in clues_in(@mind, thing) { @mind.learn(clue) }
+}
+
+// Draws every conclusion that follows from what's known, and returns them in order.
+pub fn Game.think(edit self) -> List<Idea> {
+  var drawn = List<Idea>()
+  for deduction in Deduction.all {
+    if deduction.is_ready(@mind) {
+      @mind.learn(deduction.gives)
+      drawn.push(deduction.gives)
+    }
+  }
+
+  drawn
 }
 
 pub fn Game.climb_stool(edit self) {

@@ -19,6 +19,7 @@ pub type Command =
   | get_down
   | inventory
   | visit(Age)
+  | think
   | help
   | quit
 
@@ -82,6 +83,7 @@ fn simple_command(words: [Str], age: Age) -> Command? {
     ["smaller" | "younger"] | ["be" | "get" | "grow", "smaller" | "younger"] => {
       :visit(age.younger() else fail Puzzlement.no_such_age)
     }
+    ["think" | "remember", ..] => :think
     ["help"] => :help
     ["quit" | "exit" | "bye"] => :quit
     else => none

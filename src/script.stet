@@ -20,11 +20,16 @@ pub type Remark =
   | unlocked
   | tidied
   | too_hard
+  | question
+  | something_fits
+  | keepsake
+  | the_end
 
 pub fn remark(mind: Mind, which: Remark) -> Str { mind.choose(section(which.name)) }
 pub fn spot_view(mind: Mind, spot: Spot) -> Text { mind.choose(section("spot {spot.name}")) }
 pub fn thing_view(mind: Mind, thing: Thing) -> Text { mind.choose(section("thing {thing.name}")) }
 pub fn thought(mind: Mind, idea: Idea) -> Text { mind.choose(section("idea {idea.name}")) }
+pub fn recall(mind: Mind, idea: Idea) -> Text { mind.choose(section("recall {idea.name}")) }
 
 // A writing's text, after the skill that it takes to read it.
 pub fn writing(name: Str) -> Phrase { section("writing {name}")[0] }
@@ -33,8 +38,10 @@ const room_file: [u8] = embed "../story/room.txt"
 const remarks_file: [u8] = embed "../story/remarks.txt"
 const writings_file: [u8] = embed "../story/writings.txt"
 
+const thoughts_file: [u8] = embed "../story/thoughts.txt"
+
 const sections: Map<Text, List<Phrase>> =
-  read_sections(concat([room_file, remarks_file, writings_file]))
+  read_sections(concat([room_file, remarks_file, writings_file, thoughts_file]))
 
 fn section(name: Str) -> [Phrase] { sections.get(name) else panic("the script lacks a section") }
 

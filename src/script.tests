@@ -22,14 +22,17 @@ test "no phrase is hidden by a plainer one above it" {
   }
 }
 
+table first_needed(which: Remark) -> Age {
+  :unlocked or :tidied or :something_fits => :child
+  :keepsake or :the_end                   => :adult
+  else                                    => :toddler
+}
+
 test "there's something to say of all that can be met at each age" {
   var mind = Mind.new()
   mind.become(each(Age.all))
 
-  // A toddler can't use a key, and has no past to be tidied.
-  for which in Remark.all.filter(
-    which => mind.age != :toddler or which is not :unlocked | :tidied
-  ) {
+  for which in Remark.all.filter(which => not mind.age.is_before(first_needed(which))) {
     expect not remark(mind, which).is_empty()
   }
 
@@ -39,5 +42,15 @@ test "there's something to say of all that can be met at each age" {
 
   for spot in Spot.all.filter(spot => spot is not :keyhole | :under_board) {
     expect not spot_view(mind, spot).is_empty()
+  }
+}
+
+test "each clue and conclusion can be told as soon as it can be known" {
+  for idea in Idea.all.filter(idea => not idea.comes_with_age) {
+    var mind = Mind.new()
+    mind.become(idea.earliest)
+    mind.learn(idea)
+    expect not thought(mind, idea).is_empty()
+    if idea != :farewell { expect not recall(mind, idea).is_empty() }
   }
 }

@@ -1,6 +1,7 @@
 // One sitting: takes each typed line, plays it, and answers.
 import ./body { Age }
 import ./game { Game, Refusal }
+import ./mystery { can_deduce, loose_ends }
 import ./names { Target, at_spot, thing_name }
 import ./narrator {
   capitalized, describe_contents, describe_hands, describe_room, describe_spot, describe_thing,
@@ -9,7 +10,7 @@ import ./narrator {
 import ./parser { Command, Context, Puzzlement, parse }
 import ./replies
 import ./room { Spot, Thing }
-import ./script { Remark, remark }
+import ./script { Remark, recall, remark, thought }
 import ./speech { Speech }
 
 pub type Session {
@@ -60,6 +61,7 @@ fn Session.play(edit self, command: Command) -> Text {
     }
     :inventory => describe_hands(@game)
     :visit(age) => @visit(age)
+    :think => @think()
     :help => @say(:help)
     :quit => {
       @has_quit = true
@@ -80,7 +82,8 @@ fn Session.examine(edit self, target: Target) -> Text {
     :thing(thing) => {
       @game.study(thing)
       @last_thing = thing
-      describe_thing(@game, thing)
+      text = describe_thing(@game, thing)
+      if can_deduce(@game.mind) { "{text}\n\n{@say(:something_fits)}" } else { text }
     }
   }
 }
@@ -123,6 +126,22 @@ fn Session.climb(edit self, target: Target) -> Text {
     :spot(spot) if spot.gap is not none => @examine(target)
     else => "You can not climb on that. {capitalized(@name(:stool))} is good for climbing."
   }
+}
+
+fn Session.think(edit self) -> Text {
+  drawn = @game.think()
+  if drawn.is_empty() {
+    recalled = loose_ends(@game.mind).map(idea => "\n- {recall(@game.mind, idea)}")
+    return "{@say(:question)}{recalled.join("")}"
+  }
+
+  var paragraphs = drawn.map(idea => thought(@game.mind, idea))
+  if drawn.has(:farewell) {
+    if @game.out_of_touch(:fox) is none { paragraphs.push(@say(:keepsake)) }
+    paragraphs.push(@say(:the_end))
+  }
+
+  paragraphs.join("\n\n")
 }
 
 fn Session.visit(edit self, age: Age) -> Text {

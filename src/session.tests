@@ -53,7 +53,8 @@ test "a visit's opening is told once" {
 const verbs = ["look at", "take", "drop", "open", "climb", "go in", "move", "look under", "hide"]
 
 const bare_commands = [
-  "look", "hands", "help", "climb", "down", "take", "be 9", "xyzzy", "look at place", "bye",
+  "look", "hands", "help", "think", "climb", "down", "take", "be 9", "xyzzy", "look at place",
+  "bye",
 ]
 
 const setups = [
@@ -96,4 +97,36 @@ test "reading a thing can change its name" {
   expect after("hide book in cave; be 8; read book").contains("There isn't a fox in it anywhere.")
   expect after("hide book in cave; be 8; read book; take it") == "You take the boat book."
   expect after("hide book in cave; be 8; read book; be 3; take book") == "You take the Fox book."
+}
+
+const three = "read book; hide it in cave; hide fish in cave; post paper"
+const eight = "be 8; read blue book; climb stool; read red book; open box; post note"
+const fifteen = "be 15; read letter; read note; climb stool; read green book"
+const forty_four = "be 44; climb stool; read green book; read postcard"
+const finale = "think; move trunk; look under board; read page; think"
+
+test "the whole story" {
+  var session = Session.new()
+  expect session.after("{three}; {eight}; think").contains("So Dad made it up.")
+  expect session.after("{fifteen}; think").contains("He has another family")
+  expect session.after("{forty_four}; think").contains("He couldn't read.")
+  expect session.after("look under board") == "The trunk is on top of it."
+  ending = session.after(finale)
+  expect ending.contains("* The end *") and not ending.contains("wooden fox")
+}
+
+test "the fox can be passed from hand to hand, all the way" {
+  relay = "{three}; climb; hide fox in cave; {eight}; put fox in box"
+  expect after("{relay}; {fifteen}; {forty_four}; {finale}").contains("The wooden fox has come")
+}
+
+test "knowing the truth at forty-four tells me nothing at fifteen" {
+  before = after("{three}; {eight}; {fifteen}; think; think")
+  expect before.contains("another family")
+  expect after("{three}; {eight}; {fifteen}; think; {forty_four}; {finale}; be 15; think") == before
+}
+
+test "the last page isn't the end until I understand it" {
+  shortcut = "read book; hide fish in cave; be 8; open box; be 44; read postcard; {finale}"
+  expect after(shortcut).contains("You can't yet see all that he meant by it.")
 }

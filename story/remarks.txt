@@ -7,6 +7,7 @@ school: You can type things like these:
   | climb on the stool, get down, go under the bed
   | open the post box
   | hands - what you are holding
+  | think - put together what you have found
   | older, younger, be 3, be 8, be 15, be 44
   | quit
 
@@ -16,6 +17,7 @@ play: You can say:
   | take the book, put it in the cave
   | climb on the step, get down
   | hands - what you have
+  | think
   | bigger, smaller - to be big, and to come back
   | bye
 

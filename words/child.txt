@@ -1,28 +1,29 @@
-about again ages ago along any anyone anywhere as asked
-baby bag bare bedtime been ben better birthday blankets board boards boats boatyard books build
-built bunk
-called can't card carved ceiling centimetres chair chapter checked chest clank clean clothes cover
-dad dads date day days dear den desk did didn't dog don't dot draw drop dusty
-edge eight even every everything
-finger fit fixed flat floorboard folded follow frame full
+again ages ago along an another any anyone anywhere as asked asking
+baby bag bare because bedtime been ben better birthday blankets board boards boats boatyard books
+borrow borrowed build built bunk
+called can't card carved ceiling centimetres chair chapter checked chest clank clean clothes copying
+cover
+dad dads date day days dear den desk did didn't doesn't dog don't dot dots draw drop dusty
+edge eight either else even every everything explain
+family filled finger fit fits fixed flat floorboard folded follow forgive found frame full
 gap gets gold gone grand
 had happens hard hasn't hear height hidden hiding higher holding huge
 instead into isn't
 job joined
-keeps key keyhole kind knows
-last leave left letter letters lid light lock locked loopy lost lying
+keeps kept key keyhole kind knows
+last learning leave left letter letters lid light lock locked loopy lost lying
 man margaret marks marsh may mean men mend middle might money mornings mostly moving mr much mum
 must
 name nearer need next nobody note number
 off old older once other over
-page pages painted pencil pip pirate pocket post postbox postcard pushed
+page pages painted pencil pip pirate pocket post postbox postcard pretend pretended pushed
 quick quit
 radio raining ran read reader reading ready really river run
-sawdust saying says school sent seven shaped she shelf ship shirt shirts sill since sit slot slowly
-small soft some someone sometimes space started starting stay stool stopped swings
-tell than these they think thought through tidied tidies today told tom touch trunk try tuesday
-tuesdays turn turned turns twice type typed
+sawdust saying says school sent seven shaped she shelf ship shirt shirts should sick sill since sit
+slot slowly small soft some someone sometimes space started starting stay stool stop stopped swings
+tell than these they those thought through tidied tidies today together told tom touch trunk try
+tuesday tuesdays turn turned turning turns twice type typed
 until upstairs used
-wants wardrobe way we week well were whatever while who whoever whole why windowsill winter without
-wobbly won't wood wooden words works write writing
+wants wardrobe way we week well went were whatever while who whoever whole why windowsill winter
+without wobbly woman won't wood wooden words works write writing wrote
 yard year years younger yourself

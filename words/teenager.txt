@@ -11,7 +11,7 @@ mallet manual
 outgrown
 paperwork position press pressed prints
 rag reconsider regret revising rows
-screwed seams slight sloping stapled supposed
+screwed seams slight sloping stapled supposed suspect
 trained
 ugly unfolded usual
 wonderful

@@ -1,4 +1,4 @@
-a all already and are at away
+a about all already and are ask at away
 back be bear bed behind big bigger bit blue boat book bounce box brown but by bye
 came can candles cave chin climb climbing coat cold come comes corner could crack crawl
 daddy dark dip do does door down draws
@@ -17,8 +17,8 @@ paper people place put
 reach red right room round rug
 sad safe said same say sea see shh shiny sits sleeping sleeps smaller smells so something squeeze
 squiggle squiggles stands star stays step still story sun sunny
-table tail take tall tastes teeth that the them then there thin thing things this three time tiny to
-too took top toy tree trees tummy two
+table tail take tall tastes teeth that the them then there thin thing things think this three time
+tiny to toast too took top toy tree trees tummy two
 under up upside
 very
 wakes walks wall warm was what when where which will window with word would
