@@ -120,7 +120,7 @@ fn Game.footing_to_move(self, thing: Thing) -> Cm {
   if thing == :stool { 0 } else { @footing() }
 }
 
-fn Game.cannot_lift(self, thing: Thing) -> Refusal? {
+pub fn Game.cannot_lift(self, thing: Thing) -> Refusal? {
   claim (result == :too_heavy(thing)) == (thing.weight > @body().strength)
 
   if not @body().can_lift(thing.weight) { return :too_heavy(thing) }

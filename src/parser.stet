@@ -20,6 +20,7 @@ pub type Command =
   | inventory
   | visit(Age)
   | think
+  | hint
   | help
   | quit
 
@@ -84,6 +85,7 @@ fn simple_command(words: [Str], age: Age) -> Command? {
       :visit(age.younger() else fail Puzzlement.no_such_age)
     }
     ["think" | "remember", ..] => :think
+    ["hint" | "stuck"] => :hint
     ["help"] => :help
     ["quit" | "exit" | "bye"] => :quit
     else => none

@@ -1,6 +1,7 @@
-// What's said when a command can't be understood or can't be done. These are used at every age, so
+// What's said to a player who is refused, misunderstood or stuck. These are used at every age, so
 // they keep to a toddler's words.
-import ./game { Refusal }
+import ./game { Game, Refusal }
+import ./hints { next_step }
 import ./mind { Mind }
 import ./names { Target, at_spot, spot_name, thing_name }
 import ./narrator { capitalized, explain, listed }
@@ -38,6 +39,33 @@ pub fn to_puzzlement(mind: Mind, puzzlement: Puzzlement) -> Text {
     :not_a_place(thing) => "{capitalized(thing_name(mind, thing))} is not a good place for things."
     :nothing_there => "There is nothing there, and no room to hide things."
     :no_such_age => "The room does not know you that big, or that little."
+  }
+}
+
+pub fn hint(game: Game) -> Text {
+  step = next_step(game) else return "There is nothing more to find."
+  mind = game.mind
+  if step.age != game.age() {
+    if not mind.knows(:school) { return "That is all for now. Say \"bigger\"." }
+    return "There is something to do when you are {step.age.years}. Say \"be {step.age.years}\"."
+  }
+
+  match step.task {
+    :study(thing) => {
+      place = if game.place(thing) is :at(spot) { ", {at_spot(mind, spot)}" } else { "" }
+      "Have a good look at {thing_name(mind, thing)}{place}."
+    }
+    :put(thing, spot) => {
+      from = if game.place(thing) is :at(now) {
+        " is {at_spot(mind, now)}"
+      } else {
+        " is in your hands"
+      }
+
+      "{capitalized(thing_name(mind, thing))}{from}. You could put it {at_spot(mind, spot)}."
+    }
+    :climb => "You could reach more if you climb on {thing_name(mind, :stool)}."
+    :think => "You have a lot to think about. Say \"think\"."
   }
 }
 

@@ -62,6 +62,7 @@ fn Session.play(edit self, command: Command) -> Text {
     :inventory => describe_hands(@game)
     :visit(age) => @visit(age)
     :think => @think()
+    :hint => replies.hint(@game)
     :help => @say(:help)
     :quit => {
       @has_quit = true

@@ -53,8 +53,8 @@ test "a visit's opening is told once" {
 const verbs = ["look at", "take", "drop", "open", "climb", "go in", "move", "look under", "hide"]
 
 const bare_commands = [
-  "look", "hands", "help", "think", "climb", "down", "take", "be 9", "xyzzy", "look at place",
-  "bye",
+  "look", "hands", "help", "think", "hint", "climb", "down", "take", "be 9", "xyzzy",
+  "look at place", "bye",
 ]
 
 const setups = [
@@ -64,10 +64,13 @@ const setups = [
   "be 8; put stool on bed",
 ]
 
-// Lines that try each verb on each thing and spot, and each thing in each spot. They use the
-// plainest names, which work at every age.
+// These work at every age.
+fn plainest_name(target: Target) -> Text { target.names()[target.names().size - 1].1 }
+fn plainest_names() -> List<Text> { Target.every().map(target => plainest_name(target)) }
+
+// Lines that try each verb on each thing and spot, and each thing in each spot.
 fn every_line() -> List<Text> {
-  nouns = Target.every().map(target => copy target.names()[target.names().size - 1].1)
+  nouns = plainest_names()
   single = nouns.flat_map(noun => verbs[..].map(verb => "{verb} {noun}"))
   double = nouns[..Thing.all.size].flat_map(thing => nouns.map(place => "put {thing} in {place}"))
   single + double + bare_commands[..].map(line => "{line}")
@@ -129,4 +132,51 @@ test "knowing the truth at forty-four tells me nothing at fifteen" {
 test "the last page isn't the end until I understand it" {
   shortcut = "read book; hide fish in cave; be 8; open box; be 44; read postcard; {finale}"
   expect after(shortcut).contains("You can't yet see all that he meant by it.")
+}
+
+test "a hint is worded for the age that asks" {
+  expect after("stuck") == "Have a good look at the Fox book, on the big bed."
+  expect after("read book; hint") == "The Fox book is on the big bed. You could put it in the cave."
+  expect after("be 44; climb; read book; hint")
+    == "There is something to do when you are 3. Say \"be 3\"."
+}
+
+test "at every point in the story, each age is told things in its own words" {
+  set_time_limit(120s)
+  looks =
+    plainest_names().map(name => "look at {name}") + ["look", "hint", "think", "think", "look"]
+  var story = Session.new(), unknown = Set<Text>()
+  for move in "{three}; {eight}; {fifteen}; {forty_four}; {finale}".split(';') {
+    answer = story.answer(move)
+    unknown.extend(unknown_words(story.game.age(), answer))
+    for age in Age.all {
+      var session = copy story
+      for line in ["be {age.years}", "hint"][..].map(line => "{line}") + looks {
+        unknown.extend(unknown_words(age, session.answer(line)))
+      }
+    }
+  }
+
+  expect unknown.keys() == []
+}
+
+type Typed = be(Age) | verb(u8, Target) | put(Thing, Spot) | bare(u8) | noise(Text)
+
+fn Typed.line(self) -> Text {
+  match self {
+    :be(age) => "be {age.years}"
+    :verb(pick, target) => "{verbs[Int(pick) % verbs.size]} {plainest_name(target)}"
+    :put(thing, spot) => "put {plainest_name(:thing(thing))} in {plainest_name(:spot(spot))}"
+    :bare(pick) => bare_commands[Int(pick) % bare_commands.size]
+    :noise(text) => text
+  }
+}
+
+test "any lines at all are answered in known words" (progress: u8, lines: List<Typed>) {
+  moves = "{three}; {eight}; {fifteen}; {forty_four}; {finale}".split(';').map(move => "{move}")
+  var session = Session.new()
+  for line in moves.first_items(Int(progress) % moves.size) + lines.map(typed => typed.line()) {
+    answer = session.answer(line)
+    expect not answer.is_empty() and unknown_words(session.game.age(), answer) == []
+  }
 }

@@ -8,6 +8,7 @@ school: You can type things like these:
   | open the post box
   | hands - what you are holding
   | think - put together what you have found
+  | hint - if you are stuck
   | older, younger, be 3, be 8, be 15, be 44
   | quit
 
@@ -18,6 +19,7 @@ play: You can say:
   | climb on the step, get down
   | hands - what you have
   | think
+  | stuck - if you do not know what to do
   | bigger, smaller - to be big, and to come back
   | bye
 

@@ -7,7 +7,7 @@ dad dads date day days dear den desk did didn't doesn't dog don't dot dots draw 
 edge eight either else even every everything explain
 family filled finger fit fits fixed flat floorboard folded follow forgive found frame full
 gap gets gold gone grand
-had happens hard hasn't hear height hidden hiding higher holding huge
+had happens hard hasn't hear height hidden hiding higher hint holding huge
 instead into isn't
 job joined
 keeps kept key keyhole kind knows

@@ -3,20 +3,20 @@ back be bear bed behind big bigger bit blue boat book bounce box brown but by by
 came can candles cave chin climb climbing coat cold come comes corner could crack crawl
 daddy dark dip do does door down draws
 ear eats empty end ever
-feel feet fell first fish floor for four fox from
+feel feet fell find first fish floor for four fox from
 get giant go goes good got green
 hands has have he head heavy help here hid hide high him his home how
 if in inside is it its
 just
 knees know
-legs lift like line little lives long look looked looking looks
+legs lift like line little lives long look looked looking looks lot
 made makes moon more morning mouth move mummy
 nearly never nice night no not nothing now
 of on one only open opens or out
 paper people place put
 reach red right room round rug
 sad safe said same say sea see shh shiny sits sleeping sleeps smaller smells so something squeeze
-squiggle squiggles stands star stays step still story sun sunny
+squiggle squiggles stands star stays step still story stuck sun sunny
 table tail take tall tastes teeth that the them then there thin thing things think this three time
 tiny to toast too took top toy tree trees tummy two
 under up upside
