@@ -20,6 +20,7 @@ pub type Command =
   | inventory
   | visit(Age)
   | think
+  | ask
   | hint
   | help
   | quit
@@ -86,6 +87,7 @@ fn simple_command(words: [Str], age: Age) -> Command? {
     }
     ["think" | "remember", ..] => :think
     ["hint" | "stuck"] => :hint
+    ["ask" | "call" | "talk" | "shout", ..] => :ask
     ["help"] => :help
     ["quit" | "exit" | "bye"] => :quit
     else => none

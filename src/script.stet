@@ -20,6 +20,7 @@ pub type Remark =
   | unlocked
   | tidied
   | too_hard
+  | ask
   | question
   | something_fits
   | keepsake

@@ -63,6 +63,7 @@ fn Session.play(edit self, command: Command) -> Text {
     :visit(age) => @visit(age)
     :think => @think()
     :hint => replies.hint(@game)
+    :ask => @say(:ask)
     :help => @say(:help)
     :quit => {
       @has_quit = true

@@ -53,7 +53,7 @@ test "a visit's opening is told once" {
 const verbs = ["look at", "take", "drop", "open", "climb", "go in", "move", "look under", "hide"]
 
 const bare_commands = [
-  "look", "hands", "help", "think", "hint", "climb", "down", "take", "be 9", "xyzzy",
+  "look", "hands", "help", "think", "hint", "ask", "climb", "down", "take", "be 9", "xyzzy",
   "look at place", "bye",
 ]
 
@@ -179,4 +179,9 @@ test "any lines at all are answered in known words" (progress: u8, lines: List<T
     answer = session.answer(line)
     expect not answer.is_empty() and unknown_words(session.game.age(), answer) == []
   }
+}
+
+test "the family never explains, but what I ask depends on what I know" {
+  expect after("be 8; ask Dad about Fox").contains("Can we have Fox tonight?")
+  expect after("{three}; {eight}; think; ask").contains("who wrote Fox?")
 }

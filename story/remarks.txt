@@ -8,6 +8,7 @@ school: You can type things like these:
   | open the post box
   | hands - what you are holding
   | think - put together what you have found
+  | ask - call down the stairs
   | hint - if you are stuck
   | older, younger, be 3, be 8, be 15, be 44
   | quit
@@ -18,7 +19,7 @@ play: You can say:
   | take the book, put it in the cave
   | climb on the step, get down
   | hands - what you have
-  | think
+  | think, ask Daddy
   | stuck - if you do not know what to do
   | bigger, smaller - to be big, and to come back
   | bye
@@ -47,3 +48,14 @@ school: Left lying about, and tidied away since then:
 doubt: Some of that might as well be in Latin. One day it may mean something, if it is still here.
 school: You can't read all of that yet. If you hid it, you could try again when you are older.
 play: When you are big, you will know what squiggles say. You could hide it for then.
+
+[ask]
+truth: "You could have told me," you say. But you can see that, in his way, he kept trying to.
+hindsight: "Dad?" you say, to hear how it sounds. The house ticks.
+suspicion: You get as far as the top of the stairs. Mum is singing along with the radio. You can't
+  do it to her.
+doubt: "Where does he actually go?" you shout. "That's for your father to say," Mum shouts back.
+made_up: "Dad, who wrote Fox?" There is a long quiet in the kitchen. "Oh, nobody much," he says.
+school: "Can we have Fox tonight?" you call down the stairs. "You're a big reader now, Pip," Dad
+  calls back. "You don't need me for that."
+play: "Daddy! More Fox!" "At night, Pip," he says, from a long way down.

@@ -1,9 +1,10 @@
+actually
 brass
 certificate charge
 declined dented direction driven dusts
 exercise
-fifteen foreman form
-handwriting heron hollow humped
+far father fifteen foreman form
+handwriting her heron hollow humped
 jargon
 kid
 latin
@@ -11,7 +12,7 @@ mallet manual
 outgrown
 paperwork position press pressed prints
 rag reconsider regret revising rows
-screwed seams slight sloping stapled supposed suspect
+screwed seams shout shouts singing slight sloping stapled supposed suspect
 trained
 ugly unfolded usual
 wonderful

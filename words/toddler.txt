@@ -13,13 +13,13 @@ legs lift like line little lives long look looked looking looks lot
 made makes moon more morning mouth move mummy
 nearly never nice night no not nothing now
 of on one only open opens or out
-paper people place put
+paper people pip place put
 reach red right room round rug
-sad safe said same say sea see shh shiny sits sleeping sleeps smaller smells so something squeeze
-squiggle squiggles stands star stays step still story stuck sun sunny
+sad safe said same say says sea see shh shiny sits sleeping sleeps smaller smells so something
+squeeze squiggle squiggles stands star stays step still story stuck sun sunny
 table tail take tall tastes teeth that the them then there thin thing things think this three time
 tiny to toast too took top toy tree trees tummy two
 under up upside
 very
-wakes walks wall warm was what when where which will window with word would
+wakes walks wall warm was way what when where which will window with word would
 yet you your yours
