@@ -54,11 +54,14 @@ pub fn parse(line: Str, context: Context) -> Command {
   rest = words[1..]
   match verb {
     "look" | "l" | "examine" | "x" | "read" | "search" => :examine(context.target(rest))
+    "touch" | "feel" | "play" => :examine(context.target(rest))
     "open" | "unlock" => :open(context.target(before(rest, ["with"])))
     "climb" | "stand" => :climb(context.target(rest))
     "go" | "enter" | "crawl" | "squeeze" => :enter(context.target(rest))
     "get" if rest is ["on" | "onto", ..] => :climb(context.target(rest))
     "get" if rest is ["in" | "into" | "under" | "behind", ..] => :enter(context.target(rest))
+    "take" | "lift" | "move" | "pull" if context.is_loose_board(rest) =>
+      :examine(:spot(:under_board))
     "take" | "get" | "pick" | "grab" | "lift" => {
       :pick_up(context.thing(before(rest, ["from", "off", "out"])))
     }
@@ -67,7 +70,7 @@ pub fn parse(line: Str, context: Context) -> Command {
     "drop" | "leave" => context.placing(rest) else :drop(context.thing(rest))
     "move" | "push" | "pull" => context.placing(rest) else :shift(context.thing(rest))
     "post" => :put(context.thing(before(rest, prepositions)), :post_box)
-    "use" => context.using(before(rest, prepositions))
+    "use" | "turn" => context.using(before(rest, prepositions))
     "be" | "age" | "visit" => fail Puzzlement.no_such_age
     else => fail Puzzlement.unknown_verb
   }
@@ -88,6 +91,7 @@ fn simple_command(words: [Str], age: Age) -> Command? {
     ["think" | "remember", ..] => :think
     ["hint" | "stuck"] => :hint
     ["ask" | "call" | "talk" | "shout", ..] => :ask
+    ["measure", ..] | ["look" | "examine" | "x", "me" | "myself"] => :examine(:spot(:door_frame))
     ["help"] => :help
     ["quit" | "exit" | "bye"] => :quit
     else => none
@@ -123,6 +127,11 @@ fn Context.placing(self, words: [Str]) -> Command? {
   }
 }
 
+// The board is part of a spot and not a thing, but people try to lift it.
+fn Context.is_loose_board(self, words: [Str]) -> Bool {
+  @answers_to(:spot(:under_board), words.filter(word => word != "up"))
+}
+
 fn Context.using(self, words: [Str]) -> Command {
   match @target(words) {
     :thing(:stool) => :climb(:thing(:stool))
@@ -140,7 +149,7 @@ fn Context.thing(self, words: [Str]) -> Thing {
 
 // These only say how the verb meets its object, as in "pick up" and "look inside".
 const particles = [
-  "in", "into", "inside", "on", "onto", "through", "up", "down", "top", "of", "back",
+  "in", "into", "inside", "on", "onto", "through", "up", "down", "top", "of", "back", "out", "with",
 ]
 
 fn Context.target(self, phrase: [Str]) -> Target {

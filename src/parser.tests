@@ -16,6 +16,9 @@ test "there are several ways to say most things" {
   expect parse_at(:child, "unlock box with key") == :open(:spot(:post_box))
   expect parse_at(:child, "put note on top of the wardrobe") == :put(:note, :wardrobe)
   expect parse_at(:child, "look behind wardrobe") == :examine(:spot(:behind_wardrobe))
+  expect parse_at(:child, "look out of the window") == :examine(:spot(:windowsill))
+  expect parse_at(:child, "look at me") == :examine(:spot(:door_frame))
+  expect parse_at(:toddler, "play with Little Fox") == :examine(:thing(:fox))
   expect parse_at(:adult, "move trunk") == :shift(:trunk)
   expect parse_at(:adult, "look under the trunk") == :examine(:spot(:corner))
 }

@@ -106,7 +106,7 @@ const three = "read book; hide it in cave; hide fish in cave; post paper"
 const eight = "be 8; read blue book; climb stool; read red book; open box; post note"
 const fifteen = "be 15; read letter; read note; climb stool; read green book"
 const forty_four = "be 44; climb stool; read green book; read postcard"
-const finale = "think; move trunk; look under board; read page; think"
+const finale = "think; move trunk; lift the loose board; read page; think"
 
 test "the whole story" {
   var session = Session.new()
