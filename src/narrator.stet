@@ -98,7 +98,7 @@ fn against_body(body: Body, footing: Cm, spot: Spot) -> Str? {
 pub fn explain(mind: Mind, spot: Spot, obstacle: Obstacle) -> Text {
   match obstacle {
     :unnoticed => "You do not know how."
-    :too_high => "You can not reach what is {at_spot(mind, spot)}. It is too high."
+    :too_high => "You can't reach what is {at_spot(mind, spot)}. It is too high."
     :too_narrow => "You are too big to get {at_spot(mind, spot)}."
     :covered => "{capitalized(thing_name(mind, :trunk))} is on top of it."
     :locked => remark(mind, :locked)

@@ -7,15 +7,14 @@ import ./names { Target, at_spot, spot_name, thing_name }
 import ./narrator { capitalized, explain, listed }
 import ./parser { Puzzlement }
 
-const not_seen = "You can not see that here."
+const not_seen = "You can't see that here."
 
 pub fn to_refusal(mind: Mind, refusal: Refusal) -> Text {
   match refusal {
     :not_here => not_seen
     :blocked(spot, obstacle) => explain(mind, spot, obstacle)
     :too_heavy(thing) => "{capitalized(thing_name(mind, thing))} is too heavy for you."
-    :hands_full(thing) =>
-      "You can not lift {thing_name(mind, thing)} too. Put something down first."
+    :hands_full(thing) => "You can't lift {thing_name(mind, thing)} too. Put something down first."
     :no_room(thing, spot) =>
       "{capitalized(thing_name(mind, thing))} will not go {at_spot(mind, spot)}."
     :already_there(thing, :at(spot)) => {
@@ -35,7 +34,7 @@ pub fn to_puzzlement(mind: Mind, puzzlement: Puzzlement) -> Text {
     :unlearned_word => "You do not know that word yet."
     :no_such_thing => not_seen
     :ambiguous(targets) => "Which one: {listed(targets.map(target => name(mind, target)), "or")}?"
-    :cannot_move(spot) => "You can not move {spot_name(mind, spot)}."
+    :cannot_move(spot) => "You can't move {spot_name(mind, spot)}."
     :not_a_place(thing) => "{capitalized(thing_name(mind, thing))} is not a good place for things."
     :nothing_there => "There is nothing there, and no room to hide things."
     :no_such_age => "The room does not know you that big, or that little."

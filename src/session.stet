@@ -126,14 +126,14 @@ fn Session.climb(edit self, target: Target) -> Text {
     }
     :spot(:bed) => @say(:bounce)
     :spot(spot) if spot.gap is not none => @examine(target)
-    else => "You can not climb on that. {capitalized(@name(:stool))} is good for climbing."
+    else => "You can't climb on that. {capitalized(@name(:stool))} is good for climbing."
   }
 }
 
 fn Session.think(edit self) -> Text {
   drawn = @game.think()
   if drawn.is_empty() {
-    recalled = loose_ends(@game.mind).map(idea => "\n- {recall(@game.mind, idea)}")
+    recalled = loose_ends(@game.mind).map(idea => "\n\n {recall(@game.mind, idea)}")
     return "{@say(:question)}{recalled.join("")}"
   }
 

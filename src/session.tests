@@ -3,7 +3,10 @@ import ./helpers { unknown_words }
 // Plays lines that are separated by semicolons, and returns the last answer on one line.
 fn Session.after(edit self, lines: Str) -> Text {
   var answer = ""
-  for line in lines.split(';') { answer = @respond(line).lines().join(" ") }
+  for line in lines.split(';') {
+    answer = @respond(line).lines().map(row => row.trim()).join(" ")
+  }
+
   answer
 }
 
@@ -40,7 +43,7 @@ test "the key opens the post box" {
 
 test "refusals give the measurement that's in the way" {
   expect after("take step") == "The step is too heavy for you."
-  expect after("take fox") == "You can not reach what is on the sunny place. It is too high."
+  expect after("take fox") == "You can't reach what is on the sunny place. It is too high."
   expect after("be 15; put stool under bed") == "You are too big to get in the space under the bed."
   expect after("put book in crack") == "The Fox book will not go in the crack."
 }

@@ -51,7 +51,7 @@ hindsight: A few inches of dust. It is hard to believe that you once had a whole
   there.
 doubt: It is just a space under a bed.
 school: Your den. Nobody who tidies up can get in, so whatever you leave here stays.
-play: It is dark and warm, and it goes back and back. Big people can not come in. Things are safe
+play: It is dark and warm, and it goes back and back. Big people can't come in. Things are safe
   here.
 
 [spot desk]
@@ -102,6 +102,8 @@ keys: It has a tiny fish painted over it. The post box opens while its key is in
 [spot door_frame]
 truth: Your height on every birthday. He drew candles because he could not write the dates. At
   eleven the candles stop, and there is a small, effortful word: PIP.
+hindsight: Your height on every birthday, in his pencil. The low marks have candles instead of
+  dates. The high ones have your name. You never thought to wonder why.
 doubt: Dad marks your height here every birthday. He used to draw candles instead of writing the
   date. These days he prints your name, very slowly, with his back to you.
 school: Dad marks how tall you are here, every birthday. Other dads write the date. Yours draws the
@@ -165,8 +167,7 @@ school: You got it last winter. You ran all the way home, and told Dad that now 
 
 [thing note]
 handwriting: A note in quick, sloping handwriting. It fell out of Dad's pocket when you were eight.
-school: It fell out of Dad's pocket. It is all joined up, and you can't do joined up yet. When you
-  are older you could, if it hasn't been tidied away.
+school: It fell out of Dad's pocket. It is all joined up, and you can't do joined up yet.
 
 [thing copybook]
 hindsight: A green exercise book, filled to the last line in pencil. There is a form stapled inside

@@ -19,7 +19,7 @@ print: To Pip Marsh, for reading a whole book with no help.
 
 [writing invitation]
 handwriting: Tom, Tuesday as usual, the back room. You were wonderful last week. No need to tell
-  them at home until you are ready. Margaret.
+  Pip until you are ready. Margaret.
 
 [writing exercises]
 print: HERE IS BEN. HERE IS THE DOG. HERE IS THE DOG. FOX. FOX. FOX. PIP. PIP. DEAR PIP. DEAR
@@ -63,13 +63,16 @@ boat_book: You turn every page. It is all like that. There isn't a fox in it any
 pencil_dots: It is a baby book. You could read it ages ago. Who would need to go over it so slowly?
 
 [idea refused_job]
+truth: The paperwork was really very slight. It might as well have been a cliff.
 refused_job: Again? They asked him more than once, and you never had any money. Who turns down a
   better job over a bit of paperwork?
 
 [idea tuesdays]
+lessons: It is a teacher's note. She wrote it joined up, to give him something to aim at.
 tuesdays: You read it twice. You don't know anyone called Margaret.
 
 [idea practice]
+lessons: It goes on for pages. He starts the letter to you eleven times.
 practice: It goes on for pages. Whoever it is knows your name, and keeps starting a letter to you.
 
 [idea assessment]

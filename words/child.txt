@@ -1,8 +1,8 @@
 again ages ago along an another any anyone anywhere as asked asking
 baby bag bare because bedtime been ben better birthday blankets board boards boats boatyard books
 borrow borrowed build built bunk
-call called calls can't card carved ceiling centimetres chair chapter checked chest clank clean
-clothes copying cover
+call called calls card carved ceiling centimetres chair chapter checked chest clank clean clothes
+copying cover
 dad dads date day days dear den desk did didn't doesn't dog don't dot dots draw drop dusty
 edge eight either else even every everything explain
 family filled finger fit fits fixed flat floorboard folded follow forgive found frame full
