@@ -25,11 +25,14 @@ pub type Game {
   pub readonly timeline: Timeline,
   pub readonly stance: Stance,
 }
+  // Nobody stands on a stool that isn't there, or stays in a gap that they've outgrown.
+  claim if @stance == :on_stool { @timeline.place(@mind.age, :stool) == :at(:rug) }
+  claim if @stance is :inside(nook) { nook.gap is some(gap) and @mind.age.body.depth <= gap }
   claim every method { keeps_the_past(old self, self) }
   claim every method { obeys_the_measurements(old self, self) }
 
 // Nothing that's moved or learned changes an earlier visit.
-spec fn keeps_the_past(before: Game, after: Game) -> Bool {
+pub spec fn keeps_the_past(before: Game, after: Game) -> Bool {
   every age: Age {
     if age.years < before.mind.age.years {
       (every thing: Thing {

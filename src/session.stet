@@ -1,6 +1,6 @@
 // One sitting: takes each typed line, plays it, and answers.
 import ./body { Age }
-import ./game { Game, Refusal }
+import ./game { Game, Refusal, keeps_the_past }
 import ./mystery { can_deduce, loose_ends }
 import ./names { Target, at_spot, thing_name }
 import ./narrator {
@@ -30,6 +30,7 @@ pub fn Session.greeting(self) -> Speech {
 
 pub fn Session.respond(edit self, line: Str) -> Speech {
   claim result.listener == @game.age()
+  claim keeps_the_past(old @game, @game)
 
   text = @answer(line)
   Speech(@game.age(), text)
