@@ -14,3 +14,22 @@
 4. Every thing is always in exactly one place.
 5. What I hide is still there when I'm older.
 6. Whatever I've done, I can still get to the end of the story.
+
+## Other rules
+- Any age can be visited at any time. It's as I left it, unless the past has changed, but I arrive
+  standing on the floor.
+- The hiding places are under the bed, behind and on top of the wardrobe, the post box, its keyhole
+  and the hollow under the floor. What I'm holding isn't hidden. Held furniture ends up on the rug.
+- What I've learned stays learned at that age and later ones, even if I then change the past so that
+  I couldn't have found it.
+- A glance shows only what's below my eyes, and not what's in a hiding place, apart from the keyhole
+  and a gap that I'm in. I can still feel for whatever I can reach.
+- A thing answers to its earlier names, but not to a word that I haven't learned. Verbs work at every
+  age. An adult knows every word, and figures are learned by eight.
+- Handling a thing doesn't need me to have seen it first, as long as I can get to it.
+- Only the stool makes me taller, and only while it's on the rug.
+- The post box is open while its key is in the keyhole. While it's locked, flat things can go in and
+  nothing can come out. A toddler can't use a key.
+- A written clue counts only once I can read all of it. The Fox story can only be had at three.
+- Conclusions are drawn only when I `think`. After the ending, I can go on playing.
+- An empty line means `look`, and the end of the input ends the game.
