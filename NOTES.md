@@ -24,8 +24,10 @@
   I couldn't have found it.
 - A glance shows only what's below my eyes, and not what's in a hiding place, apart from the keyhole
   and a gap that I'm in. I can still feel for whatever I can reach.
-- A thing answers to its earlier names, but not to a word that I haven't learned. Verbs work at every
-  age. An adult knows every word, and figures are learned by eight.
+- A thing answers to its earlier names, but not to a word that I haven't learned, nor to a name that
+  tells of a clue or a conclusion that I don't have yet. Any other name works once I know its words,
+  as "the blue book" does at three. Verbs work at every age. An adult knows every word, and figures
+  are learned by eight.
 - Handling a thing doesn't need me to have seen it first, as long as I can get to it.
 - Only the stool makes me taller, and only while it's on the rug.
 - The post box is open while its key is in the keyhole. While it's locked, flat things can go in and

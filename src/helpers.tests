@@ -1,4 +1,6 @@
 import ./body { Age }
+import ./game { Game }
+import ./hints { next_step }
 import ./mind { Phrase }
 import ./vocabulary { knows_word, plain_form }
 
@@ -23,4 +25,22 @@ pub fn unknown_words(age: Age, text: Str) -> List<Text> {
   narration.words()
     .filter(word => not knows_word(age, word))
     .map(word => "{age}:{plain_form(word)}")
+}
+
+// Takes the hint, and fails if the game refuses it. Returns false if there's no hint left.
+pub fn follow_hint(edit game: Game) -> Bool {
+  step = next_step(game) else return false
+  if step.age != game.age() {
+    game.visit(step.age)
+    return true
+  }
+
+  match step.task {
+    :study(thing) => game.study(thing)
+    :put(thing, spot) => game.put(thing, spot)
+    :climb => game.climb_stool()
+    :think => _ = game.think()
+  }
+
+  true
 }

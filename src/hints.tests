@@ -1,3 +1,5 @@
+import ./helpers { follow_hint }
+
 // Anything that a player can do to a game.
 type Deed = visit(Age) | pick_up(Thing) | put(Thing, Spot) | study(Thing) | climb | get_down | think
 
@@ -13,27 +15,9 @@ fn Game.attempt(edit self, deed: Deed) {
   }
 }
 
-// Takes the hint, and fails if the game refuses it. Returns false if there's no hint left.
-fn Game.follow_hint(edit self) -> Bool {
-  step = next_step(self) else return false
-  if step.age != @age() {
-    @visit(step.age)
-    return true
-  }
-
-  match step.task {
-    :study(thing) => @study(thing)
-    :put(thing, spot) => @put(thing, spot)
-    :climb => @climb_stool()
-    :think => _ = @think()
-  }
-
-  true
-}
-
 fn Game.finish(edit self) {
   for _ in 0..100 {
-    if not @follow_hint() { break }
+    if not follow_hint(edit self) { break }
   }
 
   expect @mind.knows_at(:adult, :farewell)
@@ -48,7 +32,7 @@ test "the hints lead from the start to the end" {
 test "whatever I've done, the hints lead to the end" (rounds: List<(u8, List<Deed>)>) {
   var game = Game.new()
   for (hints, deeds) in rounds {
-    for _ in 0..Int(hints) % 12 { _ = game.follow_hint() }
+    for _ in 0..Int(hints) % 12 { _ = follow_hint(edit game) }
     for deed in deeds {
       game.attempt(deed) catch _ {}
     }
@@ -59,7 +43,7 @@ test "whatever I've done, the hints lead to the end" (rounds: List<(u8, List<Dee
 
 test "no one move spoils the game, at any point in the story" {
   var game = Game.new()
-  while game.follow_hint() {
+  while follow_hint(edit game) {
     for age in Age.all {
       for thing in Thing.all {
         for deed in Spot.all.map(spot => Deed.put(thing, spot)) + [Deed.pick_up(thing)] {

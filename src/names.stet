@@ -1,6 +1,7 @@
 // What the character calls things. A name changes as they grow, and as they find things out.
-import ./mind { Mind, Phrase }
+import ./mind { Idea, Mind, Phrase }
 import ./room { Spot, Thing }
+import ./vocabulary { plain_words }
 
 pub type Target = thing(Thing) | spot(Spot)
 
@@ -16,12 +17,32 @@ pub fn Target.names(self) -> [Phrase] {
 }
 
 // The words that can stand for the target by themselves, when the player types them.
-pub fn Target.nouns(self) -> Str {
-  match self {
+pub fn Target.nouns(self, mind: Mind) -> List<Str> {
+  claim every noun in result { is_earned(mind, noun_needs(noun)) }
+
+  nouns = match self {
     :thing(thing) => thing_nouns(thing)
     :spot(spot) => spot_nouns(spot)
   }
+
+  nouns.words().list().filter(noun => is_earned(mind, noun_needs(noun)))
 }
+
+// The words of the target's names, which the player can put with a noun.
+pub fn Target.describing_words(self, mind: Mind) -> List<Text> {
+  claim every word in result {
+    any phrase in @names() {
+      is_earned(mind, phrase.0) and plain_words(phrase.1).has(word)
+    }
+  }
+
+  @names().filter(phrase => is_earned(mind, phrase.0)).flat_map(phrase => plain_words(phrase.1))
+}
+
+// A name that tells of a clue or a conclusion has to be earned. One that only comes with age gives
+// nothing away, and can be typed as soon as its words are known: a toddler can see that the book is
+// blue.
+pub fn is_earned(mind: Mind, idea: Idea) -> Bool { idea.comes_with_age or mind.knows(idea) }
 
 pub fn thing_name(mind: Mind, thing: Thing) -> Str { mind.choose(thing_names(thing)) }
 pub fn spot_name(mind: Mind, spot: Spot) -> Str { mind.choose(spot_names(spot)) }
@@ -97,6 +118,11 @@ table spot_nouns(spot: Spot) -> Str {
   :door_frame      => "door frame marks"
   :corner          => "corner"
   :under_board     => "hollow board floorboard"
+}
+
+table noun_needs(noun: Str) -> Idea {
+  "manual" => :boat_book
+  else     => :play
 }
 
 table preposition(spot: Spot) -> Str {

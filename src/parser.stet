@@ -1,10 +1,10 @@
 // Turns a typed line into a command. Any verb is accepted at any age, but a thing only answers to
-// words that the character knows.
+// words that the character knows, and names that they've earned.
 import ./body { Age }
 import ./game { Game }
 import ./names { Target }
 import ./room { Spot, Thing }
-import ./vocabulary { knows_word, plain_form }
+import ./vocabulary { knows_word, plain_words }
 
 pub type Command =
   | look
@@ -44,8 +44,7 @@ const fillers = ["a", "an", "the", "my", "your", "at", "to", "please"]
 const prepositions = ["in", "into", "inside", "on", "onto", "through", "under", "behind"]
 
 pub fn parse(line: Str, context: Context) -> Command {
-  typed = line.words().map(word => plain_form(word))
-  kept = typed.filter(word => not word.is_empty() and not fillers.has(word))
+  kept = plain_words(line).filter(word => not word.is_empty() and not fillers.has(word))
   words = kept.map(word => word[..])
   if age_named(words) is some(age) { return :visit(age) }
   if simple_command(words, context.game.age()) is some(command) { return command }
@@ -172,6 +171,15 @@ fn Context.hidden_by(self, side: Str, cover: Target) -> Spot {
 }
 
 fn Context.named(self, words: [Str]) -> Target {
+  // Whatever is named has been noticed, and each word for it is both known and earned.
+  claim if succeeds and result is :spot(spot) { @game.notices(spot) }
+  claim if succeeds {
+    every word in words {
+      knows_word(@game.age(), word)
+        and (result.nouns(@game.mind).has(word) or result.describing_words(@game.mind).has(word))
+    }
+  }
+
   if words.is_empty() { fail Puzzlement.missing_thing }
   matches = Target.every().filter(target => @answers_to(target, words))
   if matches.is_empty() { fail Puzzlement.no_such_thing }
@@ -188,8 +196,8 @@ fn Context.named(self, words: [Str]) -> Target {
 
 fn Context.answers_to(self, target: Target, words: [Str]) -> Bool {
   if target is :spot(spot) and not @game.notices(spot) { return false }
-  nouns = target.nouns().words().list()
-  describing = target.names().flat_map(phrase => phrase.1.words().map(word => plain_form(word)))
+  nouns = target.nouns(@game.mind)
+  describing = target.describing_words(@game.mind)
   words.any(word => nouns.has(word)) and words.all(word => nouns.has(word) or describing.has(word))
 }
 

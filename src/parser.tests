@@ -1,3 +1,6 @@
+import ./helpers { follow_hint }
+import ./mind { Idea }
+
 fn parse_at(age: Age, line: Str) -> Command {
   var game = Game.new()
   game.visit(age)
@@ -57,10 +60,81 @@ test "half a command is asked about" {
   expect parse_at(:toddler, "xyzzy") fails :unknown_verb
 }
 
+// A game at some age, in which an idea has been found, along with all that it takes to find it.
+fn game_knowing(age: Age, idea: Idea) -> Game {
+  var game = Game.new()
+  while not game.mind.knows_at(age, idea) and follow_hint(edit game) {}
+  game.visit(age)
+  game
+}
+
 test "every name that the narrator uses can be typed back" {
-  for target in Target.every().filter(target => target != :spot(:under_board)) {
+  for target in Target.every() {
     for (idea, name) in target.names() {
-      expect parse_at(idea.earliest, "look at {name}") == :examine(target)
+      game = game_knowing(idea.earliest, idea)
+      expect parse("look at {name}", Context { game, last: none }) == :examine(target)
     }
   }
+}
+
+// The names that give a clue away, each at an age when the thing itself can be found.
+const telling_names: List<(Text, Age, Idea, Thing)> = [
+  ("boat book", :toddler, :boat_book, :blue_book),
+  ("boat book", :child, :boat_book, :blue_book),
+  ("manual", :teenager, :boat_book, :blue_book),
+  ("boatyard letter", :child, :refused_job, :letter),
+  ("boatyard letter", :teenager, :refused_job, :letter),
+  ("Margaret's note", :child, :tuesdays, :note),
+  ("Margaret's note", :teenager, :tuesdays, :note),
+  ("dad's book", :teenager, :truth, :copybook),
+  ("Dad's exercise book", :adult, :truth, :copybook),
+  ("last page", :adult, :story_ending, :last_page),
+]
+
+test "a name that gives a clue away means nothing until it's earned" {
+  for (name, age, _, _) in telling_names {
+    for line in ["look at {name}", "take {name}", "put {name} on rug", "put it in {name}"] {
+      expect parse_at(age, line) fails :no_such_thing
+    }
+  }
+}
+
+test "such a name works once it's earned, and still not for a younger self" {
+  for (name, age, idea, thing) in telling_names {
+    var game = game_knowing(:adult, idea)
+    expect parse("take {name}", Context { game, last: none }) == :pick_up(thing)
+    game.visit(age)
+    if age.is_before(idea.earliest) {
+      expect parse("take {name}", Context { game, last: none }) fails :no_such_thing
+    }
+  }
+}
+
+// If a name is added to this list, make sure that it gives nothing away.
+test "only plain descriptions can be typed before the narrator uses them" {
+  var early = List<Text>()
+  for target in Target.every() {
+    for (idea, name) in target.names() {
+      for age in Age.all {
+        var game = Game.new()
+        game.visit(age)
+        if game.mind.knows(idea) or (target is :thing(thing) and age.is_before(thing.arrives)) {
+          continue
+        }
+
+        command = parse("look at {name}", Context { game, last: none }) catch _ { continue }
+        if command == :examine(target) { early.push("{age.years}: {name}") }
+      }
+    }
+  }
+
+  expect early == [
+    "8: the trunk",
+    "3: the blue book",
+    "8: the school reader",
+    "8: the note",
+    "3: the bed",
+    "8: the space under the bed",
+    "8: the toy post box",
+  ]
 }

@@ -32,6 +32,8 @@ pub fn plain_form(word: Str) -> Text {
   copy lower.trim_suffix("'s")
 }
 
+pub fn plain_words(text: Str) -> List<Text> { text.words().map(word => plain_form(word)) }
+
 pub fn age_of(word: Str) -> Age {
   plain = plain_form(word)
   if plain.is_empty() { return :toddler }
