@@ -13,7 +13,7 @@
 3. Nothing that I move or learn changes an earlier visit.
 4. Every thing is always in exactly one place.
 5. What I hide is still there when I'm older.
-6. Whatever I've done, I can still get to the end of the story.
+6. Whatever I've done, I can still get to the end of the story, by typing what the hints say.
 
 ## Other rules
 - Any age can be visited at any time. It's as I left it, unless the past has changed, but I arrive
@@ -34,4 +34,5 @@
   nothing can come out. A toddler can't use a key.
 - A written clue counts only once I can read all of it. The Fox story can only be had at three.
 - Conclusions are drawn only when I `think`. After the ending, I can go on playing.
+- "It" is the thing that I last moved or looked at in this visit, or that a hint told me to.
 - An empty line means `look`, and the end of the input ends the game.

@@ -52,7 +52,7 @@ pub fn parse(line: Str, context: Context) -> Command {
   [verb, ..] = words else fail Puzzlement.unknown_verb
   rest = words[1..]
   match verb {
-    "look" | "l" | "examine" | "x" | "read" | "search" => :examine(context.target(rest))
+    "look" | "l" | "examine" | "x" | "read" | "search" => :examine(context.examined(rest))
     "touch" | "feel" | "play" => :examine(context.target(rest))
     "open" | "unlock" => :open(context.target(before(rest, ["with"])))
     "climb" | "stand" => :climb(context.target(rest))
@@ -123,6 +123,21 @@ fn Context.placing(self, words: [Str]) -> Command? {
     :spot(spot) => :put(thing, spot)
     :thing(other) if @is_at_hand(:thing(other)) => fail Puzzlement.not_a_place(other)
     :thing(_) => fail Puzzlement.no_such_thing
+  }
+}
+
+// Also reads "THING in PLACE", as a hint words it, provided that the thing is there.
+fn Context.examined(self, words: [Str]) -> Target {
+  @target(words) catch :no_such_thing {
+    what = before(words, prepositions)
+    if 0 < what.size < words.size
+        and @target(what) is :thing(thing)
+        and @target(words[what.size..]) is :spot(spot)
+        and @game.place(thing) == :at(spot) {
+      return :thing(thing)
+    }
+
+    fail Puzzlement.no_such_thing
   }
 }
 

@@ -51,6 +51,14 @@ test "a shared noun means the one at hand" {
   expect parse_at(:toddler, "look at place") fails :ambiguous([:spot(:windowsill), :spot(:shelf)])
 }
 
+test "I can say where the thing is that I'm looking at, if it's there" {
+  expect parse_at(:toddler, "look at the Fox book, on the big bed.") == :examine(:thing(:blue_book))
+  expect parse_at(:toddler, "look at fish behind giant") == :examine(:thing(:key))
+  expect parse_at(:toddler, "look at the Fox book on the rug") fails :no_such_thing
+  expect parse_at(:toddler, "look at the bed in the corner") fails :no_such_thing
+  expect parse_at(:toddler, "look in the xyzzy") fails :no_such_thing
+}
+
 test "half a command is asked about" {
   expect parse_at(:toddler, "take") fails :missing_thing
   expect parse_at(:toddler, "hide book") fails :missing_place

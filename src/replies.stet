@@ -1,7 +1,7 @@
 // What's said to a player who is refused, misunderstood or stuck. These are used at every age, so
 // they keep to a toddler's words.
 import ./game { Game, Refusal }
-import ./hints { next_step }
+import ./hints { Step }
 import ./mind { Mind }
 import ./names { Target, at_spot, spot_name, thing_name }
 import ./narrator { capitalized, explain, listed }
@@ -41,8 +41,8 @@ pub fn to_puzzlement(mind: Mind, puzzlement: Puzzlement) -> Text {
   }
 }
 
-pub fn hint(game: Game) -> Text {
-  step = next_step(game) else return "There is nothing more to find."
+// A player has to be able to type back what a hint suggests, with "it" for the step's thing.
+pub fn hint(game: Game, step: Step) -> Text {
   mind = game.mind
   if step.age != game.age() {
     if not mind.knows(:school) { return "That is all for now. Say \"bigger\"." }

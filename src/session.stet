@@ -1,6 +1,7 @@
 // One sitting: takes each typed line, plays it, and answers.
 import ./body { Age }
 import ./game { Game, Refusal, keeps_the_past }
+import ./hints { next_step }
 import ./mystery { can_deduce, loose_ends }
 import ./names { Target, at_spot, thing_name }
 import ./narrator {
@@ -63,7 +64,7 @@ fn Session.play(edit self, command: Command) -> Text {
     :inventory => describe_hands(@game)
     :visit(age) => @visit(age)
     :think => @think()
-    :hint => replies.hint(@game)
+    :hint => @hint()
     :ask => @say(:ask)
     :help => @say(:help)
     :quit => {
@@ -145,6 +146,12 @@ fn Session.think(edit self) -> Text {
   }
 
   paragraphs.join("\n\n")
+}
+
+fn Session.hint(edit self) -> Text {
+  step = next_step(@game) else return "There is nothing more to find."
+  if step.age == @game.age() and step.task is :study(thing) | :put(thing, _) { @last_thing = thing }
+  replies.hint(@game, step)
 }
 
 fn Session.visit(edit self, age: Age) -> Text {

@@ -144,6 +144,73 @@ test "a hint is worded for the age that asks" {
     == "There is something to do when you are 3. Say \"be 3\"."
 }
 
+// How much of a hint's sentence a player types back.
+type Manner = whole | brief
+
+// What a hint says to type, going only by its printed words. It's none once there's nothing to do.
+fn suggestion(hint: Str, manner: Manner) -> Text? {
+  if hint == "There is nothing more to find." { return none }
+  if hint.split('"').get(1) is some(quoted) { return quoted }
+  for lead_in in ["Have a good ", " if you ", "You could "] {
+    if hint.cut_text(lead_in) is (_, some(advice)) {
+      return if manner == :whole { advice } else { advice.cut(',').0 }
+    }
+  }
+
+  panic("a hint doesn't say what to do")
+}
+
+// Asks for a hint and types what it says. Returns false if there's nothing more to find.
+fn Session.obey_hint(edit self, manner: Manner) -> Bool {
+  line = suggestion(@after("hint"), manner) else return false
+  before = copy @game
+  _ = @after(line)
+  expect @game != before
+  true
+}
+
+fn Session.finish_by_hints(edit self, manner: Manner) {
+  for _ in 0..100 {
+    if not @obey_hint(manner) { break }
+  }
+
+  expect @game.mind.knows_at(:adult, :farewell)
+}
+
+test "typing what the hints say leads from the start to the printed ending" {
+  manner = each(Manner.all)
+  var session = Session.new(), answer = ""
+  for _ in 0..100 {
+    answer = session.after(suggestion(session.after("hint"), manner) else break)
+  }
+
+  expect answer.contains("* The end *")
+}
+
+test "\"it\" is the thing that the hint was about" {
+  expect after("read book; look at step; hint; put it in the cave")
+    == "You put the Fox book in the cave. It will be safe there."
+}
+
+test "no one typed move keeps the printed hints from leading to the end" {
+  set_time_limit(120s)
+  var story = Session.new()
+  while story.obey_hint(:brief) {
+    for age in Age.all {
+      var start = copy story
+      _ = start.after("be {age.years}; climb")
+      for thing in Thing.all.map(thing => plainest_name(:thing(thing))) {
+        moves = Spot.all.map(spot => "put {thing} in {plainest_name(:spot(spot))}")
+        for line in moves + ["take {thing}"] {
+          var spoiled = copy start
+          _ = spoiled.answer(line)
+          if spoiled.game != start.game { spoiled.finish_by_hints(:whole) }
+        }
+      }
+    }
+  }
+}
+
 test "at every point in the story, each age is told things in its own words" {
   set_time_limit(120s)
   looks =
@@ -182,6 +249,20 @@ test "any lines at all are answered in known words" (progress: u8, lines: List<T
     answer = session.answer(line)
     expect not answer.is_empty() and unknown_words(session.game.age(), answer) == []
   }
+}
+
+// Random lines alone seldom get far, so hints are followed between them.
+test "whatever I've typed, the printed hints lead to the end" (
+  rounds: List<(u8, List<Typed>)>,
+  manner: Manner,
+) {
+  var session = Session.new()
+  for (hints, lines) in rounds {
+    for _ in 0..Int(hints) % 12 { _ = session.obey_hint(manner) }
+    for typed in lines { _ = session.answer(typed.line()) }
+  }
+
+  session.finish_by_hints(manner)
 }
 
 test "the family never explains, but what I ask depends on what I know" {
