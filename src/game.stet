@@ -4,6 +4,7 @@ import ./mind { Idea, Mind }
 import ./mystery { Deduction }
 import ./reading { clues_in }
 import ./room { Spot, Thing, slot_width }
+import ./rules { gets_to, keeps_the_future, keeps_the_past, moves_only, obeys_the_measurements }
 import ./timeline { Place, Timeline }
 
 pub type Stance = on_floor | on_stool | inside(Spot)
@@ -29,44 +30,8 @@ pub type Game {
   claim if @stance == :on_stool { @timeline.place(@mind.age, :stool) == :at(:rug) }
   claim if @stance is :inside(nook) { nook.gap is some(gap) and @mind.age.body.depth <= gap }
   claim every method { keeps_the_past(old self, self) }
+  claim every method { keeps_the_future(old self, self) }
   claim every method { obeys_the_measurements(old self, self) }
-
-// Nothing that's moved or learned changes an earlier visit.
-pub spec fn keeps_the_past(before: Game, after: Game) -> Bool {
-  every age: Age {
-    if age.years < before.mind.age.years {
-      (every thing: Thing {
-        after.timeline.place(age, thing) == before.timeline.place(age, thing)
-      })
-        and every idea: Idea {
-          after.mind.knows_at(age, idea) == before.mind.knows_at(age, idea)
-        }
-    }
-  }
-}
-
-// A thing only moves in this visit if this body can lift it, and can get to both ends of the move.
-spec fn obeys_the_measurements(before: Game, after: Game) -> Bool {
-  age = before.mind.age
-  every thing: Thing {
-    from = before.timeline.place(age, thing)
-    to = after.timeline.place(age, thing)
-    boost = if before.stance == :on_stool and thing != :stool { 25 } else { 0 }
-    from == to
-      or (thing.weight <= age.body.strength
-        and gets_to(age.body, boost, from)
-        and gets_to(age.body, boost, to))
-  }
-}
-
-spec fn gets_to(body: Body, boost: Int, place: Place) -> Bool {
-  match place {
-    :at(spot) =>
-      spot.height <= body.reach + boost and not (spot.gap is some(gap) and gap < body.depth)
-    :held => true
-    :elsewhere => false
-  }
-}
 
 pub fn Game.new() -> Game {
   Game { mind: Mind.new(), timeline: Timeline.new(), stance: :on_floor }
@@ -144,6 +109,7 @@ fn Game.cannot_leave(self, thing: Thing, spot: Spot) -> Refusal? {
 
 pub fn Game.pick_up(edit self, thing: Thing) {
   claim if succeeds { @place(thing) == :held } else { self == old self }
+  claim moves_only(thing, old self, self)
 
   @carry(thing, :held)
 }
@@ -151,6 +117,7 @@ pub fn Game.pick_up(edit self, thing: Thing) {
 // Picks the thing up first, if need be.
 pub fn Game.put(edit self, thing: Thing, spot: Spot) {
   claim if succeeds { @place(thing) == :at(spot) } else { self == old self }
+  claim moves_only(thing, old self, self)
 
   // What's hidden is there at every later age.
   claim every age: Age {

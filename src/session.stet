@@ -1,6 +1,6 @@
 // One sitting: takes each typed line, plays it, and answers.
 import ./body { Age }
-import ./game { Game, Refusal, keeps_the_past }
+import ./game { Game, Refusal }
 import ./hints { next_step }
 import ./mystery { can_deduce, loose_ends }
 import ./names { Target, at_spot, thing_name }
@@ -11,6 +11,7 @@ import ./narrator {
 import ./parser { Command, Context, Puzzlement, parse }
 import ./replies
 import ./room { Spot, Thing }
+import ./rules { keeps_the_future, keeps_the_past, moves_only, obeys_the_measurements }
 import ./script { Remark, recall, remark, thought }
 import ./speech { Speech }
 
@@ -32,13 +33,35 @@ pub fn Session.greeting(self) -> Speech {
 pub fn Session.respond(edit self, line: Str) -> Speech {
   claim result.listener == @game.age()
   claim keeps_the_past(old @game, @game)
+  claim keeps_the_future(old @game, @game)
+  claim obeys_the_measurements(old @game, @game)
+
+  // A line moves only the thing that it's understood to be about, if any.
+  claim if (old self).understand(line) returns command {
+    moves_only(thing_to_move(command), old @game, @game)
+  } else {
+    @game == old @game
+  }
 
   text = @answer(line)
   Speech(@game.age(), text)
 }
 
+spec fn thing_to_move(command: Command) -> Thing? {
+  match command {
+    :pick_up(thing) | :put(thing, _) | :drop(thing) | :shift(thing) => thing
+    :open(:spot(:post_box | :keyhole)) => :key
+    :climb(:thing(:stool)) => :stool
+    else => none
+  }
+}
+
+fn Session.understand(self, line: Str) -> Command {
+  parse(line, Context { game: @game, last: @last_thing })
+}
+
 fn Session.answer(edit self, line: Str) -> Text {
-  @play(parse(line, Context { game: @game, last: @last_thing })) catch e {
+  @play(@understand(line)) catch e {
     match e {
       Puzzlement(puzzlement) => replies.to_puzzlement(@game.mind, puzzlement)
       Refusal(refusal) => replies.to_refusal(@game.mind, refusal)

@@ -30,6 +30,11 @@ test "what I do later doesn't reach back" {
   expect after("be 8; put stool on bed; be 15; look").contains("On the bed: the stool.")
 }
 
+test "going back to move one thing leaves the others as my older self left them" {
+  expect after("hide fish in cave; be 8; open box; post note; be 3; post paper; be 15; look in box")
+    .ends_with("In the toy post box: the typed letter and the note.")
+}
+
 test "a dropped thing stays in the nook that I'm in" {
   expect after("take paper; go in crack; drop it")
     == "You put the squiggle paper in the crack. It will be safe there."
