@@ -12,8 +12,10 @@
 2. Reaching, lifting and squeezing in follow the same measurements at every age.
 3. Nothing that I move or learn changes an earlier visit.
 4. Every thing is always in exactly one place.
-5. What I hide is still there when I'm older.
+5. What I hide is still there when I'm older, whatever else I move.
 6. Whatever I've done, I can still get to the end of the story, by typing what the hints say.
+7. Nothing comes out of a spot that's locked, covered or unnoticed, and a thing only goes where it
+   fits.
 
 ## Other rules
 - Any age can be visited at any time. It's as I left it, unless the past has changed, but I arrive

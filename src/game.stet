@@ -4,7 +4,10 @@ import ./mind { Idea, Mind }
 import ./mystery { Deduction }
 import ./reading { clues_in }
 import ./room { Spot, Thing, slot_width }
-import ./rules { gets_to, keeps_the_future, keeps_the_past, moves_only, obeys_the_measurements }
+import ./rules {
+  can_move, can_touch, fits, gets_to, keeps_the_future, keeps_the_past, load, load_with, moves_only,
+  obeys_the_measurements, respects_what_is_shut,
+}
 import ./timeline { Place, Timeline }
 
 pub type Stance = on_floor | on_stool | inside(Spot)
@@ -29,9 +32,19 @@ pub type Game {
   // Nobody stands on a stool that isn't there, or stays in a gap that they've outgrown.
   claim if @stance == :on_stool { @timeline.place(@mind.age, :stool) == :at(:rug) }
   claim if @stance is :inside(nook) { nook.gap is some(gap) and @mind.age.body.depth <= gap }
+  // At every age, each thing fits where it is, and none is in the room before its time.
+  claim every age: Age, thing: Thing {
+    if @timeline.place(age, thing) is :at(spot) { fits(thing, spot) }
+  }
+  claim every age: Age, thing: Thing {
+    if age.years < thing.arrives.years { @timeline.place(age, thing) == :elsewhere }
+  }
+  // Nobody holds more than they can lift.
+  claim every age: Age { load(@timeline, age) <= age.body.strength }
   claim every method { keeps_the_past(old self, self) }
   claim every method { keeps_the_future(old self, self) }
   claim every method { obeys_the_measurements(old self, self) }
+  claim every method { respects_what_is_shut(old self, self) }
 
 pub fn Game.new() -> Game {
   Game { mind: Mind.new(), timeline: Timeline.new(), stance: :on_floor }
@@ -73,6 +86,8 @@ fn Game.obstacle_from(self, footing: Cm, spot: Spot) -> Obstacle? {
 
 // Why the character can't lay a hand on this thing, or none if they can.
 pub fn Game.out_of_touch(self, thing: Thing) -> Refusal? {
+  claim (result is none) == can_touch(self, thing)
+
   match @place(thing) {
     :held => none
     :elsewhere => :not_here
@@ -90,13 +105,17 @@ fn Game.footing_to_move(self, thing: Thing) -> Cm {
 
 pub fn Game.cannot_lift(self, thing: Thing) -> Refusal? {
   claim (result == :too_heavy(thing)) == (thing.weight > @body().strength)
+  claim (result is none) == (load_with(self, thing) <= @body().strength)
 
   if not @body().can_lift(thing.weight) { return :too_heavy(thing) }
-  others = @things_in(:held).sum(held => if held == thing { 0 } else { held.weight })
+  others =
+    Thing.all.sum(other => if other != thing and @place(other) == :held { other.weight } else { 0 })
   if @body().can_lift(others + thing.weight) { none } else { :hands_full(thing) }
 }
 
 fn Game.cannot_leave(self, thing: Thing, spot: Spot) -> Refusal? {
+  claim if result is none { fits(thing, spot) }
+
   if @obstacle_from(@footing_to_move(thing), spot) is some(obstacle) {
     goes_through_slot = obstacle == :locked and thing.thickness <= slot_width
     if not goes_through_slot { return :blocked(spot, obstacle) }
@@ -108,6 +127,7 @@ fn Game.cannot_leave(self, thing: Thing, spot: Spot) -> Refusal? {
 }
 
 pub fn Game.pick_up(edit self, thing: Thing) {
+  claim succeeds == can_move(old self, thing, :held)
   claim if succeeds { @place(thing) == :held } else { self == old self }
   claim moves_only(thing, old self, self)
 
@@ -116,6 +136,7 @@ pub fn Game.pick_up(edit self, thing: Thing) {
 
 // Picks the thing up first, if need be.
 pub fn Game.put(edit self, thing: Thing, spot: Spot) {
+  claim succeeds == can_move(old self, thing, :at(spot))
   claim if succeeds { @place(thing) == :at(spot) } else { self == old self }
   claim moves_only(thing, old self, self)
 
@@ -150,6 +171,8 @@ fn Game.carry(edit self, thing: Thing, to: Place) {
 
 // Looks closely at a thing, and learns what it has to teach at this age.
 pub fn Game.study(edit self, thing: Thing) {
+  claim succeeds == can_touch(old self, thing)
+
   if @out_of_touch(thing) is some(refusal) { fail refusal }
   for clue in clues_in(@mind, thing) { @mind.learn(clue) }
 }
@@ -168,6 +191,9 @@ pub fn Game.think(edit self) -> List<Idea> {
 }
 
 pub fn Game.climb_stool(edit self) {
+  claim succeeds == ((old self).place(:stool) == :at(:rug))
+  claim if succeeds { @stance == :on_stool }
+
   if @place(:stool) != :at(:rug) { fail Refusal.stool_not_on_rug }
   @stance = :on_stool
 }

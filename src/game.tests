@@ -1,3 +1,5 @@
+import ./helpers { follow_hint }
+
 fn game_at(age: Age) -> Game {
   var game = Game.new()
   game.visit(age)
@@ -66,6 +68,20 @@ test "the post box takes flat things, and gives them back to whoever has the key
   expect game.put(:key, :post_box) fails :no_room(:key, :post_box)
   game.visit(:adult)
   game.pick_up(:letter)
+}
+
+test "the last page can't be had until the board is both known and uncovered" {
+  var unaware = game_at(:adult)
+  unaware.put(:trunk, :rug)
+  expect unaware.pick_up(:last_page) fails :not_here
+  expect unaware.study(:last_page) fails :not_here
+
+  var game = Game.new()
+  while not game.notices(:under_board) and follow_hint(edit game) {}
+  expect game.pick_up(:last_page) fails :not_here
+  expect game.put(:postcard, :under_board) fails :blocked(:under_board, :covered)
+  game.put(:trunk, :rug)
+  game.pick_up(:last_page)
 }
 
 test "moving the stool means getting off it" {

@@ -57,3 +57,10 @@ test "furniture is too big to hide" {
     expect Spot.all.all(spot => not (spot.hides and spot.has_room_for(thing)))
   }
 }
+
+// The claims read this table too, so they can't notice a slip in it.
+test "the hiding places and the gaps are the ones that the story tells of" {
+  expect Spot.all.filter(spot => spot.hides)
+    == [:under_bed, :wardrobe, :behind_wardrobe, :post_box, :keyhole, :under_board]
+  expect Spot.all.filter(spot => spot.gap is not none) == [:under_bed, :behind_wardrobe]
+}

@@ -3,8 +3,8 @@
 import ./body { Age, Body }
 import ./game { Game }
 import ./mind { Idea }
-import ./room { Thing }
-import ./timeline { Place }
+import ./room { Spot, Thing }
+import ./timeline { Place, Timeline }
 
 // Nothing that's moved or learned changes an earlier visit.
 pub spec fn keeps_the_past(before: Game, after: Game) -> Bool {
@@ -26,18 +26,17 @@ pub spec fn obeys_the_measurements(before: Game, after: Game) -> Bool {
   every thing: Thing {
     from = before.timeline.place(age, thing)
     to = after.timeline.place(age, thing)
-    boost = if before.stance == :on_stool and thing != :stool { 25 } else { 0 }
     from == to
       or (thing.weight <= age.body.strength
-        and gets_to(age.body, boost, from)
-        and gets_to(age.body, boost, to))
+        and gets_to(age.body, boost(before, thing), from)
+        and gets_to(age.body, boost(before, thing), to))
   }
 }
 
-pub spec fn gets_to(body: Body, boost: Int, place: Place) -> Bool {
+pub spec fn gets_to(body: Body, footing: Int, place: Place) -> Bool {
   match place {
     :at(spot) =>
-      spot.height <= body.reach + boost and not (spot.gap is some(gap) and gap < body.depth)
+      spot.height <= body.reach + footing and not (spot.gap is some(gap) and gap < body.depth)
     :held => true
     :elsewhere => false
   }
@@ -65,5 +64,79 @@ pub spec fn moves_only(moved: Thing?, before: Game, after: Game) -> Bool {
     if moved != thing {
       after.timeline.place(age, thing) == before.timeline.place(age, thing)
     }
+  }
+}
+
+// Whatever the body's size, a spot is shut while it's locked, covered or unnoticed.
+pub spec fn is_shut(game: Game, spot: Spot) -> Bool {
+  now = game.mind.age
+  match spot {
+    :post_box => game.timeline.place(now, :key) != :at(:keyhole)
+    :keyhole => not game.mind.knows_at(now, :keys)
+    :under_board =>
+      game.timeline.place(now, :trunk) == :at(:corner) or not game.mind.knows_at(now, :loose_board)
+    else => false
+  }
+}
+
+// Nothing comes out of a spot that's shut. Nothing goes in either, but for flat things in the post.
+pub spec fn respects_what_is_shut(before: Game, after: Game) -> Bool {
+  now = before.mind.age
+  every thing: Thing, spot: Spot {
+    was_there = before.timeline.place(now, thing) == :at(spot)
+    is_there = after.timeline.place(now, thing) == :at(spot)
+    if is_shut(before, spot) and was_there != is_there { is_there and can_be_posted(thing, spot) }
+  }
+}
+
+spec fn can_be_posted(thing: Thing, spot: Spot) -> Bool {
+  spot == :post_box and thing.thickness <= 1
+}
+
+pub spec fn fits(thing: Thing, spot: Spot) -> Bool {
+  thing.length <= spot.room
+    and not (spot.gap is some(gap) and gap < thing.thickness)
+    and not (spot == :keyhole and thing != :key)
+    and not (spot == :post_box and thing == :key)
+}
+
+// The weight of all that's in my hands at an age.
+pub spec fn load(timeline: Timeline, age: Age) -> Int {
+  Thing.all.sum(thing => if timeline.place(age, thing) == :held { thing.weight } else { 0 })
+}
+
+pub spec fn load_with(game: Game, thing: Thing) -> Int {
+  now = game.mind.age
+  load(game.timeline, now) + if game.timeline.place(now, thing) == :held { 0 } else { thing.weight }
+}
+
+// The stool is no help in getting at the stool.
+spec fn boost(game: Game, thing: Thing) -> Int {
+  if game.stance == :on_stool and thing != :stool { 25 } else { 0 }
+}
+
+pub spec fn can_touch(game: Game, thing: Thing) -> Bool {
+  place = game.timeline.place(game.mind.age, thing)
+  gets_to(game.mind.age.body, boost(game, thing), place)
+    and not (place is :at(spot) and is_shut(game, spot))
+}
+
+// All that a move needs. If it holds, the move is never refused.
+pub spec fn can_move(game: Game, thing: Thing, to: Place) -> Bool {
+  now = game.mind.age
+  game.timeline.place(now, thing) != to
+    and can_touch(game, thing)
+    and load_with(game, thing) <= now.body.strength
+    and gets_to(now.body, boost(game, thing), to)
+    and if to is :at(spot) {
+      fits(thing, spot) and (not is_shut(game, spot) or can_be_posted(thing, spot))
+    }
+}
+
+pub spec fn moves_if_allowed(before: Game, after: Game, thing: Thing, to: Place) -> Bool {
+  if can_move(before, thing, to) {
+    after.timeline.place(before.mind.age, thing) == to
+  } else {
+    after == before
   }
 }

@@ -11,7 +11,10 @@ import ./narrator {
 import ./parser { Command, Context, Puzzlement, parse }
 import ./replies
 import ./room { Spot, Thing }
-import ./rules { keeps_the_future, keeps_the_past, moves_only, obeys_the_measurements }
+import ./rules {
+  keeps_the_future, keeps_the_past, moves_if_allowed, moves_only, obeys_the_measurements,
+  respects_what_is_shut,
+}
 import ./script { Remark, recall, remark, thought }
 import ./speech { Speech }
 
@@ -35,12 +38,22 @@ pub fn Session.respond(edit self, line: Str) -> Speech {
   claim keeps_the_past(old @game, @game)
   claim keeps_the_future(old @game, @game)
   claim obeys_the_measurements(old @game, @game)
+  claim respects_what_is_shut(old @game, @game)
 
   // A line moves only the thing that it's understood to be about, if any.
   claim if (old self).understand(line) returns command {
     moves_only(thing_to_move(command), old @game, @game)
   } else {
     @game == old @game
+  }
+
+  // A move that's asked for is made if the rules allow it, and otherwise nothing changes.
+  claim if (old self).understand(line) returns :put(thing, spot) {
+    moves_if_allowed(old @game, @game, thing, :at(spot))
+  }
+
+  claim if (old self).understand(line) returns :pick_up(thing) {
+    moves_if_allowed(old @game, @game, thing, :held)
   }
 
   text = @answer(line)

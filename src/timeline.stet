@@ -9,6 +9,16 @@ pub type Place = at(Spot) | held | elsewhere
 pub type Timeline { places: [[Place; 4]; Thing.all.size] }
 
 pub fn Timeline.new() -> Timeline {
+  // Each thing starts at home, and is nowhere else in the room at any age.
+  claim every thing: Thing, age: Age {
+    place = result.place(age, thing)
+    if age == thing.arrives {
+      place == :at(thing.home)
+    } else {
+      place == :elsewhere or (thing.arrives.years < age.years and place == :at(thing.home))
+    }
+  }
+
   var timeline = Timeline { places: [[Place.elsewhere; 4]; Thing.all.size] }
   for thing in Thing.all { timeline.move(thing.arrives, thing, :at(thing.home)) }
   timeline
@@ -42,6 +52,13 @@ pub fn Timeline.move(edit self, age: Age, thing: Thing, to: Place) {
   // Nothing turns up in the hands of an older self.
   claim every visit: Age {
     if age.is_before(visit) { @place(visit, thing) != :held }
+  }
+
+  // Nor does it turn up in another spot, apart from furniture that's left on the rug.
+  claim every visit: Age {
+    if age.is_before(visit) and @place(visit, thing) is :at(spot) {
+      to == :at(spot) or (to == :held and thing.is_furniture and spot == :rug)
+    }
   }
 
   later = after_years(thing, to)
