@@ -16,6 +16,7 @@
 6. Whatever I've done, I can still get to the end of the story, by typing what the hints say.
 7. Nothing comes out of a spot that's locked, covered or unnoticed, and a thing only goes where it
    fits.
+8. I only learn a clue from a thing that I can get to, and a conclusion from all of its clues.
 
 ## Other rules
 - Any age can be visited at any time. It's as I left it, unless the past has changed, but I arrive

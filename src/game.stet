@@ -5,8 +5,8 @@ import ./mystery { Deduction }
 import ./reading { clues_in }
 import ./room { Spot, Thing, slot_width }
 import ./rules {
-  can_move, can_touch, fits, gets_to, keeps_the_future, keeps_the_past, load, load_with, moves_only,
-  obeys_the_measurements, respects_what_is_shut,
+  can_move, can_touch, earns_what_is_learned, fits, gets_to, keeps_the_future, keeps_the_past, load,
+  load_with, moves_only, obeys_the_measurements, respects_what_is_shut,
 }
 import ./timeline { Place, Timeline }
 
@@ -45,6 +45,7 @@ pub type Game {
   claim every method { keeps_the_future(old self, self) }
   claim every method { obeys_the_measurements(old self, self) }
   claim every method { respects_what_is_shut(old self, self) }
+  claim every method { earns_what_is_learned(old self, self) }
 
 pub fn Game.new() -> Game {
   Game { mind: Mind.new(), timeline: Timeline.new(), stance: :on_floor }

@@ -1,6 +1,7 @@
 // What can be read, and what it teaches.
 import ./mind { Idea, Mind }
 import ./room { Thing }
+import ./rules { holds_clue }
 import ./script
 import ./speech { squiggles }
 import ./vocabulary { knows_every_word }
@@ -37,6 +38,8 @@ pub fn Writing.as_seen(self, mind: Mind) -> Text {
 
 // The clues that this mind gets from a close look at a thing.
 pub fn clues_in(mind: Mind, thing: Thing) -> List<Idea> {
+  claim every clue in result { holds_clue(thing, clue) }
+
   // Only someone who can't read yet looks past the print, and thinks of the story that was told.
   if thing == :blue_book and not mind.knows(:print) { return [:fox_story] }
   writings_on(thing)

@@ -2,7 +2,9 @@
 // and the state alone, and mustn't call the helpers that it checks.
 import ./body { Age, Body }
 import ./game { Game }
-import ./mind { Idea }
+import ./mind { Idea, Mind }
+import ./mystery { Deduction }
+import ./reading { Writing }
 import ./room { Spot, Thing }
 import ./timeline { Place, Timeline }
 
@@ -138,5 +140,31 @@ pub spec fn moves_if_allowed(before: Game, after: Game, thing: Thing, to: Place)
     after.timeline.place(before.mind.age, thing) == to
   } else {
     after == before
+  }
+}
+
+// Whether this clue can be found in this thing.
+pub spec fn holds_clue(thing: Thing, idea: Idea) -> Bool {
+  (thing == :blue_book and idea == :fox_story)
+    or any writing in Writing.all { writing.on == thing and writing.teaches == idea }
+}
+
+// Whether this is a conclusion, and all that it rests on is known.
+pub spec fn follows(mind: Mind, idea: Idea) -> Bool {
+  any deduction in Deduction.all {
+    deduction.gives == idea and every need in deduction.needs { mind.knows_at(mind.age, need) }
+  }
+}
+
+// Nothing is forgotten. Whatever is new was either found in a thing that I could touch, or follows
+// from what I know.
+pub spec fn earns_what_is_learned(before: Game, after: Game) -> Bool {
+  every age: Age, idea: Idea {
+    if before.mind.knows_at(age, idea) != after.mind.knows_at(age, idea) {
+      after.mind.knows_at(age, idea)
+        and after.mind.knows_at(before.mind.age, idea)
+        and (follows(after.mind, idea)
+          or any thing: Thing { holds_clue(thing, idea) and can_touch(before, thing) })
+    }
   }
 }

@@ -12,8 +12,8 @@ import ./parser { Command, Context, Puzzlement, parse }
 import ./replies
 import ./room { Spot, Thing }
 import ./rules {
-  keeps_the_future, keeps_the_past, moves_if_allowed, moves_only, obeys_the_measurements,
-  respects_what_is_shut,
+  earns_what_is_learned, keeps_the_future, keeps_the_past, moves_if_allowed, moves_only,
+  obeys_the_measurements, respects_what_is_shut,
 }
 import ./script { Remark, recall, remark, thought }
 import ./speech { Speech }
@@ -39,6 +39,7 @@ pub fn Session.respond(edit self, line: Str) -> Speech {
   claim keeps_the_future(old @game, @game)
   claim obeys_the_measurements(old @game, @game)
   claim respects_what_is_shut(old @game, @game)
+  claim earns_what_is_learned(old @game, @game)
 
   // A line moves only the thing that it's understood to be about, if any.
   claim if (old self).understand(line) returns command {

@@ -137,6 +137,13 @@ test "knowing the truth at forty-four tells me nothing at fifteen" {
   expect after("{three}; {eight}; {fifteen}; think; {forty_four}; {finale}; be 15; think") == before
 }
 
+test "a conclusion waits until I think" {
+  var session = Session.new()
+  expect session.after("{three}; be 8; read blue book").ends_with("You should stop and think.")
+  expect session.after("look; hint; ask").contains("Can we have Fox tonight?")
+  expect not session.game.mind.knows_at(:adult, :made_up)
+}
+
 test "the last page isn't the end until I understand it" {
   shortcut = "read book; hide fish in cave; be 8; open box; be 44; read postcard; {finale}"
   expect after(shortcut).contains("You can't yet see all that he meant by it.")
