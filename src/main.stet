@@ -9,6 +9,9 @@ data Options {}
 
 Options is cli.Cli
 
+// The story is only printed as a Speech, which keeps to the character's words.
+claim never uses Stdout except [tell, cli.read, cli.report]
+
 fn tell(speech: Speech) {
   Console.print("")
   for line in speech.lines() { Console.print(line) }

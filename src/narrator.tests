@@ -18,6 +18,15 @@ test "a glance shows only what's below the eyes" {
   expect describe_room(game).contains("On the windowsill: the loopy note.")
 }
 
+test "a glance doesn't show what's hidden, unless I'm in there with it" {
+  var game = Game.new()
+  game.put(:letter, :under_bed)
+  expect not describe_room(game).contains("paper") and not describe_room(game).contains("fish")
+  game.squeeze_into(:under_bed)
+  expect describe_room(game).contains("In the cave: the squiggle paper.")
+  expect not describe_room(game).contains("fish")
+}
+
 test "a gap drops out of the room when I outgrow it" {
   expect describe_room(game_at(:toddler)).contains("the crack")
   expect not describe_room(game_at(:child)).contains("gap")

@@ -174,7 +174,9 @@ fn suggestion(hint: Str, manner: Manner) -> Text? {
 
 // Asks for a hint and types what it says. Returns false if there's nothing more to find.
 fn Session.obey_hint(edit self, manner: Manner) -> Bool {
-  line = suggestion(@after("hint"), manner) else return false
+  hint = @after("hint")
+  expect not hint.contains("~")
+  line = suggestion(hint, manner) else return false
   before = copy @game
   _ = @after(line)
   expect @game != before
@@ -240,6 +242,38 @@ test "at every point in the story, each age is told things in its own words" {
   }
 
   expect unknown.keys() == []
+}
+
+// The hidden things that I can't get to.
+fn out_of_sight(game: Game) -> List<Thing> {
+  Thing.all.filter(
+    thing => game.place(thing) is :at(spot) and spot.hides and game.out_of_touch(thing) is not none
+  )
+}
+
+test "no answer names a hidden thing that I can't get to" {
+  set_time_limit(120s)
+
+  // The help has the same examples, whatever is in the room.
+  lines = every_line().filter(line => line != "help")
+  var story = Session.new(), leaks = Set<Text>()
+  for move in "{three}; {eight}; {fifteen}; {forty_four}; {finale}".split(';') {
+    _ = story.answer(move)
+    for age in Age.all {
+      var start = copy story
+      _ = start.answer("be {age.years}")
+      hidden = out_of_sight(start.game)
+      for line in lines {
+        var session = copy start
+        answer = session.answer(line).lower_ascii()
+        for thing in out_of_sight(session.game).filter(thing => hidden.has(thing)) {
+          if answer.contains(session.name(thing).lower_ascii()) { leaks.add("{line}: {answer}") }
+        }
+      }
+    }
+  }
+
+  expect leaks.keys() == []
 }
 
 type Typed = be(Age) | verb(u8, Target) | put(Thing, Spot) | bare(u8) | noise(Text)

@@ -41,6 +41,8 @@ fn hear(listener: Age, word: Str) -> Word {
 
 // Keeps the shape of the writing, and none of its letters or figures.
 pub fn squiggles(writing: Str) -> Text {
+  claim every byte in result.bytes { not byte.is_letter() and not byte.is_digit() }
+
   var shape = ""
   for char in writing.chars {
     shape.push_char(if char is ' ' | '.' | ',' | ':' | '!' | '?' | '"' { char } else { '~' })
@@ -63,6 +65,12 @@ fn Paragraph.lines(self) -> List<Text> {
 }
 
 fn Word.shown(self) -> Text {
+  claim if self is :spelled(text) {
+    result == text
+  } else {
+    every byte in result.bytes { not byte.is_letter() and not byte.is_digit() }
+  }
+
   match self {
     :spelled(text) => text
     :squiggle(text) => squiggles(text)
