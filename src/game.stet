@@ -210,7 +210,7 @@ pub fn Game.squeeze_into(edit self, spot: Spot) {
 pub fn Game.stand_on_floor(edit self) { @stance = :on_floor }
 
 pub fn Game.visit(edit self, age: Age) {
-  claim @age() == age and @timeline == old @timeline
+  claim @age() == age and @timeline == old @timeline and @stance == :on_floor
 
   @mind.become(age)
   @stance = :on_floor

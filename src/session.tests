@@ -53,6 +53,25 @@ test "refusals give the measurement that's in the way" {
   expect after("put book in crack") == "The Fox book will not go in the crack."
 }
 
+test "the stool helps until I get down, or leave for another age" {
+  too_high = "You can't reach what is on the sunny place. It is too high."
+  expect after("climb; take fox") == "You take Little Fox."
+  expect after("climb; get down; take fox") == too_high
+  expect after("climb; bigger; smaller; take fox") == too_high
+}
+
+test "to climb on a stool that I'm holding, I put it down" {
+  expect after("be 8; take stool; climb; take red book") == "You take your red reading book."
+}
+
+test "\"it\" doesn't carry over to another visit" {
+  expect after("look at step; bigger; take it") == "Say what, too."
+}
+
+test "a glance shows the key in the keyhole" {
+  expect after("hide fish in cave; be 8; open box; look").contains("In the keyhole: the fish key.")
+}
+
 test "a visit's opening is told once" {
   expect after("bigger").contains("It is raining")
   expect not after("bigger; smaller; bigger").contains("It is raining")
@@ -124,6 +143,19 @@ test "the whole story" {
   expect session.after("look under board") == "The trunk is on top of it."
   ending = session.after(finale)
   expect ending.contains("* The end *") and not ending.contains("wooden fox")
+  expect not session.has_quit and session.after("hint") == "There is nothing more to find."
+}
+
+test "the story doesn't end while any one clue is unread" {
+  moves = "{three}; {eight}; {fifteen}; {forty_four}; {finale}".split(';').map(move => "{move}")
+  for skipped, move in moves {
+    // Reading the exercise book at forty-four makes up for not reading it at fifteen.
+    is_read_again = moves[skipped + 1..].has(move)
+    if move.contains("read ") and not is_read_again {
+      rest = moves[..skipped].join(";") + ";" + moves[skipped + 1..].join(";")
+      expect not after(rest).contains("* The end *")
+    }
+  }
 }
 
 test "the fox can be passed from hand to hand, all the way" {
