@@ -42,7 +42,11 @@ pub fn Target.describing_words(self, mind: Mind) -> List<Text> {
 // A name that tells of a clue or a conclusion has to be earned. One that only comes with age gives
 // nothing away, and can be typed as soon as its words are known: a toddler can see that the book is
 // blue.
-pub fn is_earned(mind: Mind, idea: Idea) -> Bool { idea.comes_with_age or mind.knows(idea) }
+pub fn is_earned(mind: Mind, idea: Idea) -> Bool {
+  claim if result and not idea.comes_with_age { mind.knows_at(mind.age, idea) }
+
+  idea.comes_with_age or mind.knows(idea)
+}
 
 pub fn thing_name(mind: Mind, thing: Thing) -> Str { mind.choose(thing_names(thing)) }
 pub fn spot_name(mind: Mind, spot: Spot) -> Str { mind.choose(spot_names(spot)) }

@@ -9,14 +9,11 @@ pub type Place = at(Spot) | held | elsewhere
 pub type Timeline { places: [[Place; 4]; Thing.all.size] }
 
 pub fn Timeline.new() -> Timeline {
-  // Each thing starts at home, and is nowhere else in the room at any age.
+  // Each thing comes to its home, and only stays for later ages if it's hidden or is furniture.
   claim every thing: Thing, age: Age {
-    place = result.place(age, thing)
-    if age == thing.arrives {
-      place == :at(thing.home)
-    } else {
-      place == :elsewhere or (thing.arrives.years < age.years and place == :at(thing.home))
-    }
+    stays = thing.arrives.years < age.years and (thing.home.hides or thing.is_furniture)
+    result.place(age, thing)
+      == if age == thing.arrives or stays { :at(thing.home) } else { :elsewhere }
   }
 
   var timeline = Timeline { places: [[Place.elsewhere; 4]; Thing.all.size] }
