@@ -347,3 +347,9 @@ test "the family never explains, but what I ask depends on what I know" {
   expect after("be 8; ask Dad about Fox").contains("Can we have Fox tonight?")
   expect after("{three}; {eight}; think; ask").contains("who wrote Fox?")
 }
+
+test "I can't take a thing into a gap that it won't go in" {
+  expect not after("be 8; take stool; go under bed; look").contains("You are in your den")
+  expect after("be 8; take stool; go under bed; drop it") == "You put the stool on the rug."
+  expect after("take book; look in crack; drop it") == "You put the Fox book on the rug."
+}
