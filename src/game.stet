@@ -32,6 +32,10 @@ pub type Game {
   // Nobody stands on a stool that isn't there, or stays in a gap that they've outgrown.
   claim if @stance == :on_stool { @timeline.place(@mind.age, :stool) == :at(:rug) }
   claim if @stance is :inside(nook) { nook.gap is some(gap) and @mind.age.body.depth <= gap }
+  // Whatever I have with me in a gap fits there too.
+  claim every thing: Thing {
+    if @stance is :inside(nook) and @timeline.place(@mind.age, thing) == :held { fits(thing, nook) }
+  }
   // At every age, each thing fits where it is, and none is in the room before its time.
   claim every age: Age, thing: Thing {
     if @timeline.place(age, thing) is :at(spot) { fits(thing, spot) }
