@@ -32,6 +32,8 @@
   as "the blue book" does at three. Verbs work at every age. An adult knows every word, and figures
   are learned by eight.
 - Handling a thing doesn't need me to have seen it first, as long as I can get to it.
+- I can't get into a gap while I'm holding a thing that won't go there, but I can still look and
+  reach in.
 - Only the stool makes me taller, and only while it's on the rug.
 - The post box is open while its key is in the keyhole. While it's locked, flat things can go in and
   nothing can come out. A toddler can't use a key.

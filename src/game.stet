@@ -203,11 +203,20 @@ pub fn Game.climb_stool(edit self) {
   @stance = :on_stool
 }
 
+// Something in my hands that's too big to go into this spot with me.
+pub fn Game.too_bulky_for(self, spot: Spot) -> Thing? {
+  Thing.all.first_where(thing => @place(thing) == :held and not spot.has_room_for(thing))
+}
+
 pub fn Game.squeeze_into(edit self, spot: Spot) {
   require spot.gap is not none
-  claim succeeds == (spot.gap is some(gap) and (old self).body().depth <= gap)
+  claim succeeds
+    == (spot.gap is some(gap) and (old self).body().depth <= gap and every thing: Thing {
+      if (old self).place(thing) == :held { fits(thing, spot) }
+    })
 
   if @obstacle(spot) is some(obstacle) { fail Refusal.blocked(spot, obstacle) }
+  if @too_bulky_for(spot) is some(thing) { fail Refusal.no_room(thing, spot) }
   @stance = :inside(spot)
 }
 

@@ -71,7 +71,12 @@ pub fn describe_spot(game: Game, spot: Spot) -> Text {
     return if is_empty { text } else { "{text} {glimpse(obstacle)}" }
   }
 
-  if against_body(game.body(), game.footing(), spot) is some(size) { text += " {size}" }
+  if spot.gap is not none and game.too_bulky_for(spot) is some(thing) {
+    text += " You can't get in with {thing_name(game.mind, thing)}."
+  } else if against_body(game.body(), game.footing(), spot) is some(size) {
+    text += " {size}"
+  }
+
   "{text}\n{describe_contents(game, spot)}"
 }
 

@@ -117,7 +117,8 @@ fn Session.name(self, thing: Thing) -> Text { thing_name(@game.mind, thing) }
 fn Session.examine(edit self, target: Target) -> Text {
   match target {
     :spot(spot) => {
-      if spot.gap is not none and @game.obstacle(spot) is none { @game.squeeze_into(spot) }
+      can_get_in = @game.obstacle(spot) is none and @game.too_bulky_for(spot) is none
+      if spot.gap is not none and can_get_in { @game.squeeze_into(spot) }
       describe_spot(@game, spot)
     }
     :thing(thing) => {

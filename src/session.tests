@@ -353,3 +353,9 @@ test "I can't take a thing into a gap that it won't go in" {
   expect after("be 8; take stool; go under bed; drop it") == "You put the stool on the rug."
   expect after("take book; look in crack; drop it") == "You put the Fox book on the rug."
 }
+
+test "I can still look into such a gap, and take in what does fit" {
+  expect after("take book; look in crack")
+    .ends_with("You can't get in with the Fox book. In the crack: the shiny fish.")
+  expect after("take book; go in cave; look").contains("You are in the cave")
+}
