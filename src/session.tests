@@ -359,3 +359,14 @@ test "I can still look into such a gap, and take in what does fit" {
     .ends_with("You can't get in with the Fox book. In the crack: the shiny fish.")
   expect after("take book; go in cave; look").contains("You are in the cave")
 }
+
+test "the end of a line isn't ignored" {
+  expect after("hide book in cave; be 8; take the book from the shelf")
+    == "You can't reach what is on the shelf. It is too high."
+  expect after("hide book in cave; be 8; climb; take the book from the shelf")
+    == "You take your red reading book."
+  expect after("hide book in cave; be 8; climb; read the book on the shelf").contains("Here is Ben")
+  expect after("post the paper under the bed").contains("paper in the cave.")
+  expect not after("hide fish in cave; be 8; use key on chest").contains("The key turns")
+  expect not after("hide fish in cave; be 8; open box with stool").contains("The key turns")
+}
