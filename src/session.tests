@@ -1,4 +1,5 @@
 import ./helpers { unknown_words }
+import ./timeline { Place }
 
 // Plays lines that are separated by semicolons, and returns the last answer on one line.
 fn Session.after(edit self, lines: Str) -> Text {
@@ -369,4 +370,77 @@ test "the end of a line isn't ignored" {
   expect after("post the paper under the bed").contains("paper in the cave.")
   expect not after("hide fish in cave; be 8; use key on chest").contains("The key turns")
   expect not after("hide fish in cave; be 8; open box with stool").contains("The key turns")
+}
+
+// The sessions along the way through the story, each taken to every age and up on the stool.
+fn along_the_story() -> List<Session> {
+  var story = Session.new(), starts = List<Session>()
+  for moves in ["look", three, eight, fifteen, forty_four, "think", finale] {
+    _ = story.after(moves)
+    for age in Age.all {
+      var start = copy story
+      _ = start.after("be {age.years}; climb")
+      starts.push(start)
+    }
+  }
+
+  starts
+}
+
+// The things that a line moves in this visit, each with where it was and where it ends up.
+fn Session.moves_made_by(self, line: Str) -> List<(Thing, Place, Place)> {
+  var next = copy self
+  _ = next.answer(line)
+  Thing.all
+    .map(thing => (thing, @game.place(thing), next.game.place(thing)))
+    .filter(((_, from, to)) => from != to)
+}
+
+test "a thing is only taken from the place that I name, and is if it can be" {
+  set_time_limit(120s)
+  for start in along_the_story() {
+    for spot in Spot.all {
+      // The keyhole is part of the post box.
+      named: List<Place> = if spot == :post_box { [:at(spot), :at(:keyhole)] } else { [:at(spot)] }
+      from_there = "{each("from", "out of", "off")} {plainest_name(:spot(spot))}"
+      for name in Thing.all.map(thing => plainest_name(:thing(thing))) + ["book", "it"] {
+        moves = start.moves_made_by("take {name} {from_there}")
+        expect moves.all(((_, from, _)) => named.has(from))
+
+        unplaced = start.moves_made_by("take {name}")
+        if unplaced is [(_, from, _)] and named.has(from) { expect moves == unplaced }
+      }
+    }
+  }
+}
+
+test "a thing only ends up in the place that I name" {
+  set_time_limit(120s)
+  verb = each("put", "hide", "drop", "move", "post", "use", "turn")
+  for start in along_the_story() {
+    for spot in Spot.all {
+      named: List<Place> = if spot == :post_box { [:at(spot), :at(:keyhole)] } else { [:at(spot)] }
+      for thing in Thing.all {
+        line = "{verb} {plainest_name(:thing(thing))} in {plainest_name(:spot(spot))}"
+        expect start.moves_made_by(line).all(((moved, _, to)) => moved == thing and named.has(to))
+      }
+    }
+  }
+}
+
+const every_verb = [
+  "look at", "read", "touch", "open", "unlock", "climb", "go in", "take", "get", "lift", "put",
+  "hide", "drop", "move", "post", "use", "turn", "look under", "look behind",
+]
+
+test "a line that ends in nonsense moves nothing" {
+  set_time_limit(120s)
+  link = each("from", "off", "out of", "in", "under", "with")
+  var session = Session.new()
+  _ = session.after("{three}; be 8; take stool")
+  for verb in every_verb {
+    for name in plainest_names() {
+      expect session.moves_made_by("{verb} {name} {link} xyzzy") == []
+    }
+  }
 }
