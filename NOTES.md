@@ -39,5 +39,7 @@
   nothing can come out. A toddler can't use a key.
 - A written clue counts only once I can read all of it. The Fox story can only be had at three.
 - Conclusions are drawn only when I `think`. After the ending, I can go on playing.
+- If I say where a thing is, as in "take the book from the shelf", I only mean one that's there.
+  The keyhole counts as part of the post box.
 - "It" is the thing that I last moved or looked at in this visit, or that a hint told me to.
 - An empty line means `look`, and the end of the input ends the game.

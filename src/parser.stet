@@ -31,6 +31,7 @@ pub type Puzzlement =
   | missing_place
   | unlearned_word
   | no_such_thing
+  | not_there(Spot)
   | ambiguous(List<Target>)
   | cannot_move(Spot)
   | not_a_place(Thing)
@@ -52,24 +53,22 @@ pub fn parse(line: Str, context: Context) -> Command {
   [verb, ..] = words else fail Puzzlement.unknown_verb
   rest = words[1..]
   match verb {
-    "look" | "l" | "examine" | "x" | "read" | "search" => :examine(context.examined(rest))
+    "look" | "l" | "examine" | "x" | "read" | "search" => :examine(context.located(rest))
     "touch" | "feel" | "play" => :examine(context.target(rest))
-    "open" | "unlock" => :open(context.target(before(rest, ["with"])))
+    "open" | "unlock" => context.opening(rest)
     "climb" | "stand" => :climb(context.target(rest))
     "go" | "enter" | "crawl" | "squeeze" => :enter(context.target(rest))
     "get" if rest is ["on" | "onto", ..] => :climb(context.target(rest))
     "get" if rest is ["in" | "into" | "under" | "behind", ..] => :enter(context.target(rest))
     "take" | "lift" | "move" | "pull" if context.is_loose_board(rest) =>
       :examine(:spot(:under_board))
-    "take" | "get" | "pick" | "grab" | "lift" => {
-      :pick_up(context.thing(before(rest, ["from", "off", "out"])))
-    }
+    "take" | "get" | "pick" | "grab" | "lift" => :pick_up(movable(context.located(rest)))
     "hide" if rest is ["in" | "under" | "behind", ..] => :enter(context.target(rest))
     "put" | "hide" | "place" => context.placing(rest) else fail Puzzlement.missing_place
     "drop" | "leave" => context.placing(rest) else :drop(context.thing(rest))
     "move" | "push" | "pull" => context.placing(rest) else :shift(context.thing(rest))
-    "post" => :put(context.thing(before(rest, prepositions)), :post_box)
-    "use" | "turn" => context.using(before(rest, prepositions))
+    "post" => context.placing(rest) else :put(context.thing(rest), :post_box)
+    "use" | "turn" => context.using(rest)
     "be" | "age" | "visit" => fail Puzzlement.no_such_age
     else => fail Puzzlement.unknown_verb
   }
@@ -126,18 +125,14 @@ fn Context.placing(self, words: [Str]) -> Command? {
   }
 }
 
-// Also reads "THING in PLACE", as a hint words it, provided that the thing is there.
-fn Context.examined(self, words: [Str]) -> Target {
+// Also reads "THING in PLACE" and "THING from PLACE", which only mean a thing that's there.
+fn Context.located(self, phrase: [Str]) -> Target {
+  words = phrase[phrase.find_where(word => not particles.has(word)) else phrase.size..]
   @target(words) catch :no_such_thing {
-    what = before(words, prepositions)
-    if 0 < what.size < words.size
-        and @target(what) is :thing(thing)
-        and @target(words[what.size..]) is :spot(spot)
-        and @game.place(thing) == :at(spot) {
-      return :thing(thing)
-    }
-
-    fail Puzzlement.no_such_thing
+    what = before(before(words, prepositions), ["from", "off", "out"])
+    if not (0 < what.size < words.size) { fail Puzzlement.no_such_thing }
+    :spot(spot) = @target(words[what.size..]) else fail Puzzlement.no_such_thing
+    @target(what, within: spot) catch :no_such_thing { fail Puzzlement.not_there(spot) }
   }
 }
 
@@ -146,16 +141,31 @@ fn Context.is_loose_board(self, words: [Str]) -> Bool {
   @answers_to(:spot(:under_board), words.filter(word => word != "up"))
 }
 
+// Reads "TARGET", or "TARGET with KEY".
+fn Context.opening(self, words: [Str]) -> Command {
+  what = before(words, ["with"])
+  if what.size < words.size and @target(words[what.size..]) != :thing(:key) {
+    fail Puzzlement.unknown_verb
+  }
+
+  :open(@target(what))
+}
+
+// Reads "TOOL", or "TOOL on TARGET".
 fn Context.using(self, words: [Str]) -> Command {
-  match @target(words) {
+  tool = before(words, prepositions)
+  used_on: Target? = if tool.size < words.size { @target(words[tool.size..]) } else { none }
+  match @target(tool) {
     :thing(:stool) => :climb(:thing(:stool))
-    :thing(:key) => :open(:spot(:post_box))
+    :thing(:key) => :open(used_on else :spot(:post_box))
     target => :examine(target)
   }
 }
 
-fn Context.thing(self, words: [Str]) -> Thing {
-  match @target(words) {
+fn Context.thing(self, words: [Str]) -> Thing { movable(@target(words)) }
+
+fn movable(target: Target) -> Thing {
+  match target {
     :thing(thing) => thing
     :spot(spot) => fail Puzzlement.cannot_move(spot)
   }
@@ -164,14 +174,19 @@ fn Context.thing(self, words: [Str]) -> Thing {
 // These only say how the verb meets its object, as in "pick up" and "look inside".
 const particles = [
   "in", "into", "inside", "on", "onto", "through", "up", "down", "top", "of", "back", "out", "with",
+  "from", "off",
 ]
 
-fn Context.target(self, phrase: [Str]) -> Target {
+fn Context.target(self, phrase: [Str], within: Spot? = none) -> Target {
   words = phrase.filter(word => not particles.has(word))
   if words is [] { fail Puzzlement.missing_thing }
-  if words is ["it"] { return :thing(@last else fail Puzzlement.missing_thing) }
+  if words is ["it"] {
+    last = Target.thing(@last else fail Puzzlement.missing_thing)
+    return if @lies_within(last, within) { last } else { fail Puzzlement.no_such_thing }
+  }
+
   if words[0] is "under" | "behind" { return :spot(@hidden_by(words[0], @named(words[1..]))) }
-  @named(words)
+  @named(words, within)
 }
 
 fn Context.hidden_by(self, side: Str, cover: Target) -> Spot {
@@ -185,7 +200,7 @@ fn Context.hidden_by(self, side: Str, cover: Target) -> Spot {
   }
 }
 
-fn Context.named(self, words: [Str]) -> Target {
+fn Context.named(self, words: [Str], within: Spot? = none) -> Target {
   // Whatever is named has been noticed, and each word for it is both known and earned.
   claim if succeeds and result is :spot(spot) { @game.notices(spot) }
   claim if succeeds {
@@ -196,7 +211,8 @@ fn Context.named(self, words: [Str]) -> Target {
   }
 
   if words.is_empty() { fail Puzzlement.missing_thing }
-  matches = Target.every().filter(target => @answers_to(target, words))
+  matches =
+    Target.every().filter(target => @answers_to(target, words) and @lies_within(target, within))
   if matches.is_empty() { fail Puzzlement.no_such_thing }
   if not words.all(word => knows_word(@game.age(), word)) { fail Puzzlement.unlearned_word }
 
@@ -214,6 +230,15 @@ fn Context.answers_to(self, target: Target, words: [Str]) -> Bool {
   nouns = target.nouns(@game.mind)
   describing = target.describing_words(@game.mind)
   words.any(word => nouns.has(word)) and words.all(word => nouns.has(word) or describing.has(word))
+}
+
+// Whether the target is a thing that can be found in the spot. With no spot, anything will do.
+fn Context.lies_within(self, target: Target, within: Spot?) -> Bool {
+  spot = within else return true
+  target is :thing(thing)
+    and @game.out_of_touch(thing) != :not_here
+    and @game.place(thing) is :at(place)
+    and (place == spot or (place == :keyhole and spot == :post_box))
 }
 
 fn Context.is_at_hand(self, target: Target) -> Bool {

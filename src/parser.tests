@@ -54,8 +54,8 @@ test "a shared noun means the one at hand" {
 test "I can say where the thing is that I'm looking at, if it's there" {
   expect parse_at(:toddler, "look at the Fox book, on the big bed.") == :examine(:thing(:blue_book))
   expect parse_at(:toddler, "look at fish behind giant") == :examine(:thing(:key))
-  expect parse_at(:toddler, "look at the Fox book on the rug") fails :no_such_thing
-  expect parse_at(:toddler, "look at the bed in the corner") fails :no_such_thing
+  expect parse_at(:toddler, "look at the Fox book on the rug") fails :not_there(:rug)
+  expect parse_at(:toddler, "look at the bed in the corner") fails :not_there(:corner)
   expect parse_at(:toddler, "look in the xyzzy") fails :no_such_thing
 }
 

@@ -33,6 +33,7 @@ pub fn to_puzzlement(mind: Mind, puzzlement: Puzzlement) -> Text {
     :missing_place => "Say where, too."
     :unlearned_word => "You do not know that word yet."
     :no_such_thing => not_seen
+    :not_there(spot) => "You can't see that {at_spot(mind, spot)}."
     :ambiguous(targets) => "Which one: {listed(targets.map(target => name(mind, target)), "or")}?"
     :cannot_move(spot) => "You can't move {spot_name(mind, spot)}."
     :not_a_place(thing) => "{capitalized(thing_name(mind, thing))} is not a good place for things."

@@ -398,11 +398,12 @@ fn Session.moves_made_by(self, line: Str) -> List<(Thing, Place, Place)> {
 
 test "a thing is only taken from the place that I name, and is if it can be" {
   set_time_limit(120s)
+  link = each("from", "out of", "off")
   for start in along_the_story() {
     for spot in Spot.all {
       // The keyhole is part of the post box.
       named: List<Place> = if spot == :post_box { [:at(spot), :at(:keyhole)] } else { [:at(spot)] }
-      from_there = "{each("from", "out of", "off")} {plainest_name(:spot(spot))}"
+      from_there = "{link} {plainest_name(:spot(spot))}"
       for name in Thing.all.map(thing => plainest_name(:thing(thing))) + ["book", "it"] {
         moves = start.moves_made_by("take {name} {from_there}")
         expect moves.all(((_, from, _)) => named.has(from))
