@@ -445,3 +445,10 @@ test "a line that ends in nonsense moves nothing" {
     }
   }
 }
+
+test "trying a thing doesn't tell me what I haven't found out" {
+  expect after("use fish") == after("look at fish")
+  expect after("be 8; use key") == "You can't see that here."
+  expect after("be 8; look under key") == "You can't see that here."
+  expect after("be 8; climb on postcard") == "You can't see that here."
+}
