@@ -452,3 +452,29 @@ test "trying a thing doesn't tell me what I haven't found out" {
   expect after("be 8; look under key") == "You can't see that here."
   expect after("be 8; climb on postcard") == "You can't see that here."
 }
+
+test "a thing that isn't here is answered just as a word that means nothing is" {
+  set_time_limit(120s)
+  leads = every_verb[..].map(verb => "{verb}") + ["put step in", "put step under", "use step on"]
+  var leaks = Set<Text>()
+  for start in along_the_story() {
+    for thing in Thing.all.filter(thing => start.game.out_of_touch(thing) == :not_here) {
+      for lead in leads + ["open box with"] {
+        var real = copy start, nonsense = copy start
+        answer = real.answer("{lead} {plainest_name(:thing(thing))}")
+        is_too_soon = answer == "You do not know that word yet."
+        if not is_too_soon and answer != nonsense.answer("{lead} xyzzy") { leaks.add(lead) }
+      }
+    }
+  }
+
+  expect leaks.keys() == []
+}
+
+test "until I know about keys, no verb leads from a thing to the post box, but for posting it" {
+  for verb in every_verb[..].filter(verb => verb != "post") {
+    for thing in Thing.all {
+      expect not after("{verb} {plainest_name(:thing(thing))}").contains("red mouth")
+    }
+  }
+}
