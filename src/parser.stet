@@ -56,9 +56,9 @@ pub fn parse(line: Str, context: Context) -> Command {
     "look" | "l" | "examine" | "x" | "read" | "search" => :examine(context.located(rest))
     "touch" | "feel" | "play" => :examine(context.target(rest))
     "open" | "unlock" => context.opening(rest)
-    "climb" | "stand" => :climb(context.target(rest))
+    "climb" | "stand" => :climb(context.present(rest))
     "go" | "enter" | "crawl" | "squeeze" => :enter(context.target(rest))
-    "get" if rest is ["on" | "onto", ..] => :climb(context.target(rest))
+    "get" if rest is ["on" | "onto", ..] => :climb(context.present(rest))
     "get" if rest is ["in" | "into" | "under" | "behind", ..] => :enter(context.target(rest))
     "take" | "lift" | "move" | "pull" if context.is_loose_board(rest) =>
       :examine(:spot(:under_board))
@@ -144,7 +144,7 @@ fn Context.is_loose_board(self, words: [Str]) -> Bool {
 // Reads "TARGET", or "TARGET with KEY".
 fn Context.opening(self, words: [Str]) -> Command {
   what = before(words, ["with"])
-  if what.size < words.size and @target(words[what.size..]) != :thing(:key) {
+  if what.size < words.size and @present(words[what.size..]) != :thing(:key) {
     fail Puzzlement.unknown_verb
   }
 
@@ -154,10 +154,10 @@ fn Context.opening(self, words: [Str]) -> Command {
 // Reads "TOOL", or "TOOL on TARGET".
 fn Context.using(self, words: [Str]) -> Command {
   tool = before(words, prepositions)
-  used_on: Target? = if tool.size < words.size { @target(words[tool.size..]) } else { none }
-  match @target(tool) {
+  used_on: Target? = if tool.size < words.size { @present(words[tool.size..]) } else { none }
+  match @present(tool) {
     :thing(:stool) => :climb(:thing(:stool))
-    :thing(:key) => :open(used_on else :spot(:post_box))
+    :thing(:key) if @game.notices(:keyhole) => :open(used_on else :spot(:post_box))
     target => :examine(target)
   }
 }
@@ -189,7 +189,15 @@ fn Context.target(self, phrase: [Str], within: Spot? = none) -> Target {
   @named(words, within)
 }
 
+// For a command that wouldn't itself refuse a thing that's hidden or absent, and so give it away.
+fn Context.present(self, phrase: [Str]) -> Target {
+  target = @target(phrase)
+  if @is_missing(target) { fail Puzzlement.no_such_thing }
+  target
+}
+
 fn Context.hidden_by(self, side: Str, cover: Target) -> Spot {
+  if @is_missing(cover) { fail Puzzlement.no_such_thing }
   match (side, cover) {
     ("under", :spot(:bed)) => :under_bed
     ("under", :spot(:under_board)) => :under_board
@@ -236,9 +244,13 @@ fn Context.answers_to(self, target: Target, words: [Str]) -> Bool {
 fn Context.lies_within(self, target: Target, within: Spot?) -> Bool {
   spot = within else return true
   target is :thing(thing)
-    and @game.out_of_touch(thing) != :not_here
+    and not @is_missing(target)
     and @game.place(thing) is :at(place)
     and (place == spot or (place == :keyhole and spot == :post_box))
+}
+
+fn Context.is_missing(self, target: Target) -> Bool {
+  target is :thing(thing) and @game.out_of_touch(thing) == :not_here
 }
 
 fn Context.is_at_hand(self, target: Target) -> Bool {

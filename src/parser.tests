@@ -16,7 +16,6 @@ test "there are several ways to say most things" {
   expect parse_at(:toddler, "hide under the bed") == :enter(:spot(:under_bed))
   expect parse_at(:toddler, "get on step") == :climb(:thing(:stool))
   expect parse_at(:child, "post the note") == :put(:note, :post_box)
-  expect parse_at(:child, "unlock box with key") == :open(:spot(:post_box))
   expect parse_at(:child, "put note on top of the wardrobe") == :put(:note, :wardrobe)
   expect parse_at(:child, "look behind wardrobe") == :examine(:spot(:behind_wardrobe))
   expect parse_at(:child, "look out of the window") == :examine(:spot(:windowsill))
@@ -24,6 +23,15 @@ test "there are several ways to say most things" {
   expect parse_at(:toddler, "play with Little Fox") == :examine(:thing(:fox))
   expect parse_at(:adult, "move trunk") == :shift(:trunk)
   expect parse_at(:adult, "look under the trunk") == :examine(:spot(:corner))
+}
+
+test "I can say what I open the box with, if I can get it" {
+  expect parse_at(:child, "unlock box with key") fails :no_such_thing
+
+  var game = Game.new()
+  game.put(:key, :under_bed)
+  game.visit(:child)
+  expect parse("unlock box with key", Context { game, last: none }) == :open(:spot(:post_box))
 }
 
 test "moving among the visits" {
