@@ -478,3 +478,10 @@ test "until I know about keys, no verb leads from a thing to the post box, but f
     }
   }
 }
+
+test "after a bounce on the bed, I'm on the floor" {
+  expect after("climb; climb on bed").ends_with("so you get down.")
+  expect after("climb; climb on bed; take fox").ends_with("It is too high.")
+  expect after("take paper; go in cave; climb on bed; drop it")
+    == "You put the squiggle paper on the rug."
+}
