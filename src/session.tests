@@ -485,3 +485,24 @@ test "after a bounce on the bed, I'm on the floor" {
   expect after("take paper; go in cave; climb on bed; drop it")
     == "You put the squiggle paper on the rug."
 }
+
+test "I'm wherever the narrator says that I've gone" {
+  set_time_limit(120s)
+  var start = Session.new()
+  _ = start.after("be {each(Age.all).years}; {each("look", "climb", "go in cave", "go in crack")}")
+  for line in every_line().filter(line => line != "help") {
+    var session = copy start
+    answer = session.answer(line)
+    stance = session.game.stance
+    if ["you get down", "you get up", "You are on the rug"].any(said => answer.contains(said)) {
+      expect stance == :on_floor
+    } else if answer.contains("You climb on") {
+      expect stance == :on_stool
+    } else if answer.contains("You crawl right in") or answer.contains("You can just squeeze in") {
+      expect stance is :inside(nook)
+        and answer.contains(at_spot(session.game.mind, nook).trim_prefix("in "))
+    } else if session.game.timeline == start.game.timeline {
+      expect stance == start.game.stance
+    }
+  }
+}
