@@ -164,7 +164,10 @@ fn Session.climb(edit self, target: Target) -> Text {
       @game.climb_stool()
       "You climb on {@name(:stool)}. Now you can reach more."
     }
-    :spot(:bed) => @say(:bounce)
+    :spot(:bed) => {
+      @game.stand_on_floor()
+      @say(:bounce)
+    }
     :spot(spot) if spot.gap is not none => @examine(target)
     else => "You can't climb on that. {capitalized(@name(:stool))} is good for climbing."
   }
