@@ -506,3 +506,8 @@ test "I'm wherever the narrator says that I've gone" {
     }
   }
 }
+
+test "\"it\" is the stool once I've put it down to climb on" {
+  expect after("be 8; take stool; read note; climb; put it on the bed")
+    == "You put the stool on the bed."
+}
