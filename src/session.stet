@@ -57,6 +57,14 @@ pub fn Session.respond(edit self, line: Str) -> Speech {
     moves_if_allowed(old @game, @game, thing, :held)
   }
 
+  // A thing that has just been moved is what "it" means next.
+  claim every thing: Thing {
+    now = (old @game).age()
+    if @game.timeline.place(now, thing) != (old @game).timeline.place(now, thing) {
+      @last_thing == thing
+    }
+  }
+
   text = @answer(line)
   Speech(@game.age(), text)
 }
