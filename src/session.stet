@@ -168,7 +168,7 @@ fn Session.drop(edit self, thing: Thing) -> Text {
 fn Session.climb(edit self, target: Target) -> Text {
   match target {
     :thing(:stool) => {
-      if @game.place(:stool) == :held { @game.put(:stool, :rug) }
+      if @game.place(:stool) == :held { _ = @put(:stool, :rug) }
       @game.climb_stool()
       "You climb on {@name(:stool)}. Now you can reach more."
     }
