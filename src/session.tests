@@ -511,3 +511,11 @@ test "\"it\" is the stool once I've put it down to climb on" {
   expect after("be 8; take stool; read note; climb; put it on the bed")
     == "You put the stool on the bed."
 }
+
+test "the story doesn't describe the room as it isn't" {
+  riddle = "read book; hide fish in cave; be 8; open box; be 44; read postcard"
+  expect not after("{riddle}; think; look").contains("hollow")
+  expect after("{riddle}; think; move trunk; look").contains("the hollow under the loose board")
+  expect not after("{riddle}; put trunk on bed; think").contains("In the corner, just at its edge")
+  expect not after("{riddle}; look at box").contains("You could force the door")
+}
