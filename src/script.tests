@@ -1,5 +1,6 @@
 import ./body { Age }
 import ./helpers { early_words }
+import ./names { Target }
 
 test "lines are joined into phrases" {
   file = "# comment\n[a]\nschool: one\n  two: 2\n\n  three\n  | four\n\nplay: five\n"
@@ -53,4 +54,17 @@ test "each clue and conclusion can be told as soon as it can be known" {
     expect not thought(mind, idea).is_empty()
     if idea != :farewell { expect not recall(mind, idea).is_empty() }
   }
+}
+
+// The prose can't know where a thing has been moved to. If a section is added to this list, make
+// sure that it doesn't say where the thing is now.
+test "only these sections name both a thing and a spot" {
+  pairings = sections.keys().filter(name => section(name).any(phrase => {
+    text = phrase.1.lower_ascii()
+    named =
+      Target.every().filter(target => target.names().any(it => text.contains(it.1.lower_ascii())))
+    named.any(target => target is :thing(_)) and named.any(target => target is :spot(_))
+  }))
+
+  expect pairings == ["help", "recall loose_board"]
 }

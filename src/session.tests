@@ -519,3 +519,12 @@ test "the story doesn't describe the room as it isn't" {
   expect not after("{riddle}; put trunk on bed; think").contains("In the corner, just at its edge")
   expect not after("{riddle}; look at box").contains("You could force the door")
 }
+
+test "a glance names no spot that's covered or unnoticed" {
+  for start in along_the_story() {
+    glance = describe_room(start.game)
+    for spot in Spot.all.filter(spot => start.game.obstacle(spot) is some(:covered | :unnoticed)) {
+      expect Target.spot(spot).names().all(name => not glance.contains(name.1))
+    }
+  }
+}
