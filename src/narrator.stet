@@ -26,9 +26,9 @@ pub fn describe_room(game: Game) -> Text {
   lines.join("\n")
 }
 
-// A gap stops being a place once you've grown too big for it.
+// A gap stops being a place once you've grown too big for it, and nothing shows while it's covered.
 fn stands_out(game: Game, spot: Spot) -> Bool {
-  game.notices(spot) and spot != :keyhole and game.obstacle(spot) != :too_narrow
+  spot != :keyhole and game.obstacle(spot) is not some(:unnoticed | :too_narrow | :covered)
 }
 
 // Whether a glance around the room shows what's in this spot.

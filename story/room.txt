@@ -88,8 +88,8 @@ school: A thin, dusty gap. You used to fit in there.
 play: It is thin and dark, and it smells like trees. Things are safe here.
 
 [spot post_box]
-hindsight: A toy post box, screwed to the wall. He painted everything on it but the lettering. You
-  could force the door, but he made it, and you won't.
+hindsight: A toy post box, screwed to the wall. He painted everything on it but the lettering. It
+  has a real lock, which you would never force, since he made it.
 doubt: A toy post box that Dad made and screwed to the wall. Nobody has thought about it for years,
   which makes it a good hiding place.
 school: Dad made it and fixed it to the wall. It has a slot for flat things, and a little door with

@@ -90,8 +90,8 @@ truth: Dad couldn't read, and he learned because of you.
 
 [idea loose_board]
 loose_board: Where Fox kept the moon. It comes back whole, in his voice: under the floor, under the
-  sleeping bear. You look at the trunk, big and brown, with its round back. In the corner, just at
-  its edge, there is a loose board.
+  sleeping bear. You look at the trunk, big and brown, with its round back. You go over the floor
+  where it always stood, and find the edge of a loose board.
 
 [recall loose_board]
 loose_board: There is a loose board in the corner, where the sleeping bear lay.
