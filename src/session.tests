@@ -528,3 +528,8 @@ test "a glance names no spot that's covered or unnoticed" {
     }
   }
 }
+
+test "everyday ways to word a move are understood" {
+  expect after("be 44; move the trunk to the rug") == "You put the trunk on the rug."
+  expect after("be 8; take stool; put down the stool on the bed") == "You put the stool on the bed."
+}
