@@ -1,5 +1,6 @@
 import ./helpers { follow_hint }
 import ./mind { Idea }
+import ./names { spot_name, thing_name }
 
 fn parse_at(age: Age, line: Str) -> Command {
   var game = Game.new()
@@ -153,4 +154,28 @@ test "only plain descriptions can be typed before the narrator uses them" {
     "8: the space under the bed",
     "8: the toy post box",
   ]
+}
+
+test "a move means the same however it's worded" {
+  game = game_knowing(:adult, :loose_board)
+  context = Context { game, last: none }
+  verb =
+    each("put", "put down", "put back", "place", "hide", "drop", "leave", "move", "push", "pull")
+  link = each("in", "into", "in to", "on", "onto", "on to", "on top of", "down on", "to", "back to")
+  for thing in Thing.all {
+    for spot in Spot.all {
+      line = "{verb} {thing_name(game.mind, thing)} {link} {spot_name(game.mind, spot)}"
+      expect parse(line, context) == :put(thing, spot)
+    }
+  }
+}
+
+test "taking a thing means the same however it's worded" {
+  verb = each("take", "take out", "take down", "pick up", "pick out", "get", "grab", "lift up")
+  tail = each("", "up", "out", "from the crack", "out of the crack", "in the crack", "behind giant")
+  expect parse_at(:toddler, "{verb} the shiny fish {tail}") == :pick_up(:key)
+}
+
+test "going to a spot is looking at it" {
+  expect parse_at(:child, "go to the desk") == :enter(:spot(:desk))
 }
