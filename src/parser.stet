@@ -41,7 +41,7 @@ pub type Puzzlement =
 // `last` is the thing that "it" stands for.
 pub data Context { game: read Game, last: Thing? }
 
-const fillers = ["a", "an", "the", "my", "your", "at", "to", "please"]
+const fillers = ["a", "an", "the", "my", "your", "at", "please"]
 const prepositions = ["in", "into", "inside", "on", "onto", "through", "under", "behind"]
 
 pub fn parse(line: Str, context: Context) -> Command {
@@ -113,10 +113,12 @@ fn before(words: [Str], stops: [Str]) -> [Str] {
   words[..words.find_where(word => stops.has(word)) else words.size]
 }
 
-// Reads "THING in PLACE", or returns none if no place is given.
+// Reads "THING in PLACE" or "THING to PLACE", or returns none if no place is given.
 fn Context.placing(self, words: [Str]) -> Command? {
-  if words is [.., "down"] | ["down", ..] { return :drop(@thing(words)) }
-  split = try words.find_where(word => prepositions.has(word))
+  split = words.find_where(word => prepositions.has(word) or word == "to") else {
+    return if words is [.., "down"] | ["down", ..] { :drop(@thing(words)) } else { none }
+  }
+
   thing = @thing(words[..split])
   match @target(words[split..]) {
     :spot(spot) => :put(thing, spot)
@@ -174,7 +176,7 @@ fn movable(target: Target) -> Thing {
 // These only say how the verb meets its object, as in "pick up" and "look inside".
 const particles = [
   "in", "into", "inside", "on", "onto", "through", "up", "down", "top", "of", "back", "out", "with",
-  "from", "off",
+  "from", "off", "to",
 ]
 
 fn Context.target(self, phrase: [Str], within: Spot? = none) -> Target {
