@@ -45,7 +45,8 @@ pub spec fn gets_to(body: Body, footing: Int, place: Place) -> Bool {
 }
 
 // A later visit only changes as a result of a move in this one. A thing that stays put now stays
-// put at every age, and one that's hidden now is there at every later age.
+// put at every age, and one that's hidden now is there at every later age. So is furniture, which
+// ends up on the rug if it's held. Anything else that's moved is gone by the next visit.
 pub spec fn keeps_the_future(before: Game, after: Game) -> Bool {
   now = before.mind.age
   every thing: Thing, age: Age {
@@ -54,6 +55,10 @@ pub spec fn keeps_the_future(before: Game, after: Game) -> Bool {
       after.timeline.place(age, thing) == before.timeline.place(age, thing)
     } else if now.years < age.years and to is :at(spot) and spot.hides {
       after.timeline.place(age, thing) == to
+    } else if now.years < age.years and thing.is_furniture {
+      after.timeline.place(age, thing) == if to == :held { :at(:rug) } else { to }
+    } else if now.years < age.years {
+      after.timeline.place(age, thing) == :elsewhere
     } else {
       true
     }

@@ -58,6 +58,13 @@ pub fn Timeline.move(edit self, age: Age, thing: Thing, to: Place) {
     }
   }
 
+  // Furniture never leaves the room.
+  claim every visit: Age {
+    if age.is_before(visit) and thing.is_furniture and to != :elsewhere {
+      @place(visit, thing) != :elsewhere
+    }
+  }
+
   later = after_years(thing, to)
   for visit in Age.all {
     if visit == age { @places[Int(thing)][Int(visit)] = to }
