@@ -2,6 +2,7 @@
 import ./body { Age }
 import ./game { Game, Refusal }
 import ./hints { next_step }
+import ./mind { Idea }
 import ./mystery { can_deduce, loose_ends }
 import ./names { Target, at_spot, thing_name }
 import ./narrator {
@@ -25,7 +26,15 @@ pub type Session {
   last_thing: Thing? = none,
 }
 
-pub fn Session.new() -> Session { Session { game: Game.new(), visited: Set.of([Age.toddler]) } }
+pub fn Session.new() -> Session {
+  // I start out with no clue and no conclusion, and with all that simply comes with age.
+  claim every age: Age, idea: Idea {
+    result.game.mind.knows_at(age, idea)
+      == (idea.comes_with_age and idea.earliest.years <= age.years)
+  }
+
+  Session { game: Game.new(), visited: Set.of([Age.toddler]) }
+}
 
 pub fn Session.greeting(self) -> Speech {
   claim result.listener == @game.age()
