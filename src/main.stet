@@ -11,6 +11,8 @@ Options is cli.Cli
 
 // The story is only printed as a Speech, which keeps to the character's words.
 claim never uses Stdout except [tell, cli.read, cli.report]
+claim never uses Log except [cli.read, cli.report, io.report]
+claim never uses Stderr except [cli.read, cli.report, io.report]
 
 fn tell(speech: Speech) {
   Console.print("")
