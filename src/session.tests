@@ -396,13 +396,17 @@ fn Session.moves_made_by(self, line: Str) -> List<(Thing, Place, Place)> {
     .filter(((_, from, to)) => from != to)
 }
 
+// The keyhole is part of the post box.
+fn places_meant_by(spot: Spot) -> List<Place> {
+  if spot == :post_box { [:at(spot), :at(:keyhole)] } else { [:at(spot)] }
+}
+
 test "a thing is only taken from the place that I name, and is if it can be" {
   set_time_limit(120s)
   link = each("from", "out of", "off")
   for start in along_the_story() {
     for spot in Spot.all {
-      // The keyhole is part of the post box.
-      named: List<Place> = if spot == :post_box { [:at(spot), :at(:keyhole)] } else { [:at(spot)] }
+      named = places_meant_by(spot)
       from_there = "{link} {plainest_name(:spot(spot))}"
       for name in Thing.all.map(thing => plainest_name(:thing(thing))) + ["book", "it"] {
         moves = start.moves_made_by("take {name} {from_there}")
@@ -420,7 +424,7 @@ test "a thing only ends up in the place that I name" {
   verb = each("put", "hide", "drop", "move", "post", "use", "turn")
   for start in along_the_story() {
     for spot in Spot.all {
-      named: List<Place> = if spot == :post_box { [:at(spot), :at(:keyhole)] } else { [:at(spot)] }
+      named = places_meant_by(spot)
       for thing in Thing.all {
         line = "{verb} {plainest_name(:thing(thing))} in {plainest_name(:spot(spot))}"
         expect start.moves_made_by(line).all(((moved, _, to)) => moved == thing and named.has(to))
@@ -455,11 +459,12 @@ test "trying a thing doesn't tell me what I haven't found out" {
 
 test "a thing that isn't here is answered just as a word that means nothing is" {
   set_time_limit(120s)
-  leads = every_verb[..].map(verb => "{verb}") + ["put step in", "put step under", "use step on"]
+  leads = every_verb[..].map(verb => "{verb}")
+    + ["put step in", "put step under", "use step on", "open box with"]
   var leaks = Set<Text>()
   for start in along_the_story() {
     for thing in Thing.all.filter(thing => start.game.out_of_touch(thing) == :not_here) {
-      for lead in leads + ["open box with"] {
+      for lead in leads {
         var real = copy start, nonsense = copy start
         answer = real.answer("{lead} {plainest_name(:thing(thing))}")
         is_too_soon = answer == "You do not know that word yet."
