@@ -6,6 +6,18 @@
 - **What becomes of things that aren't hidden?** The spec only says that hidden things remain. Here
   the rest is tidied out of the room between visits, apart from furniture, so that hiding matters.
 - **Should a game be saved?** The spec doesn't ask for it, so a game lasts one sitting.
+- **Should a name work before the narrator uses it?** Here it does if it tells of no clue and I know
+  its words, as "the blue book" does at three and "the trunk" at eight. The stricter way would
+  refuse those.
+- **Should "it" ever mean a place?** Here it's only a thing that can be moved. So "look at the box",
+  "open it" looks again at whatever I last handled. It could mean the box instead.
+- **Should a right guess be told apart from a wrong one?** Until I've solved the riddle, "look under
+  the floor" says that there's nothing there, though there is. It could say that I notice nothing.
+  The other way round, "take the postcard" at three says that I don't know the word yet, which
+  shows that a postcard is coming, where "take the spoon" says that I can't see one.
+- **Should "in" and "on" differ?** Here a place has one side that holds things, and the answer says
+  which. So "in the wardrobe" puts a thing on top of it, and "on the post box" posts it.
+- **Should "Which one?" take a short answer?** Here I have to type the whole command again.
 
 ## Rules that must always hold
 1. The narrator never uses a word or an idea that I haven't learned at that age.
@@ -26,7 +38,8 @@
 - What I've learned stays learned at that age and later ones, even if I then change the past so that
   I couldn't have found it.
 - A glance shows only what's below my eyes, and not what's in a hiding place, apart from the keyhole
-  and a gap that I'm in. I can still feel for whatever I can reach.
+  and a gap that I'm in. It doesn't show the hollow while the trunk covers it. I can still feel for
+  whatever I can reach.
 - A thing answers to its earlier names, but not to a word that I haven't learned, nor to a name that
   tells of a clue or a conclusion that I don't have yet. Any other name works once I know its words,
   as "the blue book" does at three. Verbs work at every age. An adult knows every word, and figures
