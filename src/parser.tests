@@ -171,11 +171,30 @@ test "a move means the same however it's worded" {
 }
 
 test "taking a thing means the same however it's worded" {
-  verb = each("take", "take out", "take down", "pick up", "pick out", "get", "grab", "lift up")
+  verb = each(
+    "take",
+    "take out",
+    "take down",
+    "pick up",
+    "pick out",
+    "get",
+    "get out",
+    "get down",
+    "grab",
+    "lift up",
+  )
   tail = each("", "up", "out", "from the crack", "out of the crack", "in the crack", "behind giant")
   expect parse_at(:toddler, "{verb} the shiny fish {tail}") == :pick_up(:key)
 }
 
 test "going to a spot is looking at it" {
   expect parse_at(:child, "go to the desk") == :enter(:spot(:desk))
+}
+
+test "\"down\" doesn't take over a line that's about something else" {
+  expect parse_at(:toddler, "get down the fox") == :pick_up(:fox)
+  expect parse_at(:toddler, "post the paper down") == :put(:letter, :post_box)
+  for line in ["get down", "get down the step", "get down off it", "get out the cave"] {
+    expect parse_at(:toddler, line) == :get_down
+  }
 }
