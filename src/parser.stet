@@ -48,6 +48,7 @@ pub fn parse(line: Str, context: Context) -> Command {
   kept = plain_words(line).filter(word => not word.is_empty() and not fillers.has(word))
   words = kept.map(word => word[..])
   if age_named(words) is some(age) { return :visit(age) }
+  if context.fetched(words) is some(thing) { return :pick_up(thing) }
   if simple_command(words, context.game.age()) is some(command) { return command }
 
   [verb, ..] = words else fail Puzzlement.unknown_verb
@@ -67,7 +68,9 @@ pub fn parse(line: Str, context: Context) -> Command {
     "put" | "hide" | "place" => context.placing(rest) else fail Puzzlement.missing_place
     "drop" | "leave" => context.placing(rest) else :drop(context.thing(rest))
     "move" | "push" | "pull" => context.placing(rest) else :shift(context.thing(rest))
-    "post" => context.placing(rest) else :put(context.thing(rest), :post_box)
+    "post" => {
+      context.placing(rest.filter(word => word != "down")) else :put(context.thing(rest), :post_box)
+    }
     "use" | "turn" => context.using(rest)
     "be" | "age" | "visit" => fail Puzzlement.no_such_age
     else => fail Puzzlement.unknown_verb
@@ -136,6 +139,14 @@ fn Context.located(self, phrase: [Str]) -> Target {
     :spot(spot) = @target(words[what.size..]) else fail Puzzlement.no_such_thing
     @target(what, within: spot) catch :no_such_thing { fail Puzzlement.not_there(spot) }
   }
+}
+
+// Reads "get down THING" or "get out THING". With anything else, it's the character who moves.
+fn Context.fetched(self, words: [Str]) -> Thing? {
+  ["get", "down" | "out", next, ..] = words else return none
+  target = @located(words[2..]) catch _ { return none }
+  if particles.has(next) or @is_missing(target) { return none }
+  if target is :thing(thing) and thing != :stool { thing } else { none }
 }
 
 // The board is part of a spot and not a thing, but people try to lift it.
