@@ -65,6 +65,13 @@ pub fn Timeline.move(edit self, age: Age, thing: Thing, to: Place) {
     }
   }
 
+  // Anything else that's left out is tidied away.
+  claim every visit: Age {
+    if age.is_before(visit) and not thing.is_furniture and not (to is :at(spot) and spot.hides) {
+      @place(visit, thing) == :elsewhere
+    }
+  }
+
   later = after_years(thing, to)
   for visit in Age.all {
     if visit == age { @places[Int(thing)][Int(visit)] = to }
