@@ -1,23 +1,11 @@
 # Notes
 
 ## Open questions about the spec
-- **What if I change the past after I've changed the future?** The spec doesn't say. Here the past
-  wins: moving a thing undoes whatever was done with that one thing at later ages.
-- **What becomes of things that aren't hidden?** The spec only says that hidden things remain. Here
-  the rest is tidied out of the room between visits, apart from furniture, so that hiding matters.
-- **Should a game be saved?** The spec doesn't ask for it, so a game lasts one sitting.
-- **Should a name work before the narrator uses it?** Here it does if it tells of no clue and I know
-  its words, as "the blue book" does at three and "the trunk" at eight. The stricter way would
-  refuse those.
-- **Should "it" ever mean a place?** Here it's only a thing that can be moved. So "look at the box",
-  "open it" looks again at whatever I last handled. It could mean the box instead.
-- **Should a right guess be told apart from a wrong one?** Until I've solved the riddle, "look under
-  the floor" says that there's nothing there, though there is. It could say that I notice nothing.
-  The other way round, "take the postcard" at three says that I don't know the word yet, which
-  shows that a postcard is coming, where "take the spoon" says that I can't see one.
-- **Should "in" and "on" differ?** Here a place has one side that holds things, and the answer says
-  which. So "in the wardrobe" puts a thing on top of it, and "on the post box" posts it.
-- **Should "Which one?" take a short answer?** Here I have to type the whole command again.
+- **Does "under it" mean the gap even if a thing came later?** Here it does, whenever the last place
+  is under the bed. So "look under the bed", "look at the trunk", "look under it" looks under the bed
+  again. It could mean under the trunk. The same goes for "behind it".
+- **Is the "it" of "use the key on it" where a thing is to go?** Here it isn't, so it's whichever
+  came later. After "look at the box", "take the key", that's the key. It could always be the place.
 
 ## Rules that must always hold
 1. The narrator never uses a word or an idea that I haven't learned at that age.
@@ -25,14 +13,22 @@
 3. Nothing that I move or learn changes an earlier visit.
 4. Every thing is always in exactly one place.
 5. What I hide is still there when I'm older, whatever else I move.
-6. Whatever I've done, I can still get to the end of the story, by typing what the hints say.
+6. Whatever I've done, I can still get to the end of the story, by typing what the hints say, with
+   or without "it" for a hint's thing.
 7. Nothing comes out of a spot that's locked, covered or unnoticed, and a thing only goes where it
    fits.
 8. I only learn a clue from a thing that I can get to, and a conclusion from all of its clues.
+9. A line with "it", or one finished by a short answer, does exactly what the line with the full
+   name would do.
+10. Asking "Which one?" moves nothing and teaches nothing, and no reply to it gives away a thing, a
+    place or a name that I haven't earned.
 
 ## Other rules
 - Any age can be visited at any time. It's as I left it, unless the past has changed, but I arrive
   standing on the floor.
+- The past wins: moving a thing undoes whatever was done with that one thing at later ages.
+- What isn't hidden is tidied out of the room between visits, apart from furniture.
+- For now, a game lasts one sitting.
 - The hiding places are under the bed, behind and on top of the wardrobe, the post box, its keyhole
   and the hollow under the floor. What I'm holding isn't hidden. Held furniture ends up on the rug.
 - What I've learned stays learned at that age and later ones, even if I then change the past so that
@@ -44,6 +40,12 @@
   tells of a clue or a conclusion that I don't have yet. Any other name works once I know its words,
   as "the blue book" does at three. Verbs work at every age. An adult knows every word, and figures
   are learned by eight.
+- A name with a word that I haven't learned is refused as that. So at three, "take the postcard" says
+  that I don't know the word yet, where "take the spoon" says that I can't see one.
+- "In" and "on" are alike. A place has one side that holds things, and the answer says which. So "in
+  the wardrobe" puts a thing on top of it, and "on the post box" posts it.
+- Where I know of no hiding place under or behind something, I'm told that I don't see one. A right
+  guess and a wrong one get the same answer.
 - Handling a thing doesn't need me to have seen it first, as long as I can get to it.
 - I can't get into a gap while I'm holding a thing that won't go there, but I can still look and
   reach in.
@@ -54,5 +56,19 @@
 - Conclusions are drawn only when I `think`. After the ending, I can go on playing.
 - If I say where a thing is, as in "take the book from the shelf", I only mean one that's there.
   The keyhole counts as part of the post box.
-- "It" is the thing that I last moved or looked at in this visit, or that a hint told me to.
+- "It" is the last thing or the last place of this visit. The last thing is the one that I last moved
+  or looked at, or that a hint told me to move, look at or climb on. The last place is the one that
+  I last looked at, opened or went into, even if it was locked or out of reach.
+  - As the thing to be moved, read or used, and in any "with it", it's the last thing.
+  - As where a thing is to go, it's the last place.
+  - Anywhere else, it's whichever came later. Turning the key counts as opening the post box, and
+    the box is then later than the key.
+  - If the last place is under the bed, "under it" is that same gap. Likewise "behind it", for
+    behind the wardrobe.
+  - With nothing to stand for, the answer is "Say what, too.", or "Say where, too." for where a thing
+    is to go.
+- The very next line after "Which one?" answers it, if it has only words that could name a choice at
+  that moment, with or without "the" and "one". If they fit one choice, the waiting command is
+  finished with its name, and any second doubt is asked about. If they fit several, I'm asked again
+  among those. Any other line drops the question, and is read as usual.
 - An empty line means `look`, and the end of the input ends the game.
