@@ -538,3 +538,11 @@ test "everyday ways to word a move are understood" {
   expect after("be 44; move the trunk to the rug") == "You put the trunk on the rug."
   expect after("be 8; take stool; put down the stool on the bed") == "You put the stool on the bed."
 }
+
+test "a right guess isn't denied, and is answered just as a wrong one is" {
+  unseen = "You do not see a place to hide things there."
+  expect after("be 44; move the trunk; look under the floor") == unseen
+  expect after("be 44; move the trunk; look under the desk") == unseen
+  expect after("look under the floor") == unseen
+  expect after("put the paper under the table") == unseen
+}
