@@ -546,3 +546,19 @@ test "a right guess isn't denied, and is answered just as a wrong one is" {
   expect after("look under the floor") == unseen
   expect after("put the paper under the table") == unseen
 }
+
+test "I'm only told that there's nothing somewhere of a spot that I can see is empty" {
+  set_time_limit(120s)
+  lead = each("look at", "look under", "look behind", "go under", "open", "put step under")
+  for start in along_the_story() {
+    for name in plainest_names() {
+      var session = copy start
+      (_, denied) = session.answer("{lead} {name}").cut_text("There is nothing ")
+      place = denied else continue
+      game = session.game
+      empty =
+        Spot.all.filter(spot => game.obstacle(spot) is none and game.things_in(:at(spot)) == [])
+      expect empty.any(spot => place == "{at_spot(game.mind, spot)}.")
+    }
+  }
+}
