@@ -35,7 +35,7 @@ pub type Puzzlement =
   | ambiguous(List<Target>)
   | cannot_move(Spot)
   | not_a_place(Thing)
-  | nothing_there
+  | no_hiding_place
   | no_such_age
 
 // `last` is the thing that "it" stands for.
@@ -217,7 +217,7 @@ fn Context.hidden_by(self, side: Str, cover: Target) -> Spot {
     ("under", :spot(:corner | :rug)) if @game.notices(:under_board) => :under_board
     ("under", :thing(:trunk)) if @game.place(:trunk) == :at(:corner) => :corner
     ("behind", :spot(:wardrobe)) => :behind_wardrobe
-    else => fail Puzzlement.nothing_there
+    else => fail Puzzlement.no_hiding_place
   }
 }
 

@@ -73,7 +73,7 @@ test "half a command is asked about" {
   expect parse_at(:toddler, "hide book") fails :missing_place
   expect parse_at(:toddler, "take bed") fails :cannot_move(:bed)
   expect parse_at(:toddler, "put book on step") fails :not_a_place(:stool)
-  expect parse_at(:toddler, "look under table") fails :nothing_there
+  expect parse_at(:toddler, "look under table") fails :no_hiding_place
   expect parse_at(:toddler, "xyzzy") fails :unknown_verb
 }
 

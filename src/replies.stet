@@ -37,7 +37,7 @@ pub fn to_puzzlement(mind: Mind, puzzlement: Puzzlement) -> Text {
     :ambiguous(targets) => "Which one: {listed(targets.map(target => name(mind, target)), "or")}?"
     :cannot_move(spot) => "You can't move {spot_name(mind, spot)}."
     :not_a_place(thing) => "{capitalized(thing_name(mind, thing))} is not a good place for things."
-    :nothing_there => "There is nothing there, and no room to hide things."
+    :no_hiding_place => "You do not see a place to hide things there."
     :no_such_age => "The room does not know you that big, or that little."
   }
 }
