@@ -64,3 +64,8 @@ test "the room is described in known words at every age" {
 
   expect unknown.keys() == []
 }
+
+test "the windowsill comes up to a grown chest" {
+  age = each(Age.teenager, Age.adult)
+  expect describe_spot(game_at(age), :windowsill).contains("It comes up to your chest.")
+}
