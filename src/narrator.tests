@@ -69,3 +69,25 @@ test "the windowsill comes up to a grown chest" {
   age = each(Age.teenager, Age.adult)
   expect describe_spot(game_at(age), :windowsill).contains("It comes up to your chest.")
 }
+
+// How far up a standing body each part is, in hundredths of its height.
+const body_parts: List<(Text, Int)> = [
+  ("feet", 4),
+  ("knees", 28),
+  ("tummy", 52),
+  ("chest", 72),
+  ("chin", 87),
+]
+
+const hand_span: Cm = 20
+
+test "a spot is within a hand's span of the part of me that it's said to come up to" {
+  body = each(Age.all).body
+  footing: Cm = each(0, Thing.stool.thickness)
+  for spot in Spot.all {
+    size = against_body(body, footing, spot) else continue
+    (_, some(named)) = size.cut_text(" your ") else continue
+    (_, share) = body_parts.first_where(part => named == "{part.0}.") else panic("no such part")
+    expect (footing + share * body.height / 100 - spot.height).abs() <= hand_span
+  }
+}
