@@ -96,6 +96,8 @@ fn against_body(body: Body, footing: Cm, spot: Spot) -> Str? {
     0..=14 => "It is down by your feet."
     15..=37 => "It comes up to your knees."
     38..=64 => "It comes up to your tummy."
+    // No spot is this size to a toddler, who lacks the word.
+    65..=73 => "It comes up to your chest."
     else => "It comes nearly up to your chin."
   }
 }
