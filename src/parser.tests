@@ -198,3 +198,9 @@ test "\"down\" doesn't take over a line that's about something else" {
     expect parse_at(:toddler, line) == :get_down
   }
 }
+
+test "forty-four doesn't need its hyphen" {
+  expect parse_at(:toddler, "be forty four") == :visit(:adult)
+  expect parse_at(:teenager, "forty four") == :visit(:adult)
+  expect parse_at(:toddler, "be forty") fails :no_such_age
+}
