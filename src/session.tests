@@ -562,3 +562,11 @@ test "I'm only told that there's nothing somewhere of a spot that I can see is e
     }
   }
 }
+
+test "each age can be typed as its heading says it, with hyphens or with spaces" {
+  age = each(Age.all)
+  lead = each("", "be", "age", "visit")
+  heading = after("be {age.years}").split('*').get(1) else panic("a visit has no heading")
+  said = heading.trim().trim_prefix("You are ").replace("-", each("-", " "))
+  expect Session.new().understand("{lead} {said}") == :visit(age)
+}
