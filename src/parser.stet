@@ -100,14 +100,12 @@ fn simple_command(words: [Str], age: Age) -> Command? {
 }
 
 fn age_named(words: [Str]) -> Age? {
-  match words {
-    [word] | ["be" | "age" | "visit", word] => match word {
-      "3" | "three" | "toddler" => :toddler
-      "8" | "eight" | "child" | "schoolchild" => :child
-      "15" | "fifteen" | "teen" | "teenager" => :teenager
-      "44" | "forty-four" | "adult" => :adult
-      else => none
-    }
+  name = if words is ["be" | "age" | "visit", ..] { words[1..] } else { words }
+  match name {
+    ["3" | "three" | "toddler"] => :toddler
+    ["8" | "eight" | "child" | "schoolchild"] => :child
+    ["15" | "fifteen" | "teen" | "teenager"] => :teenager
+    ["44" | "forty-four" | "adult"] | ["forty", "four"] => :adult
     else => none
   }
 }
