@@ -51,6 +51,8 @@ pub fn is_earned(mind: Mind, idea: Idea) -> Bool {
 pub fn thing_name(mind: Mind, thing: Thing) -> Str { mind.choose(thing_names(thing)) }
 pub fn spot_name(mind: Mind, spot: Spot) -> Str { mind.choose(spot_names(spot)) }
 
+pub fn Target.name(self, mind: Mind) -> Str { mind.choose(@names()) }
+
 // Such as "on the rug".
 pub fn at_spot(mind: Mind, spot: Spot) -> Text { "{preposition(spot)} {spot_name(mind, spot)}" }
 

@@ -3,6 +3,7 @@
 import ./body { Age }
 import ./game { Game }
 import ./names { Target }
+import ./recent { Recent, Role }
 import ./room { Spot, Thing }
 import ./vocabulary { knows_word, plain_words }
 
@@ -38,15 +39,15 @@ pub type Puzzlement =
   | no_hiding_place
   | no_such_age
 
-// `last` is the thing that "it" stands for.
-pub data Context { game: read Game, last: Thing? }
+pub data Context { game: read Game, recent: Recent = Recent() }
 
 const fillers = ["a", "an", "the", "my", "your", "at", "please"]
 const prepositions = ["in", "into", "inside", "on", "onto", "through", "under", "behind"]
 
 pub fn parse(line: Str, context: Context) -> Command {
-  kept = plain_words(line).filter(word => not word.is_empty() and not fillers.has(word))
-  words = kept.map(word => word[..])
+  typed = telling_words(line)
+  in_full = context.spell_out_it(typed.map(word => word[..]))
+  words = in_full.map(word => word[..])
   if age_named(words) is some(age) { return :visit(age) }
   if context.fetched(words) is some(thing) { return :pick_up(thing) }
   if simple_command(words, context.game.age()) is some(command) { return command }
@@ -75,6 +76,52 @@ pub fn parse(line: Str, context: Context) -> Command {
     "be" | "age" | "visit" => fail Puzzlement.no_such_age
     else => fail Puzzlement.unknown_verb
   }
+}
+
+fn telling_words(text: Str) -> List<Text> {
+  plain_words(text).filter(word => not word.is_empty() and not fillers.has(word))
+}
+
+// Puts a name in place of each "it", so that the line can only do what it would with that name. An
+// "it" with nothing to stand for is left as it is.
+fn Context.spell_out_it(self, words: [Str]) -> List<Text> {
+  var in_full = List<Text>()
+  for at, role in roles(words) {
+    if at > 0 and words[at] == "it" and @recent.meaning(role, words[at - 1]) is some(target) {
+      in_full.append(telling_words(target.name(@game.mind)))
+    } else {
+      in_full.push(words[at])
+    }
+  }
+
+  in_full
+}
+
+// The verbs that can be told where a thing is to go, and the others that move, read or use one.
+const placing_verbs = ["put", "hide", "place", "drop", "leave", "move", "push", "pull", "post"]
+const handling_verbs = ["take", "get", "pick", "grab", "lift", "read", "use", "turn"]
+
+// The part that "it" would play in place of each word.
+fn roles(words: [Str]) -> List<Role> {
+  [verb, ..] = words else return []
+  moves_me = words is ["get" | "hide", next, ..] and prepositions.has(next)
+  places = placing_verbs.has(verb) and not moves_me
+  handles = places or (handling_verbs.has(verb) and not moves_me)
+  object = 1 + (words[1..].find_where(word => not particles.has(word)) else words.size)
+  link = destination_link(words) else words.size
+  List.filled_by(words.size, at => {
+    if places and at > link {
+      Role.destination
+    } else if handles and at == object {
+      :handled
+    } else {
+      :other
+    }
+  })
+}
+
+fn destination_link(words: [Str]) -> Size? {
+  words.find_where(word => prepositions.has(word) or word == "to")
 }
 
 fn simple_command(words: [Str], age: Age) -> Command? {
@@ -116,11 +163,12 @@ fn before(words: [Str], stops: [Str]) -> [Str] {
 
 // Reads "THING in PLACE" or "THING to PLACE", or returns none if no place is given.
 fn Context.placing(self, words: [Str]) -> Command? {
-  split = words.find_where(word => prepositions.has(word) or word == "to") else {
+  split = destination_link(words) else {
     return if words is [.., "down"] | ["down", ..] { :drop(@thing(words)) } else { none }
   }
 
   thing = @thing(words[..split])
+  if words[split..].has("it") { fail Puzzlement.missing_place }
   match @target(words[split..]) {
     :spot(spot) => :put(thing, spot)
     :thing(other) if @is_at_hand(:thing(other)) => fail Puzzlement.not_a_place(other)
@@ -190,12 +238,7 @@ const particles = [
 
 fn Context.target(self, phrase: [Str], within: Spot? = none) -> Target {
   words = phrase.filter(word => not particles.has(word))
-  if words is [] { fail Puzzlement.missing_thing }
-  if words is ["it"] {
-    last = Target.thing(@last else fail Puzzlement.missing_thing)
-    return if @lies_within(last, within) { last } else { fail Puzzlement.no_such_thing }
-  }
-
+  if words is [] | [.., "it"] { fail Puzzlement.missing_thing }
   if words[0] is "under" | "behind" { return :spot(@hidden_by(words[0], @named(words[1..]))) }
   @named(words, within)
 }

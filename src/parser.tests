@@ -5,7 +5,9 @@ import ./names { spot_name, thing_name }
 fn parse_at(age: Age, line: Str) -> Command {
   var game = Game.new()
   game.visit(age)
-  parse(line, Context { game, last: :fox })
+  var recent = Recent()
+  recent.note(:thing(:fox))
+  parse(line, Context { game, recent })
 }
 
 test "there are several ways to say most things" {
@@ -32,7 +34,7 @@ test "I can say what I open the box with, if I can get it" {
   var game = Game.new()
   game.put(:key, :under_bed)
   game.visit(:child)
-  expect parse("unlock box with key", Context { game, last: none }) == :open(:spot(:post_box))
+  expect parse("unlock box with key", Context { game }) == :open(:spot(:post_box))
 }
 
 test "moving among the visits" {
@@ -89,7 +91,7 @@ test "every name that the narrator uses can be typed back" {
   for target in Target.every() {
     for (idea, name) in target.names() {
       game = game_knowing(idea.earliest, idea)
-      expect parse("look at {name}", Context { game, last: none }) == :examine(target)
+      expect parse("look at {name}", Context { game }) == :examine(target)
     }
   }
 }
@@ -119,10 +121,10 @@ test "a name that gives a clue away means nothing until it's earned" {
 test "such a name works once it's earned, and still not for a younger self" {
   for (name, age, idea, thing) in telling_names {
     var game = game_knowing(:adult, idea)
-    expect parse("take {name}", Context { game, last: none }) == :pick_up(thing)
+    expect parse("take {name}", Context { game }) == :pick_up(thing)
     game.visit(age)
     if age.is_before(idea.earliest) {
-      expect parse("take {name}", Context { game, last: none }) fails :no_such_thing
+      expect parse("take {name}", Context { game }) fails :no_such_thing
     }
   }
 }
@@ -139,7 +141,7 @@ test "only plain descriptions can be typed before the narrator uses them" {
           continue
         }
 
-        command = parse("look at {name}", Context { game, last: none }) catch _ { continue }
+        command = parse("look at {name}", Context { game }) catch _ { continue }
         if command == :examine(target) { early.push("{age.years}: {name}") }
       }
     }
@@ -158,7 +160,7 @@ test "only plain descriptions can be typed before the narrator uses them" {
 
 test "a move means the same however it's worded" {
   game = game_knowing(:adult, :loose_board)
-  context = Context { game, last: none }
+  context = Context { game }
   verb =
     each("put", "put down", "put back", "place", "hide", "drop", "leave", "move", "push", "pull")
   link = each("in", "into", "in to", "on", "onto", "on to", "on top of", "down on", "to", "back to")

@@ -3,7 +3,7 @@
 import ./game { Game, Refusal }
 import ./hints { Step }
 import ./mind { Mind }
-import ./names { Target, at_spot, spot_name, thing_name }
+import ./names { at_spot, spot_name, thing_name }
 import ./narrator { capitalized, explain, listed }
 import ./parser { Puzzlement }
 
@@ -34,7 +34,7 @@ pub fn to_puzzlement(mind: Mind, puzzlement: Puzzlement) -> Text {
     :unlearned_word => "You do not know that word yet."
     :no_such_thing => not_seen
     :not_there(spot) => "You can't see that {at_spot(mind, spot)}."
-    :ambiguous(targets) => "Which one: {listed(targets.map(target => name(mind, target)), "or")}?"
+    :ambiguous(targets) => "Which one: {listed(targets.map(target => target.name(mind)), "or")}?"
     :cannot_move(spot) => "You can't move {spot_name(mind, spot)}."
     :not_a_place(thing) => "{capitalized(thing_name(mind, thing))} is not a good place for things."
     :no_hiding_place => "You do not see a place to hide things there."
@@ -66,12 +66,5 @@ pub fn hint(game: Game, step: Step) -> Text {
     }
     :climb => "You could reach more if you climb on {thing_name(mind, :stool)}."
     :think => "You have a lot to think about. Say \"think\"."
-  }
-}
-
-fn name(mind: Mind, target: Target) -> Str {
-  match target {
-    :thing(thing) => thing_name(mind, thing)
-    :spot(spot) => spot_name(mind, spot)
   }
 }

@@ -10,6 +10,7 @@ import ./narrator {
   listed_things,
 }
 import ./parser { Command, Context, Puzzlement, parse }
+import ./recent { Recent }
 import ./replies
 import ./room { Spot, Thing }
 import ./rules {
@@ -23,7 +24,7 @@ pub type Session {
   pub readonly game: Game,
   pub readonly has_quit: Bool = false,
   visited: Set<Age>,
-  last_thing: Thing? = none,
+  recent: Recent = Recent(),
 }
 
 pub fn Session.new() -> Session {
@@ -66,11 +67,11 @@ pub fn Session.respond(edit self, line: Str) -> Speech {
     moves_if_allowed(old @game, @game, thing, :held)
   }
 
-  // A thing that has just been moved is what "it" means next.
+  // A thing that has just been moved is the last thing.
   claim every thing: Thing {
     now = (old @game).age()
     if @game.timeline.place(now, thing) != (old @game).timeline.place(now, thing) {
-      @last_thing == thing
+      @recent.thing == thing
     }
   }
 
@@ -88,7 +89,7 @@ spec fn thing_to_move(command: Command) -> Thing? {
 }
 
 fn Session.understand(self, line: Str) -> Command {
-  parse(line, Context { game: @game, last: @last_thing })
+  parse(line, Context { game: @game, recent: @recent })
 }
 
 fn Session.answer(edit self, line: Str) -> Text {
@@ -136,11 +137,12 @@ fn Session.examine(edit self, target: Target) -> Text {
     :spot(spot) => {
       can_get_in = @game.obstacle(spot) is none and @game.too_bulky_for(spot) is none
       if spot.gap is not none and can_get_in { @game.squeeze_into(spot) }
+      @recent.note(target)
       describe_spot(@game, spot)
     }
     :thing(thing) => {
       @game.study(thing)
-      @last_thing = thing
+      @recent.note(target)
       text = describe_thing(@game, thing)
       if can_deduce(@game.mind) { "{text}\n\n{@say(:something_fits)}" } else { text }
     }
@@ -153,14 +155,15 @@ fn Session.can_unlock(self) -> Bool {
 
 fn Session.pick_up(edit self, thing: Thing) -> Text {
   @game.pick_up(thing)
-  @last_thing = thing
+  @recent.note(:thing(thing))
   "You take {@name(thing)}."
 }
 
 fn Session.put(edit self, thing: Thing, spot: Spot) -> Text {
   @game.put(thing, spot)
-  @last_thing = thing
+  @recent.note(:thing(thing))
   if spot == :keyhole {
+    @recent.note(:spot(:post_box))
     return "{@say(:unlocked)}\n{describe_contents(@game, :post_box)}"
   }
 
@@ -208,14 +211,17 @@ fn Session.think(edit self) -> Text {
 
 fn Session.hint(edit self) -> Text {
   step = next_step(@game) else return "There is nothing more to find."
-  if step.age == @game.age() and step.task is :study(thing) | :put(thing, _) { @last_thing = thing }
+  if step.age == @game.age() and step.task is :study(thing) | :put(thing, _) {
+    @recent.note(:thing(thing))
+  }
+
   replies.hint(@game, step)
 }
 
 fn Session.visit(edit self, age: Age) -> Text {
   previous = @game.age()
   @game.visit(age)
-  @last_thing = none
+  @recent = Recent()
   scene = @scene(is_first: not @visited.has(age))
   @visited.add(age)
 

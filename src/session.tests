@@ -570,3 +570,60 @@ test "each age can be typed as its heading says it, with hyphens or with spaces"
   said = heading.trim().trim_prefix("You are ").replace("-", each("-", " "))
   expect Session.new().understand("{lead} {said}") == :visit(age)
 }
+
+const holding_the_key = "put the fish in the cave; bigger; take the key"
+
+test "\"it\" follows me to the post box, and to the note that I put there" {
+  var session = Session.new()
+  expect session.after("{holding_the_key}; look at the post box; open it")
+    == "The key turns, and the little door of the post box swings open. There is nothing in the post box."
+  expect session.after("put the note in it")
+    == "You put the loopy note in the post box. It will be safe there."
+  expect session.after("look at it").starts_with("It fell out of Dad's pocket.")
+  expect session.after("open the post box; look in it")
+    .ends_with("In the post box: the loopy note.")
+}
+
+test "the key is what I use and take, and the box is later once the key has turned" {
+  var session = Session.new()
+  expect session.after("{holding_the_key}; look at the post box; use it")
+    .starts_with("The key turns")
+  expect session.after("look in it").ends_with("tummy. There is nothing in the post box.")
+  expect session.after("take it") == "You take the fish key."
+  expect session.after("look at the box; open it with it").starts_with("The key turns")
+}
+
+test "\"under it\" and \"behind it\" lead to a gap, and then mean that same gap" {
+  var session = Session.new()
+  expect session.after("take the paper; put the paper on it") == "Say where, too."
+  expect session.after("look at the bed; look under it").ends_with("There is nothing in the cave.")
+  expect session.after("put it under it")
+    == "You put the squiggle paper in the cave. It will be safe there."
+  expect session.after("look at the giant; look behind it")
+    .ends_with("In the crack: the shiny fish.")
+  expect session.after("read it").starts_with("Daddy looked at it for a long, long time.")
+  expect session.after("look behind it").ends_with("In the crack: the shiny fish.")
+  expect session.after("bigger; look at it") == "Say what, too."
+}
+
+test "with nothing for \"it\" to stand for, I'm asked what or where" {
+  for line in ["look at it", "look under it", "go in it", "hide in it", "take the book from it"] {
+    expect after(line) == "Say what, too."
+  }
+
+  for line in ["take it", "read it", "use it", "put it on it", "open the box with it"] {
+    expect after("look at the bed; {line}") == "Say what, too."
+  }
+
+  for line in ["put it under it", "move it to it", "post it in it", "drop the book on top of it"] {
+    expect after("take the paper; {line}") == "Say where, too."
+  }
+
+  expect after("look at the bed; bigger; put the note on it") == "Say where, too."
+  expect after("climb; get off it") == "You are on the rug."
+}
+
+test "\"it\" can be part of a longer name" {
+  expect after("be 8; look at the box; look at the slot in it") == after("be 8; look at the box")
+  expect after("be 8; look at the bed; go in the den under it") == after("be 8; go in the den")
+}
