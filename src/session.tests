@@ -627,3 +627,124 @@ test "\"it\" can be part of a longer name" {
   expect after("be 8; look at the box; look at the slot in it") == after("be 8; look at the box")
   expect after("be 8; look at the bed; go in the den under it") == after("be 8; go in the den")
 }
+
+// Checks that two sessions answer their lines alike, and are then alike in every way.
+fn expect_alike(start: Session, line: Str, other_start: Session, other_line: Str) {
+  var one = copy start, other = copy other_start
+  expect (line, one.answer(line)) == (line, other.answer(other_line))
+  expect one == other
+}
+
+// Lines that can have "it" for the last THING, the last PLACE, or whichever came LATER.
+const lines_with_it = [
+  "take THING",
+  "get THING",
+  "get down THING",
+  "pick THING up",
+  "pick up THING",
+  "grab THING",
+  "lift THING",
+  "drop THING",
+  "leave THING",
+  "put THING down",
+  "move THING",
+  "push THING",
+  "pull THING",
+  "post THING",
+  "hide THING",
+  "read THING",
+  "use THING",
+  "turn THING",
+  "play with THING",
+  "open LATER with THING",
+  "put THING in PLACE",
+  "put the stool on PLACE",
+  "put down THING on top of PLACE",
+  "hide THING inside PLACE",
+  "place THING onto PLACE",
+  "drop THING into PLACE",
+  "leave THING on PLACE",
+  "move THING to PLACE",
+  "push THING through PLACE",
+  "pull THING back to PLACE",
+  "post THING in PLACE",
+  "put THING under PLACE",
+  "put THING behind PLACE",
+  "look at LATER",
+  "look in LATER",
+  "look under LATER",
+  "look behind LATER",
+  "x LATER",
+  "search LATER",
+  "touch LATER",
+  "open LATER",
+  "unlock LATER",
+  "climb on LATER",
+  "go in LATER",
+  "crawl under LATER",
+  "get on LATER",
+  "get in LATER",
+  "get behind LATER",
+  "hide in LATER",
+  "hide under LATER",
+  "take THING from LATER",
+  "get THING out of LATER",
+  "read the book on LATER",
+  "use THING on LATER",
+  "ask about LATER",
+]
+
+test "a line with \"it\" does just what the line with the full name does" {
+  set_time_limit(120s)
+  is_place_later = each(false, true)
+  for start in along_the_story() {
+    things = Thing.all.filter(thing => start.game.out_of_touch(thing) is none)
+    for at, spot in Spot.all.filter(spot => start.game.notices(spot)) {
+      thing_name = start.name(things[at % things.size])
+      place_name = Target.spot(spot).name(start.game.mind)
+      (earlier, later) = if is_place_later {
+        (thing_name[..], place_name)
+      } else {
+        (place_name, thing_name[..])
+      }
+
+      // Looking in a gap takes me off the stool, so I climb back up. The first look at a thing can
+      // change its name, but the old one still works.
+      var session = copy start
+      _ = session.after("look at {earlier}; climb; look at {later}")
+      for line in lines_with_it {
+        var named: Text = line
+        for (gap, side, cover) in [
+          (Spot.under_bed, "under", "bed"),
+          (:behind_wardrobe, "behind", "giant"),
+        ] {
+          if spot == gap {
+            named = named
+              .replace("{side} PLACE", "{side} {cover}")
+              .replace("{side} LATER", "{side} {cover}")
+          }
+        }
+
+        named =
+          named.replace("THING", thing_name).replace("PLACE", place_name).replace("LATER", later)
+        brief = line.replace("THING", "it").replace("PLACE", "it").replace("LATER", "it")
+        expect_alike(session, brief, session, named)
+      }
+    }
+  }
+}
+
+test "each name that can be put for \"it\" means just its own thing or spot" {
+  for start in along_the_story() {
+    for target in Target.every() {
+      is_known = match target {
+        :thing(thing) => start.game.place(thing) != :elsewhere
+        :spot(spot) => start.game.notices(spot)
+      }
+
+      if is_known {
+        expect start.understand("look at {target.name(start.game.mind)}") == :examine(target)
+      }
+    }
+  }
+}
