@@ -9,6 +9,14 @@ import ./room { Spot, Thing, slot_width }
 pub type Task = study(Thing) | put(Thing, Spot) | climb | think
 pub data Step { age: Age, task: Task }
 
+pub fn Task.thing(self) -> Thing? {
+  match self {
+    :study(thing) | :put(thing, _) => thing
+    :climb => :stool
+    :think => none
+  }
+}
+
 // Prefers a step in this visit, and then the youngest. Returns none once the story is finished.
 pub fn next_step(game: Game) -> Step? {
   if game.mind.knows_at(:adult, :farewell) { return none }

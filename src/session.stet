@@ -211,10 +211,7 @@ fn Session.think(edit self) -> Text {
 
 fn Session.hint(edit self) -> Text {
   step = next_step(@game) else return "There is nothing more to find."
-  if step.age == @game.age() and step.task is :study(thing) | :put(thing, _) {
-    @recent.note(:thing(thing))
-  }
-
+  if step.age == @game.age() and step.task.thing() is some(thing) { @recent.note(:thing(thing)) }
   replies.hint(@game, step)
 }
 

@@ -189,8 +189,9 @@ test "a hint is worded for the age that asks" {
     == "There is something to do when you are 3. Say \"be 3\"."
 }
 
-// How much of a hint's sentence a player types back.
-type Manner = whole | brief
+// How a player types a hint's sentence back: all of it, up to its comma, or with "it" for its
+// thing.
+type Manner = whole | brief | with_it
 
 // What a hint says to type, going only by its printed words. It's none once there's nothing to do.
 fn suggestion(hint: Str, manner: Manner) -> Text? {
@@ -198,11 +199,21 @@ fn suggestion(hint: Str, manner: Manner) -> Text? {
   if hint.split('"').get(1) is some(quoted) { return quoted }
   for lead_in in ["Have a good ", " if you ", "You could "] {
     if hint.cut_text(lead_in) is (_, some(advice)) {
-      return if manner == :whole { advice } else { advice.cut(',').0 }
+      return match manner {
+        :whole => advice
+        :brief => advice.cut(',').0
+        :with_it => with_it_for_the_thing(advice)
+      }
     }
   }
 
   panic("a hint doesn't say what to do")
+}
+
+fn with_it_for_the_thing(advice: Str) -> Text {
+  if advice.starts_with("put it ") { return advice }
+  if advice.starts_with("climb on ") { return "climb on it" }
+  "look at it{advice[advice.find_or_end(',')..]}"
 }
 
 // Asks for a hint and types what it says. Returns false if there's nothing more to find.
@@ -237,6 +248,9 @@ test "typing what the hints say leads from the start to the printed ending" {
 test "\"it\" is the thing that the hint was about" {
   expect after("read book; look at step; hint; put it in the cave")
     == "You put the Fox book in the cave. It will be safe there."
+  expect after("look at bed; hint; look at it") == after("look at the Fox book")
+  expect after("{three}; be 8; read blue book; think; open box; hint; climb on it")
+    == "You climb on the stool. Now you can reach more."
 }
 
 test "no one typed move keeps the printed hints from leading to the end" {
