@@ -3,6 +3,7 @@
 import ./body { Age }
 import ./game { Game }
 import ./names { Target }
+import ./question { Question }
 import ./recent { Recent, Role }
 import ./room { Spot, Thing }
 import ./vocabulary { knows_word, plain_words }
@@ -33,21 +34,35 @@ pub type Puzzlement =
   | unlearned_word
   | no_such_thing
   | not_there(Spot)
-  | ambiguous(List<Target>)
+  | ambiguous(Question)
   | cannot_move(Spot)
   | not_a_place(Thing)
   | no_hiding_place
   | no_such_age
 
-pub data Context { game: read Game, recent: Recent = Recent() }
+// A noun that fits several choices, and how many words of the line come after it.
+type Doubt { choices: List<Target>, words_after: Size }
+
+// `question` is what the last line was answered with, if that was "Which one?".
+pub data Context { game: read Game, recent: Recent = Recent(), question: Question? = none }
 
 const fillers = ["a", "an", "the", "my", "your", "at", "please"]
 const prepositions = ["in", "into", "inside", "on", "onto", "through", "under", "behind"]
 
 pub fn parse(line: Str, context: Context) -> Command {
   typed = telling_words(line)
-  in_full = context.spell_out_it(typed.map(word => word[..]))
-  words = in_full.map(word => word[..])
+  words = context.finished_by(typed) else context.spell_out_it(typed.map(word => word[..]))
+  command_in(words.map(word => word[..]), context) catch Doubt(doubt) {
+    end = words.size - doubt.words_after
+    fail Puzzlement.ambiguous(Question {
+      before: words[..end - 1],
+      choices: doubt.choices,
+      after: words[end..],
+    })
+  }
+}
+
+fn command_in(words: [Str], context: Context) -> Command {
   if age_named(words) is some(age) { return :visit(age) }
   if context.fetched(words) is some(thing) { return :pick_up(thing) }
   if simple_command(words, context.game.age()) is some(command) { return command }
@@ -69,8 +84,9 @@ pub fn parse(line: Str, context: Context) -> Command {
     "put" | "hide" | "place" => context.placing(rest) else fail Puzzlement.missing_place
     "drop" | "leave" => context.placing(rest) else :drop(context.thing(rest))
     "move" | "push" | "pull" => context.placing(rest) else :shift(context.thing(rest))
-    "post" => {
-      context.placing(rest.filter(word => word != "down")) else :put(context.thing(rest), :post_box)
+    "post" => match context.placing(rest) {
+      some(:put(thing, spot)) => :put(thing, spot)
+      else => :put(context.thing(rest), :post_box)
     }
     "use" | "turn" => context.using(rest)
     "be" | "age" | "visit" => fail Puzzlement.no_such_age
@@ -82,13 +98,23 @@ fn telling_words(text: Str) -> List<Text> {
   plain_words(text).filter(word => not word.is_empty() and not fillers.has(word))
 }
 
+fn Context.words_for(self, target: Target) -> List<Text> { telling_words(target.name(@game.mind)) }
+
+// The waiting command with the chosen name in it, or none if this line is no answer.
+fn Context.finished_by(self, reply: [Text]) -> List<Text>? {
+  question = try @question
+  choices = question.choices_fitting(@game.mind, reply)
+  if choices.size > 1 { fail Puzzlement.ambiguous(Question { ..question, choices }) }
+  question.before + @words_for(try choices.first()) + question.after
+}
+
 // Puts a name in place of each "it", so that the line can only do what it would with that name. An
 // "it" with nothing to stand for is left as it is.
 fn Context.spell_out_it(self, words: [Str]) -> List<Text> {
   var in_full = List<Text>()
   for at, role in roles(words) {
     if at > 0 and words[at] == "it" and @recent.meaning(role, words[at - 1]) is some(target) {
-      in_full.append(telling_words(target.name(@game.mind)))
+      in_full.append(@words_for(target))
     } else {
       in_full.push(words[at])
     }
@@ -167,7 +193,7 @@ fn Context.placing(self, words: [Str]) -> Command? {
     return if words is [.., "down"] | ["down", ..] { :drop(@thing(words)) } else { none }
   }
 
-  thing = @thing(words[..split])
+  thing = @thing(words[..split], words_after: words.size - split)
   if words[split..].has("it") { fail Puzzlement.missing_place }
   match @target(words[split..]) {
     :spot(spot) => :put(thing, spot)
@@ -179,11 +205,14 @@ fn Context.placing(self, words: [Str]) -> Command? {
 // Also reads "THING in PLACE" and "THING from PLACE", which only mean a thing that's there.
 fn Context.located(self, phrase: [Str]) -> Target {
   words = phrase[phrase.find_where(word => not particles.has(word)) else phrase.size..]
-  @target(words) catch :no_such_thing {
+  @target(words) catch Puzzlement.no_such_thing {
     what = before(before(words, prepositions), ["from", "off", "out"])
     if not (0 < what.size < words.size) { fail Puzzlement.no_such_thing }
     :spot(spot) = @target(words[what.size..]) else fail Puzzlement.no_such_thing
-    @target(what, within: spot) catch :no_such_thing { fail Puzzlement.not_there(spot) }
+    words_after = words.size - what.size
+    @target(what, within: spot, words_after: words_after) catch Puzzlement.no_such_thing {
+      fail Puzzlement.not_there(spot)
+    }
   }
 }
 
@@ -207,21 +236,23 @@ fn Context.opening(self, words: [Str]) -> Command {
     fail Puzzlement.unknown_verb
   }
 
-  :open(@target(what))
+  :open(@target(what, words_after: words.size - what.size))
 }
 
 // Reads "TOOL", or "TOOL on TARGET".
 fn Context.using(self, words: [Str]) -> Command {
   tool = before(words, prepositions)
   used_on: Target? = if tool.size < words.size { @present(words[tool.size..]) } else { none }
-  match @present(tool) {
+  match @present(tool, words_after: words.size - tool.size) {
     :thing(:stool) => :climb(:thing(:stool))
     :thing(:key) if @game.notices(:keyhole) => :open(used_on else :spot(:post_box))
     target => :examine(target)
   }
 }
 
-fn Context.thing(self, words: [Str]) -> Thing { movable(@target(words)) }
+fn Context.thing(self, words: [Str], words_after: Size = 0) -> Thing {
+  movable(@target(words, words_after: words_after))
+}
 
 fn movable(target: Target) -> Thing {
   match target {
@@ -236,16 +267,22 @@ const particles = [
   "from", "off", "to",
 ]
 
-fn Context.target(self, phrase: [Str], within: Spot? = none) -> Target {
+// `words_after` counts the line's words after the phrase, to tell where a short answer would go.
+fn Context.target(self, phrase: [Str], within: Spot? = none, words_after: Size = 0) -> Target {
   words = phrase.filter(word => not particles.has(word))
-  if words is [] | [.., "it"] { fail Puzzlement.missing_thing }
-  if words[0] is "under" | "behind" { return :spot(@hidden_by(words[0], @named(words[1..]))) }
-  @named(words, within)
+  last = phrase.find_last_where(word => not particles.has(word)) else fail Puzzlement.missing_thing
+  if phrase[last] == "it" { fail Puzzlement.missing_thing }
+  after_name = words_after + phrase.size - 1 - last
+  if words[0] is "under" | "behind" {
+    return :spot(@hidden_by(words[0], @named(words[1..], none, after_name)))
+  }
+
+  @named(words, within, after_name)
 }
 
 // For a command that wouldn't itself refuse a thing that's hidden or absent, and so give it away.
-fn Context.present(self, phrase: [Str]) -> Target {
-  target = @target(phrase)
+fn Context.present(self, phrase: [Str], words_after: Size = 0) -> Target {
+  target = @target(phrase, words_after: words_after)
   if @is_missing(target) { fail Puzzlement.no_such_thing }
   target
 }
@@ -262,7 +299,7 @@ fn Context.hidden_by(self, side: Str, cover: Target) -> Spot {
   }
 }
 
-fn Context.named(self, words: [Str], within: Spot? = none) -> Target {
+fn Context.named(self, words: [Str], within: Spot?, words_after: Size) -> Target {
   // Whatever is named has been noticed, and each word for it is both known and earned.
   claim if succeeds and result is :spot(spot) { @game.notices(spot) }
   claim if succeeds {
@@ -283,7 +320,7 @@ fn Context.named(self, words: [Str], within: Spot? = none) -> Target {
   match (matches[..], at_hand[..]) {
     ([only], _) | (_, [only]) => only
     (_, []) => fail Puzzlement.no_such_thing
-    else => fail Puzzlement.ambiguous(at_hand)
+    else => fail Doubt { choices: at_hand, words_after }
   }
 }
 

@@ -34,7 +34,8 @@ pub fn to_puzzlement(mind: Mind, puzzlement: Puzzlement) -> Text {
     :unlearned_word => "You do not know that word yet."
     :no_such_thing => not_seen
     :not_there(spot) => "You can't see that {at_spot(mind, spot)}."
-    :ambiguous(targets) => "Which one: {listed(targets.map(target => target.name(mind)), "or")}?"
+    :ambiguous(question) =>
+      "Which one: {listed(question.choices.map(target => target.name(mind)), "or")}?"
     :cannot_move(spot) => "You can't move {spot_name(mind, spot)}."
     :not_a_place(thing) => "{capitalized(thing_name(mind, thing))} is not a good place for things."
     :no_hiding_place => "You do not see a place to hide things there."

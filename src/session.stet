@@ -10,6 +10,7 @@ import ./narrator {
   listed_things,
 }
 import ./parser { Command, Context, Puzzlement, parse }
+import ./question { Question }
 import ./recent { Recent }
 import ./replies
 import ./room { Spot, Thing }
@@ -25,6 +26,7 @@ pub type Session {
   pub readonly has_quit: Bool = false,
   visited: Set<Age>,
   recent: Recent = Recent(),
+  question: Question? = none,
 }
 
 pub fn Session.new() -> Session {
@@ -89,16 +91,17 @@ spec fn thing_to_move(command: Command) -> Thing? {
 }
 
 fn Session.understand(self, line: Str) -> Command {
-  parse(line, Context { game: @game, recent: @recent })
+  parse(line, Context { game: @game, recent: @recent, question: @question })
 }
 
 fn Session.answer(edit self, line: Str) -> Text {
-  @play(@understand(line)) catch e {
-    match e {
-      Puzzlement(puzzlement) => replies.to_puzzlement(@game.mind, puzzlement)
-      Refusal(refusal) => replies.to_refusal(@game.mind, refusal)
-    }
+  command = @understand(line) catch puzzlement {
+    @question = if puzzlement is :ambiguous(question) { question } else { none }
+    return replies.to_puzzlement(@game.mind, puzzlement)
   }
+
+  @question = none
+  @play(command) catch refusal { replies.to_refusal(@game.mind, refusal) }
 }
 
 fn Session.play(edit self, command: Command) -> Text {

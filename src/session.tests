@@ -762,3 +762,51 @@ test "each name that can be put for \"it\" means just its own thing or spot" {
     }
   }
 }
+
+const two_books = "put the book in the cave; bigger; climb on the stool"
+const which_book = "Which one: the blue book or your red reading book?"
+const not_understood = "You do not know how to do that. You can say \"help\"."
+
+test "a short answer finishes the waiting command, once" {
+  var session = Session.new()
+  expect session.after("{two_books}; read the book") == which_book
+  expect session.after("the red one").starts_with("You left it in your bag last night")
+  expect session.after("take the book") == which_book
+  expect session.after("book") == which_book
+  expect session.after("blue") == "You take the blue book."
+  expect session.after("red") == not_understood
+  expect session.after("hands") == "You have the blue book."
+}
+
+test "a second doubt is asked about next" {
+  var session = Session.new()
+  expect session.after("{two_books}; put the book on the place") == which_book
+  expect session.after("red book") == "Which one: the windowsill or the shelf?"
+  expect session.after("windowsill") == "You put your red reading book on the windowsill."
+  expect session.after("put the book on the book; red") == which_book
+  expect session.after("blue") == "The blue book is not a good place for things."
+}
+
+test "any other line drops the question" {
+  for line in ["hands", "", "one", "the one", "red blue", "red it", "stool", "take", "be 8"] {
+    expect after("{two_books}; take the book; {line}") == after("{two_books}; {line}")
+    expect after("{two_books}; take the book; {line}; blue") == not_understood
+  }
+}
+
+test "only words that could name a choice now count as an answer" {
+  expect after("{two_books}; take the book; the boat one") == not_understood
+  expect after("{two_books}; take the book; the boat one; blue") == not_understood
+  expect after("{two_books}; read blue book; take the book; the boat one")
+    == "You take the boat book."
+  expect after("look at the place") == "Which one: the sunny place or the high place?"
+  expect after("look at the place; sunny").starts_with("The sun sits here in the morning.")
+  expect after("look at the place; shelf") == not_understood
+}
+
+test "a waiting command keeps its \"it\", and the rest of its words" {
+  expect after("climb; take the paper; put it on the place; place; sunny")
+    == "You put the squiggle paper on the sunny place."
+  expect after("{two_books}; take red book; put the book down; red")
+    == "You put your red reading book on the rug."
+}
