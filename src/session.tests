@@ -1,5 +1,6 @@
 import ./helpers { unknown_words }
 import ./timeline { Place }
+import ./vocabulary { plain_words }
 
 // Plays lines that are separated by semicolons, and returns the last answer on one line.
 fn Session.after(edit self, lines: Str) -> Text {
@@ -82,7 +83,8 @@ const verbs = ["look at", "take", "drop", "open", "climb", "go in", "move", "loo
 
 const bare_commands = [
   "look", "hands", "help", "think", "hint", "ask", "climb", "down", "take", "be 9", "xyzzy",
-  "look at place", "bye",
+  "look at place", "bye", "take book", "put book on place", "red", "blue", "sunny", "take it",
+  "open it", "look under it", "put it in it",
 ]
 
 const setups = [
@@ -809,4 +811,100 @@ test "a waiting command keeps its \"it\", and the rest of its words" {
     == "You put the squiggle paper on the sunny place."
   expect after("{two_books}; take red book; put the book down; red")
     == "You put your red reading book on the rug."
+}
+
+// Sessions with two books at hand, at each age that can have them.
+fn among_books() -> List<Session> {
+  [
+    two_books,
+    "{two_books}; put blue book on shelf; read blue book",
+    "{three}; {eight}; put red book in box; be 15; climb",
+    "{three}; {eight}; put red book in box; {fifteen}; {forty_four}; think",
+  ][..].map(lines => {
+    var session = Session.new()
+    _ = session.after(lines)
+    session
+  })
+}
+
+// Every word of every name, however late it's earned, and every noun.
+fn naming_words() -> List<Text> {
+  var words = Set.of<Text>(["manual", "reader", "window", "sill", "hollow", "xyzzy"])
+  for target in Target.every() {
+    for (_, name) in target.names() { words.extend(plain_words(name)) }
+  }
+
+  words.keys()
+}
+
+// Each has a ? for a name, and the noun that leaves it in doubt.
+const doubtful_lines: List<(Text, Text)> = [
+  ("take ?", "book"),
+  ("pick ? up", "book"),
+  ("put ? down", "book"),
+  ("post ? down", "book"),
+  ("post ? down under the bed", "book"),
+  ("put ? back on the shelf", "book"),
+  ("put ? on the book", "book"),
+  ("put the red book on ?", "book"),
+  ("put ? on the place", "book"),
+  ("read ? on the shelf", "book"),
+  ("look under ?", "book"),
+  ("open ? with the key", "book"),
+  ("open the box with ?", "book"),
+  ("use ? on the desk", "book"),
+  ("climb on ?", "book"),
+  ("place the red book on ?", "place"),
+  ("post the red book on ? down", "place"),
+  ("take the book from ?", "place"),
+  ("use the book on ?", "place"),
+  ("go up to ?", "place"),
+]
+
+test "a short answer does just what the line with the full name does" {
+  set_time_limit(120s)
+  (line, noun) = each(doubtful_lines)
+  var questions = 0
+  for start in among_books() {
+    var asked = copy start
+    _ = asked.answer(line.replace("?", noun))
+    question = asked.question else continue
+    questions += 1
+    expect asked == Session { ..start, question }
+    for choice in question.choices {
+      name = choice.name(start.game.mind)
+      for reply in ["{name}", "{name.trim_suffix(noun)} one", "the {name.upper_ascii()}, please."] {
+        expect_alike(asked, reply, start, line.replace("?", name))
+      }
+    }
+  }
+
+  expect questions > 0
+}
+
+test "a reply is only an answer if I could have named a choice with it" {
+  set_time_limit(120s)
+  noun = each("book", "place")
+  for start in among_books() + along_the_story() {
+    var asked = copy start
+    _ = asked.answer("look at the {noun}")
+    question = asked.question else continue
+    for word in naming_words().filter(word => word is not "the" | "your") {
+      // The choices that the word would name in a whole command, with that choice's own name.
+      fitting = question.choices.filter(choice => {
+        line = "look at {word} {choice.name(start.game.mind)}"
+        (start.understand(line) == :examine(choice)) catch _ { false }
+      })
+
+      match fitting[..] {
+        [] => expect_alike(asked, word, start, word)
+        [only] => expect_alike(asked, word, start, "look at {only.name(start.game.mind)}")
+        else => {
+          var again = copy asked
+          _ = again.answer(word)
+          expect again == Session { ..start, question: Question { ..question, choices: fitting } }
+        }
+      }
+    }
+  }
 }
