@@ -908,3 +908,9 @@ test "a reply is only an answer if I could have named a choice with it" {
     }
   }
 }
+
+test "\"get down the book\" asks which, when two are at hand" {
+  expect after("{two_books}; get down the book") == which_book
+  expect after("{two_books}; get down the book; red") == "You take your red reading book."
+  expect after("{two_books}; get out the place") == "You are on the rug."
+}
