@@ -914,3 +914,13 @@ test "\"get down the book\" asks which, when two are at hand" {
   expect after("{two_books}; get down the book; red") == "You take your red reading book."
   expect after("{two_books}; get out the place") == "You are on the rug."
 }
+
+test "a doubt is asked about however the taking is worded" {
+  verb = each("take", "take out", "take down", "pick up", "get", "get out", "get down", "grab")
+  phrase = each("book", "book off the shelf", "book from the place", "red book from the place")
+  for start in among_books() {
+    var worded = copy start, plain = copy start
+    question = plain.answer("take {phrase}")
+    if plain.question is not none { expect worded.answer("{verb} {phrase}") == question }
+  }
+}
