@@ -219,9 +219,10 @@ fn Context.located(self, phrase: [Str]) -> Target {
 // Reads "get down THING" or "get out THING". With anything else, it's the character who moves.
 fn Context.fetched(self, words: [Str]) -> Thing? {
   ["get", "down" | "out", next, ..] = words else return none
-  target = @located(words[2..]) catch _ { return none }
-  if particles.has(next) or @is_missing(target) { return none }
-  if target is :thing(thing) and thing != :stool { thing } else { none }
+  rest = words[2..]
+  if particles.has(next) or Spot.all.any(spot => @answers_to(:spot(spot), rest)) { return none }
+  target = @located(rest) catch Puzzlement(_) { return none }
+  if target is :thing(thing) and thing != :stool and not @is_missing(target) { thing } else { none }
 }
 
 // The board is part of a spot and not a thing, but people try to lift it.
