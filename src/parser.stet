@@ -6,6 +6,7 @@ import ./names { Target }
 import ./question { Question }
 import ./recent { Recent, Role }
 import ./room { Spot, Thing }
+import ./rules { asks_fairly, offers_only_what_is_known }
 import ./vocabulary { knows_word, plain_words }
 
 pub type Command =
@@ -50,6 +51,10 @@ const fillers = ["a", "an", "the", "my", "your", "at", "please"]
 const prepositions = ["in", "into", "inside", "on", "onto", "through", "under", "behind"]
 
 pub fn parse(line: Str, context: Context) -> Command {
+  claim if fails :ambiguous(question) and asks_fairly(context.game, context.question) {
+    asks_fairly(context.game, question)
+  }
+
   typed = telling_words(line)
   words = context.finished_by(typed) else context.spell_out_it(typed.map(word => word[..]))
   command_in(words.map(word => word[..]), context) catch Doubt(doubt) {
@@ -63,6 +68,11 @@ pub fn parse(line: Str, context: Context) -> Command {
 }
 
 fn command_in(words: [Str], context: Context) -> Command {
+  claim if fails Doubt(doubt) { offers_only_what_is_known(context.game, doubt.choices) }
+
+  // A doubt is only ever reported as a Doubt, which `parse` turns into the question.
+  claim never (fails Puzzlement.ambiguous(_))
+
   if age_named(words) is some(age) { return :visit(age) }
   if context.fetched(words) is some(thing) { return :pick_up(thing) }
   if simple_command(words, context.game.age()) is some(command) { return command }
@@ -309,6 +319,8 @@ fn Context.named(self, words: [Str], within: Spot?, words_after: Size) -> Target
         and (result.nouns(@game.mind).has(word) or result.describing_words(@game.mind).has(word))
     }
   }
+
+  claim if fails Doubt(doubt) { offers_only_what_is_known(@game, doubt.choices) }
 
   if words.is_empty() { fail Puzzlement.missing_thing }
   matches =

@@ -4,6 +4,8 @@ import ./body { Age, Body }
 import ./game { Game }
 import ./mind { Idea, Mind }
 import ./mystery { Deduction }
+import ./names { Target }
+import ./question { Question }
 import ./reading { Writing }
 import ./room { Spot, Thing }
 import ./timeline { Place, Timeline }
@@ -145,6 +147,22 @@ pub spec fn moves_if_allowed(before: Game, after: Game, thing: Thing, to: Place)
     after.timeline.place(before.mind.age, thing) == to
   } else {
     after == before
+  }
+}
+
+pub spec fn asks_fairly(game: Game, question: Question?) -> Bool {
+  if question is some(asked) { offers_only_what_is_known(game, asked.choices) }
+}
+
+// Each choice is a thing that I can lay a hand on, or a spot that I've noticed.
+pub spec fn offers_only_what_is_known(game: Game, choices: [Target]) -> Bool {
+  every choice in choices {
+    match choice {
+      :thing(thing) => can_touch(game, thing)
+      :spot(:keyhole) => game.mind.knows_at(game.mind.age, :keys)
+      :spot(:under_board) => game.mind.knows_at(game.mind.age, :loose_board)
+      :spot(_) => true
+    }
   }
 }
 

@@ -15,8 +15,8 @@ import ./recent { Recent }
 import ./replies
 import ./room { Spot, Thing }
 import ./rules {
-  earns_what_is_learned, keeps_the_future, keeps_the_past, moves_if_allowed, moves_only,
-  obeys_the_measurements, respects_what_is_shut,
+  asks_fairly, earns_what_is_learned, keeps_the_future, keeps_the_past, moves_if_allowed,
+  moves_only, obeys_the_measurements, respects_what_is_shut,
 }
 import ./script { Remark, recall, remark, thought }
 import ./speech { Speech }
@@ -35,6 +35,8 @@ pub fn Session.new() -> Session {
     result.game.mind.knows_at(age, idea)
       == (idea.comes_with_age and idea.earliest.years <= age.years)
   }
+
+  claim result.question is none and result.recent.latest is none
 
   Session { game: Game.new(), visited: Set.of([Age.toddler]) }
 }
@@ -76,6 +78,36 @@ pub fn Session.respond(edit self, line: Str) -> Speech {
       @recent.thing == thing
     }
   }
+
+  // The last place is the one that I looked at, opened or went into, and it's then the later one.
+  claim if (old self).understand(line) returns :examine(target) | :enter(target)
+      and target is :spot(_) {
+    @recent.latest == target
+  }
+
+  claim if (old self).understand(line) returns :open(:spot(spot))
+      and not (spot is :post_box | :keyhole and (old self).can_unlock()) {
+    @recent.latest == :spot(spot)
+  }
+
+  // Once the key has turned, the box is later than the key.
+  claim if @game.age() == (old @game).age()
+      and @game.is_box_open()
+      and not (old @game).is_box_open() {
+    @recent.latest == :spot(:post_box)
+  }
+
+  // "It" never carries over to another visit.
+  claim if @game.age() != (old @game).age() { @recent.latest is none }
+
+  // A question waits for one line only, and asking it changes nothing else.
+  claim if (old self).understand(line) fails :ambiguous(question) {
+    self == Session { ..old self, question }
+  } else {
+    @question is none
+  }
+
+  claim if asks_fairly(old @game, old @question) { asks_fairly(@game, @question) }
 
   text = @answer(line)
   Speech(@game.age(), text)
