@@ -11,3 +11,9 @@ grep -q 'Your hands are empty.' out
 yes 'take book
 drop it' | head -n 50000 | "$PROGRAM" > out
 test "$(grep -c 'You take the Fox book.' out)" = 25000
+
+{ printf 'look at bed\ntake paper\nput '; yes 'it in' | head -n 200000 | tr '\n' ' '; echo; } | "$PROGRAM" > out
+grep -q 'You put the squiggle paper on the big bed.' out
+
+{ printf 'look at '; yes place | head -n 200000 | tr '\n' ' '; printf '\nsunny\n'; } | "$PROGRAM" > out
+grep -q 'The sun sits here in the morning.' out
