@@ -2,8 +2,8 @@
 
 ## Open questions about the spec
 - **Does "under it" mean the gap even if a thing came later?** Here it does, whenever the last place
-  is under the bed. So "look under the bed", "look at the trunk", "look under it" looks under the bed
-  again. It could mean under the trunk. The same goes for "behind it".
+  is under the bed. So "look under the bed", "look at the trunk", "look under it" looks under the
+  bed again. It could mean under the trunk. The same goes for "behind it".
 - **Is the "it" of "use the key on it" where a thing is to go?** Here it isn't, so it's whichever
   came later. After "look at the box", "take the key", that's the key. It could always be the place.
 
@@ -40,8 +40,8 @@
   tells of a clue or a conclusion that I don't have yet. Any other name works once I know its words,
   as "the blue book" does at three. Verbs work at every age. An adult knows every word, and figures
   are learned by eight.
-- A name with a word that I haven't learned is refused as that. So at three, "take the postcard" says
-  that I don't know the word yet, where "take the spoon" says that I can't see one.
+- A name with a word that I haven't learned is refused as that. So at three, "take the postcard"
+  says that I don't know the word yet, where "take the spoon" says that I can't see one.
 - "In" and "on" are alike. A place has one side that holds things, and the answer says which. So "in
   the wardrobe" puts a thing on top of it, and "on the post box" posts it.
 - Where I know of no hiding place under or behind something, I'm told that I don't see one. A right
@@ -56,17 +56,17 @@
 - Conclusions are drawn only when I `think`. After the ending, I can go on playing.
 - If I say where a thing is, as in "take the book from the shelf", I only mean one that's there.
   The keyhole counts as part of the post box.
-- "It" is the last thing or the last place of this visit. The last thing is the one that I last moved
-  or looked at, or that a hint told me to move, look at or climb on. The last place is the one that
-  I last looked at, opened or went into, even if it was locked or out of reach.
+- "It" is the last thing or the last place of this visit. The last thing is the one that I last
+  moved or looked at, or that a hint told me to move, look at or climb on. The last place is the one
+  that I last looked at, opened or went into, even if it was locked or out of reach.
   - As the thing to be moved, read or used, and in any "with it", it's the last thing.
   - As where a thing is to go, it's the last place.
   - Anywhere else, it's whichever came later. Turning the key counts as opening the post box, and
     the box is then later than the key.
   - If the last place is under the bed, "under it" is that same gap. Likewise "behind it", for
     behind the wardrobe.
-  - With nothing to stand for, the answer is "Say what, too.", or "Say where, too." for where a thing
-    is to go.
+  - With nothing to stand for, the answer is "Say what, too.", or "Say where, too." for where a
+    thing is to go.
 - The very next line after "Which one?" answers it, if it has only words that could name a choice at
   that moment, with or without "the" and "one". If they fit one choice, the waiting command is
   finished with its name, and any second doubt is asked about. If they fit several, I'm asked again
