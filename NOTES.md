@@ -1,11 +1,14 @@
 # Notes
 
 ## Open questions about the spec
-- **Does "under it" mean the gap even if a thing came later?** Here it does, whenever the last place
-  is under the bed. So "look under the bed", "look at the trunk", "look under it" looks under the
-  bed again. It could mean under the trunk. The same goes for "behind it".
-- **Is the "it" of "use the key on it" where a thing is to go?** Here it isn't, so it's whichever
-  came later. After "look at the box", "take the key", that's the key. It could always be the place.
+- **Is something a detail if a description says that it isn't there, or only compares with it?**
+  Here it isn't, so the postcard's stamp, the diary and the bunk in a ship get "You can't see that
+  here." Nor is what a writing or the Fox story tells of. What's real but somewhere else, such as
+  the radio, is a detail.
+- **Should "open the little door" unlock the post box?** Here it's a close look, as for any detail.
+  "Open the box" unlocks it.
+- **Should a thing or a place answer to the words of its description?** Here only a detail does. So
+  "the pale oblongs" works, and "the blue rag rug" doesn't.
 
 ## Rules that must always hold
 1. The narrator never uses a word or an idea that I haven't learned at that age.
@@ -22,6 +25,11 @@
    name would do.
 10. Asking "Which one?" moves nothing and teaches nothing, and no reply to it gives away a thing, a
     place or a name that I haven't earned.
+11. Whatever a description says is here to be seen, I can look at.
+12. A close look moves nothing, not even me, and teaches nothing. It gives away no clue, conclusion
+    or hidden thing that looking at its owner wouldn't.
+13. A detail's name and its close look keep to the words and ideas that I have at that age, whatever
+    I've found out when older.
 
 ## Other rules
 - Any age can be visited at any time. It's as I left it, unless the past has changed, but I arrive
@@ -58,17 +66,38 @@
   The keyhole counts as part of the post box.
 - "It" is the last thing or the last place of this visit. The last thing is the one that I last
   moved or looked at, or that a hint told me to move, look at or climb on. The last place is the one
-  that I last looked at, opened or went into, even if it was locked or out of reach.
+  that I last looked at, opened or went into, even if it was locked or out of reach. A close look
+  counts as looking at the detail's owner, unless that's the room.
   - As the thing to be moved, read or used, and in any "with it", it's the last thing.
-  - As where a thing is to go, it's the last place.
+  - As where a thing is to go, and in "use the key on it", it's the last place.
   - Anywhere else, it's whichever came later. Turning the key counts as opening the post box, and
     the box is then later than the key.
-  - If the last place is under the bed, "under it" is that same gap. Likewise "behind it", for
+  - If "it" would be the gap under the bed, "under it" is that same gap. Likewise "behind it", for
     behind the wardrobe.
-  - With nothing to stand for, the answer is "Say what, too.", or "Say where, too." for where a
-    thing is to go.
+  - With nothing to stand for, the answer is "Say what, too.", or "Say where, too." where it has
+    to be the last place.
 - The very next line after "Which one?" answers it, if it has only words that could name a choice at
   that moment, with or without "the" and "one". If they fit one choice, the waiting command is
   finished with its name, and any second doubt is asked about. If they fit several, I'm asked again
   among those. Any other line drops the question, and is read as usual.
+- "Sea" is another name for the rug, "boat" for the bed, and "form" for the exercise book.
+- A detail is anything to see or touch that a description mentions, and that isn't a thing or a
+  place. Its owner is what's described, or the room for the openings and `look`. Dad, Mum and my own
+  body are details of the room at every age.
+  - Looking at, touching, reading, opening, using or going to one gives a close look: one to three
+    sentences in the voice of my age, which mention nothing new to see unless that answers too. It
+    changes with the truth about Dad, where that changes its meaning.
+  - It answers from when its owner's description would mention it, read or not, and at all later
+    ages. It only answers while looking at the owner would give that description. Otherwise I get
+    "You can't see that here.", whatever the command.
+  - Moving one gets "You can't move that.", and putting a thing in or on one gets "That is not a
+    good place for things." Climbing on one, or looking under it, is refused as for the desk.
+  - A name that fits a place that I've noticed, or a thing within reach, means that. So at eight
+    "the fish" is the key if I can reach it, and otherwise the one that's painted over the keyhole.
+  - A name that fits several details means the one whose owner `look at it` would show. Failing
+    that, I'm asked "Which one?", with things first, then places, then the room. Each is named with
+    its owner, as in "the sawdust in the rug", and that name can be typed.
+  - "The back" and "the top" can be details, but "go back" and "on top" aren't about them. A thing
+    that's put on the wardrobe's top goes on top of the wardrobe.
+- An age may gain words, so long as every writing reads at each age as it does now.
 - An empty line means `look`, and the end of the input ends the game.
