@@ -31,12 +31,12 @@ pub type Role = handled | destination | other
 
 // `previous` is the word before "it".
 pub fn Recent.meaning(self, role: Role, previous: Str) -> Target? {
-  match (role, previous, @place) {
-    (:handled, _, _) | (_, "with", _) => :thing(try @thing)
+  if role == :handled or previous == "with" { return :thing(try @thing) }
+  target: Target = if role == :destination { :spot(try @place) } else { try @latest }
+  match (previous, target) {
     // A gap is named by what hides it, so these two lead back to the same gap.
-    (_, "under", some(:under_bed)) => :spot(:bed)
-    (_, "behind", some(:behind_wardrobe)) => :spot(:wardrobe)
-    (:destination, _, _) => :spot(try @place)
-    (:other, _, _) => @latest
+    ("under", :spot(:under_bed)) => :spot(:bed)
+    ("behind", :spot(:behind_wardrobe)) => :spot(:wardrobe)
+    else => target
   }
 }

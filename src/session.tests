@@ -617,9 +617,18 @@ test "\"under it\" and \"behind it\" lead to a gap, and then mean that same gap"
     == "You put the squiggle paper in the cave. It will be safe there."
   expect session.after("look at the giant; look behind it")
     .ends_with("In the crack: the shiny fish.")
-  expect session.after("read it").starts_with("Daddy looked at it for a long, long time.")
   expect session.after("look behind it").ends_with("In the crack: the shiny fish.")
+  expect session.after("read it").starts_with("Daddy looked at it for a long, long time.")
+  expect session.after("look behind it") == "You do not see a place to hide things there."
   expect session.after("bigger; look at it") == "Say what, too."
+}
+
+test "after a later thing, \"under it\" is only the gap as where a thing is to go" {
+  var session = Session.new()
+  expect session.after("look under the bed; look at the bear; look under it")
+    == "This is where the bear sleeps. In the corner: the sleeping bear."
+  expect session.after("look under the bed; take the fish; put it under it")
+    == "You put the shiny fish in the cave. It will be safe there."
 }
 
 test "with nothing for \"it\" to stand for, I'm asked what or where" {
@@ -735,9 +744,8 @@ test "a line with \"it\" does just what the line with the full name does" {
           (:behind_wardrobe, "behind", "giant"),
         ] {
           if spot == gap {
-            named = named
-              .replace("{side} PLACE", "{side} {cover}")
-              .replace("{side} LATER", "{side} {cover}")
+            named = named.replace("{side} PLACE", "{side} {cover}")
+            if is_place_later { named = named.replace("{side} LATER", "{side} {cover}") }
           }
         }
 
