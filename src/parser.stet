@@ -144,15 +144,16 @@ fn roles(words: [Str]) -> List<Role> {
   places = placing_verbs.has(verb) and not moves_me
   handles = places or (handling_verbs.has(verb) and not moves_me)
   object = 1 + (words[1..].find_where(word => not particles.has(word)) else words.size)
-  link = destination_link(words) else words.size
+  link = if verb is "use" | "turn" {
+    before(words, prepositions).size
+  } else if places {
+    destination_link(words) else words.size
+  } else {
+    words.size
+  }
+
   List.filled_by(words.size, at => {
-    if places and at > link {
-      Role.destination
-    } else if handles and at == object {
-      :handled
-    } else {
-      :other
-    }
+    if at > link { Role.destination } else if handles and at == object { :handled } else { :other }
   })
 }
 
@@ -253,6 +254,11 @@ fn Context.opening(self, words: [Str]) -> Command {
 // Reads "TOOL", or "TOOL on TARGET".
 fn Context.using(self, words: [Str]) -> Command {
   tool = before(words, prepositions)
+  if words[tool.size..].has("it") {
+    _ = @target(tool, words_after: words.size - tool.size)
+    fail Puzzlement.missing_place
+  }
+
   used_on: Target? = if tool.size < words.size { @present(words[tool.size..]) } else { none }
   match @present(tool, words_after: words.size - tool.size) {
     :thing(:stool) => :climb(:thing(:stool))

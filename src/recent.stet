@@ -26,7 +26,7 @@ pub fn Recent.note(edit self, target: Target) {
 }
 
 // The part that "it" plays in a line. What's `handled` is moved, read or used, and a `destination`
-// is where a thing is to go.
+// is where a thing is to go, or what it's used on.
 pub type Role = handled | destination | other
 
 // `previous` is the word before "it".

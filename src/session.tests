@@ -609,6 +609,14 @@ test "the key is what I use and take, and the box is later once the key has turn
   expect session.after("look at the box; open it with it").starts_with("The key turns")
 }
 
+test "what I use the key on is the last place, even if a thing came later" {
+  var session = Session.new()
+  expect session.after("use it on it") == "Say what, too."
+  expect session.after("{holding_the_key}; use the key on it") == "Say where, too."
+  expect session.after("look at the post box; take the note; use the key on it")
+    .starts_with("The key turns")
+}
+
 test "\"under it\" and \"behind it\" lead to a gap, and then mean that same gap" {
   var session = Session.new()
   expect session.after("take the paper; put the paper on it") == "Say where, too."
@@ -715,7 +723,8 @@ const lines_with_it = [
   "take THING from LATER",
   "get THING out of LATER",
   "read the book on LATER",
-  "use THING on LATER",
+  "use THING on PLACE",
+  "turn THING in PLACE",
   "ask about LATER",
 ]
 
