@@ -31,12 +31,16 @@ pub fn Target.nouns(self, mind: Mind) -> List<Str> {
 // The words of the target's names, which the player can put with a noun.
 pub fn Target.describing_words(self, mind: Mind) -> List<Text> {
   claim every word in result {
-    any phrase in @names() {
+    (self == :spot(:under_bed) and word == "boat") or any phrase in @names() {
       is_earned(mind, phrase.0) and plain_words(phrase.1).has(word)
     }
   }
 
-  @names().filter(phrase => is_earned(mind, phrase.0)).flat_map(phrase => plain_words(phrase.1))
+  words =
+    @names().filter(phrase => is_earned(mind, phrase.0)).flat_map(phrase => plain_words(phrase.1))
+
+  // The bed's other name works in "the den under the boat" too.
+  if self == :spot(:under_bed) { words + ["boat"] } else { words }
 }
 
 // A name that tells of a clue or a conclusion has to be earned. One that only comes with age gives
@@ -105,14 +109,14 @@ table thing_nouns(thing: Thing) -> Str {
   :reader    => "reader book"
   :gold_star => "star certificate"
   :note      => "note"
-  :copybook  => "book"
+  :copybook  => "book form"
   :postcard  => "postcard card"
   :last_page => "page"
 }
 
 table spot_nouns(spot: Spot) -> Str {
-  :rug             => "rug floor"
-  :bed             => "bed"
+  :rug             => "rug floor sea"
+  :bed             => "bed boat"
   :under_bed       => "cave den space"
   :desk            => "desk table"
   :windowsill      => "windowsill window sill place"

@@ -941,3 +941,40 @@ test "a doubt is asked about however the taking is worded" {
     if plain.question is not none { expect worded.answer("{verb} {phrase}") == question }
   }
 }
+
+test "the sea is the rug, the boat is the bed, and the form is the exercise book" {
+  var session = Session.new()
+  expect session.after("put the paper in the boat") == "You put the squiggle paper on the big bed."
+  expect session.after("put the book in the sea") == "You put the Fox book on the rug."
+  expect session.after("look at the sea")
+    == "It is blue, so it is the sea. On the rug: the step and the Fox book."
+  expect session.after("be 15; look at the boat").starts_with("Dad built it into the wall")
+  expect session.after("read the form") == "You can't see that here."
+  expect session.after("climb on the stool; read the form").starts_with("It isn't yours.")
+  expect session.after("take the form") == "You take the green exercise book."
+}
+
+test "another name works wherever the usual one does" {
+  set_time_limit(120s)
+  (usual, other) = each(
+    ("rug", "sea"),
+    ("bed", "boat"),
+    ("space under the bed", "space under the boat"),
+    ("exercise book", "form"),
+  )
+  leads = every_verb[..].map(verb => "{verb}")
+    + ["put step on", "hide paper under", "take step from", "get out"]
+  for start in along_the_story() {
+    for lead in leads {
+      var one = copy start, another = copy start
+      expect one.after("{lead} the {usual}") == another.after("{lead} the {other}")
+      expect one == another
+    }
+  }
+}
+
+test "\"form\" is a short answer, and \"boat\" still picks the boat book" {
+  books = "{three}; {eight}; put red book in box; be 15; climb; take the book"
+  expect after("{books}; the form") == "You take the green exercise book."
+  expect after("{two_books}; read the blue book; take the book; boat") == "You take the boat book."
+}
