@@ -1,5 +1,6 @@
 import ./body { Age }
 import ./speech { Speech }
+import ./vocabulary { knows_word, plain_words }
 
 fn mind_at(age: Age) -> Mind {
   var mind = Mind.new()
@@ -42,4 +43,20 @@ test "each written clue can be read from just the age when it can be grasped" {
 test "only a toddler finds Fox in the blue book" {
   expect clues_in(mind_at(:toddler), :blue_book) == [:fox_story]
   expect clues_in(mind_at(:child), :blue_book) == [:boat_book]
+}
+
+table too_hard_at(age: Age) -> Str {
+  :child    => "seams caulked oakum driven mallet regret declined position foreman paperwork slight reconsider"
+  :teenager => "caulked oakum enrolment appraisal profound dyslexia undiagnosed conceals illiteracy improvising remedial phonics"
+  else      => ""
+}
+
+// An age may gain any word but these.
+test "of the writings that an age can read, just these words are squiggles" {
+  age = each(Age.all)
+  hard = Writing.all
+    .filter(writing => not age.is_before(writing.on.arrives))
+    .flat_map(writing => plain_words(writing.as_seen(mind_at(age))))
+    .filter(word => not word.starts_with("~") and not knows_word(age, word))
+  expect hard.join(" ") == too_hard_at(age)
 }
