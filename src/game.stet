@@ -1,5 +1,6 @@
 // The state of a game, and all the ways to change it. There's no prose here.
 import ./body { Age, Body, Cm }
+import ./details { Detail }
 import ./mind { Idea, Mind }
 import ./mystery { Deduction }
 import ./reading { clues_in }
@@ -70,6 +71,15 @@ pub fn Game.notices(self, spot: Spot) -> Bool {
   if spot == :keyhole { return @mind.knows(:keys) }
   if spot == :under_board { return @mind.knows(:loose_board) }
   true
+}
+
+// Whether a detail answers: it's been mentioned, and looking at its owner would describe that now.
+pub fn Game.shows(self, detail: Detail) -> Bool {
+  @mind.knows(detail.since) and match detail.owner {
+    :thing(thing) => @out_of_touch(thing) is none
+    :spot(spot) => @obstacle(spot) is not some(:unnoticed | :covered)
+    :room => true
+  }
 }
 
 pub fn Game.obstacle(self, spot: Spot) -> Obstacle? { @obstacle_from(@footing(), spot) }

@@ -1,18 +1,31 @@
 // What the character calls things. A name changes as they grow, and as they find things out.
+import ./details { Detail }
 import ./mind { Idea, Mind, Phrase }
 import ./room { Spot, Thing }
 import ./vocabulary { plain_words }
 
-pub type Target = thing(Thing) | spot(Spot)
+pub type Target = thing(Thing) | spot(Spot) | detail(Detail)
 
+// Every thing and spot, but not their details.
 pub fn Target.every() -> List<Target> {
   Thing.all.map(thing => Target.thing(thing)) + Spot.all.map(spot => Target.spot(spot))
 }
 
+// The thing or spot that a detail belongs to. The room's details have none.
+pub fn owner_of(detail: Detail) -> Target? {
+  match detail.owner {
+    :thing(thing) => :thing(thing)
+    :spot(spot) => :spot(spot)
+    :room => none
+  }
+}
+
+// A detail has none, since it's named after its owner.
 pub fn Target.names(self) -> [Phrase] {
   match self {
     :thing(thing) => thing_names(thing)
     :spot(spot) => spot_names(spot)
+    :detail(_) => []
   }
 }
 
@@ -23,6 +36,7 @@ pub fn Target.nouns(self, mind: Mind) -> List<Str> {
   nouns = match self {
     :thing(thing) => thing_nouns(thing)
     :spot(spot) => spot_nouns(spot)
+    :detail(detail) => detail.nouns
   }
 
   nouns.words().list().filter(noun => is_earned(mind, noun_needs(noun)))
@@ -30,6 +44,13 @@ pub fn Target.nouns(self, mind: Mind) -> List<Str> {
 
 // The words of the target's names, which the player can put with a noun.
 pub fn Target.describing_words(self, mind: Mind) -> List<Text> {
+  :detail(detail) = self else return @words_of_names(mind)
+  own = plain_words("{detail.label} {detail.describing}")
+  owner = owner_of(detail) else return own + ["room"]
+  own + owner.words_of_names(mind) + owner.nouns(mind).map(noun => "{noun}")
+}
+
+fn Target.words_of_names(self, mind: Mind) -> List<Text> {
   claim every word in result {
     (self == :spot(:under_bed) and word == "boat") or any phrase in @names() {
       is_earned(mind, phrase.0) and plain_words(phrase.1).has(word)
@@ -55,7 +76,11 @@ pub fn is_earned(mind: Mind, idea: Idea) -> Bool {
 pub fn thing_name(mind: Mind, thing: Thing) -> Str { mind.choose(thing_names(thing)) }
 pub fn spot_name(mind: Mind, spot: Spot) -> Str { mind.choose(spot_names(spot)) }
 
-pub fn Target.name(self, mind: Mind) -> Str { mind.choose(@names()) }
+pub fn Target.name(self, mind: Mind) -> Text {
+  :detail(detail) = self else return mind.choose(@names())
+  owner = owner_of(detail) else return "{detail.label} the room"
+  "{detail.label} {mind.choose(owner.names())}"
+}
 
 // Such as "on the rug".
 pub fn at_spot(mind: Mind, spot: Spot) -> Text { "{preposition(spot)} {spot_name(mind, spot)}" }

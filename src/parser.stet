@@ -1,8 +1,9 @@
 // Turns a typed line into a command. Any verb is accepted at any age, but a thing only answers to
 // words that the character knows, and names that they've earned.
 import ./body { Age }
+import ./details { Detail }
 import ./game { Game }
-import ./names { Target }
+import ./names { Target, owner_of }
 import ./question { Question }
 import ./recent { Recent, Role }
 import ./room { Spot, Thing }
@@ -38,6 +39,8 @@ pub type Puzzlement =
   | ambiguous(Question)
   | cannot_move(Spot)
   | not_a_place(Thing)
+  | cannot_move_detail
+  | detail_is_no_place
   | no_hiding_place
   | no_such_age
 
@@ -210,6 +213,7 @@ fn Context.placing(self, words: [Str]) -> Command? {
     :spot(spot) => :put(thing, spot)
     :thing(other) if @is_at_hand(:thing(other)) => fail Puzzlement.not_a_place(other)
     :thing(_) => fail Puzzlement.no_such_thing
+    :detail(_) => fail Puzzlement.detail_is_no_place
   }
 }
 
@@ -275,6 +279,7 @@ fn movable(target: Target) -> Thing {
   match target {
     :thing(thing) => thing
     :spot(spot) => fail Puzzlement.cannot_move(spot)
+    :detail(_) => fail Puzzlement.cannot_move_detail
   }
 }
 
@@ -329,8 +334,7 @@ fn Context.named(self, words: [Str], within: Spot?, words_after: Size) -> Target
   claim if fails Doubt(doubt) { offers_only_what_is_known(@game, doubt.choices) }
 
   if words.is_empty() { fail Puzzlement.missing_thing }
-  matches =
-    Target.every().filter(target => @answers_to(target, words) and @lies_within(target, within))
+  matches = @of_it_if_any(@matching(words, within))
   if matches.is_empty() { fail Puzzlement.no_such_thing }
   if not words.all(word => knows_word(@game.age(), word)) { fail Puzzlement.unlearned_word }
 
@@ -343,11 +347,35 @@ fn Context.named(self, words: [Str], within: Spot?, words_after: Size) -> Target
   }
 }
 
+// A name only means a detail if it fits no spot, and no thing that's at hand.
+fn Context.matching(self, words: [Str], within: Spot?) -> List<Target> {
+  matches =
+    Target.every().filter(target => @answers_to(target, words) and @lies_within(target, within))
+  if matches.any(target => @is_at_hand(target)) { return matches }
+  details = Detail.all
+    .map(detail => Target.detail(detail))
+    .filter(target => @answers_to(target, words) and @lies_within(target, within))
+  if details.is_empty() { matches } else { details }
+}
+
+// Among several details, those of whatever "look at it" would show come first.
+fn Context.of_it_if_any(self, matches: List<Target>) -> List<Target> {
+  it = @recent.latest else return matches
+  owned = matches.filter(target => target is :detail(detail) and owner_of(detail) == it)
+  if owned.is_empty() { matches } else { owned }
+}
+
 fn Context.answers_to(self, target: Target, words: [Str]) -> Bool {
   if target is :spot(spot) and not @game.notices(spot) { return false }
+  if target is :detail(detail) and not @game.shows(detail) { return false }
+  @is_named_by(target, words)
+}
+
+fn Context.is_named_by(self, target: Target, words: [Str]) -> Bool {
   nouns = target.nouns(@game.mind)
+  if not words.any(word => nouns.has(word)) { return false }
   describing = target.describing_words(@game.mind)
-  words.any(word => nouns.has(word)) and words.all(word => nouns.has(word) or describing.has(word))
+  words.all(word => nouns.has(word) or describing.has(word))
 }
 
 // Whether the target is a thing that can be found in the spot. With no spot, anything will do.

@@ -1,5 +1,5 @@
 // What "it" can stand for: the last thing and the last place of this visit.
-import ./names { Target }
+import ./names { Target, owner_of }
 import ./room { Spot, Thing }
 
 pub type Recent {
@@ -11,18 +11,22 @@ pub type Recent {
   claim match @latest {
     some(:thing(thing)) => @thing == thing
     some(:spot(spot)) => @place == spot
+    some(:detail(_)) => false
     none => @thing is none and @place is none
   }
 
 pub fn Recent.new() -> Recent { Recent {} }
 
+// A detail counts as its owner, and one of the room's leaves "it" alone.
 pub fn Recent.note(edit self, target: Target) {
-  match target {
-    :thing(thing) => @thing = thing
-    :spot(spot) => @place = spot
+  noted: Target? = if target is :detail(detail) { owner_of(detail) } else { target }
+  match noted {
+    some(:thing(thing)) => @thing = thing
+    some(:spot(spot)) => @place = spot
+    else => return
   }
 
-  @latest = target
+  @latest = noted
 }
 
 // The part that "it" plays in a line. What's `handled` is moved, read or used, and a `destination`

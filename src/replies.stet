@@ -34,10 +34,14 @@ pub fn to_puzzlement(mind: Mind, puzzlement: Puzzlement) -> Text {
     :unlearned_word => "You do not know that word yet."
     :no_such_thing => not_seen
     :not_there(spot) => "You can't see that {at_spot(mind, spot)}."
-    :ambiguous(question) =>
-      "Which one: {listed(question.choices.map(target => target.name(mind)), "or")}?"
+    :ambiguous(question) => {
+      names = question.choices.map(target => target.name(mind))
+      "Which one: {listed(names.map(name => name[..]), "or")}?"
+    }
     :cannot_move(spot) => "You can't move {spot_name(mind, spot)}."
     :not_a_place(thing) => "{capitalized(thing_name(mind, thing))} is not a good place for things."
+    :cannot_move_detail => "You can't move that."
+    :detail_is_no_place => "That is not a good place for things."
     :no_hiding_place => "You do not see a place to hide things there."
     :no_such_age => "The room does not know you that big, or that little."
   }

@@ -1,6 +1,7 @@
 // The rules of the game, as the claims state them. None of this runs. It's worded from the tables
 // and the state alone, and mustn't call the helpers that it checks.
 import ./body { Age, Body }
+import ./details { Detail }
 import ./game { Game }
 import ./mind { Idea, Mind }
 import ./mystery { Deduction }
@@ -154,7 +155,7 @@ pub spec fn asks_fairly(game: Game, question: Question?) -> Bool {
   if question is some(asked) { offers_only_what_is_known(game, asked.choices) }
 }
 
-// Each choice is a thing that I can lay a hand on, or a spot that I've noticed.
+// Each choice is a thing that I can lay a hand on, a spot that I've noticed, or a detail in view.
 pub spec fn offers_only_what_is_known(game: Game, choices: [Target]) -> Bool {
   every choice in choices {
     match choice {
@@ -162,7 +163,18 @@ pub spec fn offers_only_what_is_known(game: Game, choices: [Target]) -> Bool {
       :spot(:keyhole) => game.mind.knows_at(game.mind.age, :keys)
       :spot(:under_board) => game.mind.knows_at(game.mind.age, :loose_board)
       :spot(_) => true
+      :detail(detail) => is_in_view(game, detail)
     }
+  }
+}
+
+// I have the idea with which the detail is first mentioned, and its owner isn't kept from me.
+pub spec fn is_in_view(game: Game, detail: Detail) -> Bool {
+  game.mind.knows_at(game.mind.age, detail.since) and match detail.owner {
+    :thing(thing) => can_touch(game, thing)
+    :spot(:keyhole) => not is_shut(game, :keyhole)
+    :spot(:under_board) => not is_shut(game, :under_board)
+    :spot(_) | :room => true
   }
 }
 

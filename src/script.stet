@@ -4,6 +4,7 @@
 // understanding its subject, from the most knowing to the least, as in `school: Your desk.` An
 // indented line continues a phrase. It starts a new paragraph if it follows a blank line, and it's
 // set apart on a line of its own if it begins with a bar. A line that begins with # is a comment.
+import ./details { Detail }
 import ./mind { Idea, Mind, Phrase }
 import ./room { Spot, Thing }
 
@@ -29,6 +30,11 @@ pub type Remark =
 pub fn remark(mind: Mind, which: Remark) -> Str { mind.choose(section(which.name)) }
 pub fn spot_view(mind: Mind, spot: Spot) -> Text { mind.choose(section("spot {spot.name}")) }
 pub fn thing_view(mind: Mind, thing: Thing) -> Text { mind.choose(section("thing {thing.name}")) }
+
+pub fn close_look(mind: Mind, detail: Detail) -> Text {
+  mind.choose(section("detail {detail.name}"))
+}
+
 pub fn thought(mind: Mind, idea: Idea) -> Text { mind.choose(section("idea {idea.name}")) }
 pub fn recall(mind: Mind, idea: Idea) -> Text { mind.choose(section("recall {idea.name}")) }
 
@@ -40,9 +46,10 @@ const remarks_file: [u8] = embed "../story/remarks.txt"
 const writings_file: [u8] = embed "../story/writings.txt"
 
 const thoughts_file: [u8] = embed "../story/thoughts.txt"
+const details_file: [u8] = embed "../story/details.txt"
 
 const sections: Map<Text, List<Phrase>> =
-  read_sections(concat([room_file, remarks_file, writings_file, thoughts_file]))
+  read_sections(concat([room_file, remarks_file, writings_file, thoughts_file, details_file]))
 
 fn section(name: Str) -> [Phrase] { sections.get(name) else panic("the script lacks a section") }
 

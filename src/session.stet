@@ -18,7 +18,7 @@ import ./rules {
   asks_fairly, earns_what_is_learned, keeps_the_future, keeps_the_past, moves_if_allowed,
   moves_only, obeys_the_measurements, respects_what_is_shut,
 }
-import ./script { Remark, recall, remark, thought }
+import ./script { Remark, close_look, recall, remark, thought }
 import ./speech { Speech }
 
 pub type Session {
@@ -180,6 +180,10 @@ fn Session.examine(edit self, target: Target) -> Text {
       @recent.note(target)
       text = describe_thing(@game, thing)
       if can_deduce(@game.mind) { "{text}\n\n{@say(:something_fits)}" } else { text }
+    }
+    :detail(detail) => {
+      @recent.note(target)
+      close_look(@game.mind, detail)
     }
   }
 }

@@ -95,7 +95,11 @@ const setups = [
 ]
 
 // These work at every age.
-fn plainest_name(target: Target) -> Text { target.names()[target.names().size - 1].1 }
+fn plainest_name(target: Target) -> Text {
+  if target is :detail(detail) { return detail.nouns.cut(' ').0 }
+  target.names()[target.names().size - 1].1
+}
+
 fn plainest_names() -> List<Text> { Target.every().map(target => plainest_name(target)) }
 
 // Lines that try each verb on each thing and spot, and each thing in each spot.
@@ -773,6 +777,7 @@ test "each name that can be put for \"it\" means just its own thing or spot" {
       is_known = match target {
         :thing(thing) => start.game.place(thing) != :elsewhere
         :spot(spot) => start.game.notices(spot)
+        :detail(detail) => start.game.shows(detail)
       }
 
       if is_known {
@@ -977,4 +982,93 @@ test "\"form\" is a short answer, and \"boat\" still picks the boat book" {
   books = "{three}; {eight}; put red book in box; be 15; climb; take the book"
   expect after("{books}; the form") == "You take the green exercise book."
   expect after("{two_books}; read the blue book; take the book; boat") == "You take the boat book."
+}
+
+const not_seen = "You can't see that here."
+const cannot_move = "You can't move that."
+const not_a_place = "That is not a good place for things."
+
+test "a close look makes its owner \"it\", unless that's the room" {
+  var session = Session.new()
+  expect session.after("look at the candles")
+    == "Daddy draws them tall and thin, with a tiny sun on top."
+  expect session.after("touch the dip") == "It is still a bit warm from Daddy."
+  expect session.after("look at Daddy")
+    == "He is a long way down, but the room still smells like him."
+  expect session.after("look at it").starts_with("It is a boat.")
+}
+
+test "a detail can't be moved, climbed on or used as a place" {
+  var session = Session.new()
+  expect session.after("take the candles") == cannot_move
+  expect session.after("put the paper on the candles") == not_a_place
+  expect session.after("hands") == "Your hands are empty."
+  expect session.after("be 8; look at the chair")
+    == "Dad made it to fit you. Anyone with long legs would have to sit a long way back."
+  expect session.after("climb on the chair")
+    == "You can't climb on that. The stool is good for climbing."
+  expect session.after("look under the chair") == "You do not see a place to hide things there."
+  expect session.after("put the note on it") == "You put the loopy note on the desk."
+}
+
+test "a detail answers from when it's first mentioned, and not for a younger self" {
+  var session = Session.new()
+  expect session.after("look at the chair") == not_seen
+  expect session.after("take the chair") == not_seen
+  expect session.after("be 8; look at the boatyard")
+    == "It is a long way off, but sometimes you think you can hear Dad in there."
+  expect session.after("be 44; look at the boatyard")
+    == "It closed the year after he retired. You still look for it first."
+  expect session.after("be 3; look at the boatyard") == not_seen
+}
+
+test "a thing's detail needs the thing within reach, and teaches nothing" {
+  var session = Session.new()
+  expect session.after("be 8; look at the dots") == not_seen
+  expect session.after("take the dots") == not_seen
+  expect session.after("climb on the stool; look at the pencil dots")
+    == "They go on right to the end. Not one word has been left out."
+  expect session.after("think") == "Why did Dad stop the story?"
+  expect session.after("take it") == "You take your red reading book."
+  expect session.after("read it; think").contains("Someone went through your reading book")
+}
+
+const two_sawdusts =
+  "put the fish in the cave; be 8; open the box; climb; put the red book in the box; be 15"
+
+const which_sawdust = "Which one: the sawdust in the school reader or the sawdust in the rug?"
+const on_the_rug = "There is more of it by the desk than anywhere else."
+
+test "a name that fits two details means the one of \"it\", or else I'm asked" {
+  var session = Session.new()
+  expect session.after("{two_sawdusts}; look at the sawdust") == which_sawdust
+  expect session.after("rug") == on_the_rug
+  expect session.after("read the reader; look at the sawdust")
+    == "It is pressed right down into the middle, as if someone had the book open for a long time."
+  expect session.after("look at the sawdust in the rug") == on_the_rug
+  expect session.after("read the reader; look at the bed; look at the sawdust") == which_sawdust
+  expect session.after("the one in the sea") == on_the_rug
+}
+
+test "a name that fits a place still means that" {
+  var session = Session.new()
+  expect session.after("be 15; look at the marks").starts_with("Dad marks your height here")
+  expect session.after("look at the finger marks")
+    == "They are much too big to be yours, and too high to be Mum's."
+  expect session.after("look behind it").starts_with("A thin, dusty gap.")
+}
+
+test "a close look changes with the truth, and the moon needs the hollow noticed and uncovered" {
+  expect after("be 44; move the trunk; look at the moon") == not_seen
+
+  var session = Session.new()
+  expect session.after("{three}; {eight}; {fifteen}; {forty_four}; look at the candles")
+    == "Each one is drawn as carefully as a dovetail. He never once got the number wrong."
+  expect session.after("think; look at the candles")
+    == "He could not write the date, so he gave you the birthday."
+  expect session.after("look at the moon") == not_seen
+  expect session.after("move the trunk; look at the moon")
+    == "He painted it three times over, knowing that nobody might ever see it."
+  expect session.after("be 3; look at the candles")
+    == "Daddy draws them tall and thin, with a tiny sun on top."
 }

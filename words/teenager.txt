@@ -1,18 +1,20 @@
-actually
-brass
+actually always
+before brass
 certificate charge
 declined dented direction driven dusts
-exercise
+eleven exercise
 far father fifteen foreman form
-handwriting her heron hollow humped
+getting
+handwriting hardly her heron hollow humped
 jargon
 kid
 latin
-mallet manual
-outgrown
-paperwork position press pressed prints
-rag reconsider regret revising rows
-screwed seams shout shouts singing slight sloping stapled supposed suspect
-trained
+mallet manual meant minded
+nine
+outgrew outgrown
+paperwork picture pleased position press pressed prints
+rag reconsider regret revising rid rows
+screwed seams shout shouts show singing sleep slight sloping stapled supposed suspect
+though times tired trained
 ugly unfolded usual
 wonderful

@@ -1,6 +1,6 @@
 a about all already and are ask at away
 back be bear bed behind big bigger bit blue boat book bounce box brown but by bye
-came can can't candles cave chin climb climbing coat cold come comes corner could crack crawl
+came can can't candle candles cave chin climb climbing coat cold come comes corner could crack crawl
 daddy dark dip do does door down draws
 ear eats empty end ever
 feel feet fell find first fish floor for four fox from
