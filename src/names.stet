@@ -11,6 +11,8 @@ pub fn Target.every() -> List<Target> {
   Thing.all.map(thing => Target.thing(thing)) + Spot.all.map(spot => Target.spot(spot))
 }
 
+pub fn Target.details() -> List<Target> { Detail.all.map(detail => Target.detail(detail)) }
+
 // The thing or spot that a detail belongs to. The room's details have none.
 pub fn owner_of(detail: Detail) -> Target? {
   match detail.owner {

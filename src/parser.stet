@@ -1,7 +1,6 @@
 // Turns a typed line into a command. Any verb is accepted at any age, but a thing only answers to
 // words that the character knows, and names that they've earned.
 import ./body { Age }
-import ./details { Detail }
 import ./game { Game }
 import ./names { Target, owner_of }
 import ./question { Question }
@@ -203,10 +202,11 @@ fn before(words: [Str], stops: [Str]) -> [Str] {
 
 // Reads "THING in PLACE" or "THING to PLACE", or returns none if no place is given.
 fn Context.placing(self, words: [Str]) -> Command? {
-  split = destination_link(words) else {
+  link = destination_link(words) else {
     return if words is [.., "down"] | ["down", ..] { :drop(@thing(words)) } else { none }
   }
 
+  split = @first_name(words, link).size
   thing = @thing(words[..split], words_after: words.size - split)
   if words[split..].has("it") { fail Puzzlement.missing_place }
   match @target(words[split..]) {
@@ -217,18 +217,56 @@ fn Context.placing(self, words: [Str]) -> Command? {
   }
 }
 
+// The words before the link. A detail's name has a link of its own, so it can run on to a later
+// one, as in "put the sawdust in the rug on the desk".
+fn Context.first_name(self, words: [Str], link: Size) -> [Str] {
+  start = without_particles(words[..link])
+  if @matching(start, none).any(target => target is not :detail(_) and @is_at_hand(target)) {
+    return words[..link]
+  }
+
+  var size = link
+  for target in Target.details().filter(target => @is_named_by(target, start)) {
+    known = target.describing_words(@game.mind) + target.nouns(@game.mind).map(noun => "{noun}")
+    other = words.find_where(word => not (known.has(word) or particles.has(word))) else return words
+    size = max(size, words[..=other].find_last_where(word => is_link(word)) else link)
+  }
+
+  words[..size]
+}
+
+const sources = ["from", "off", "out"]
+
+fn is_link(word: Str) -> Bool { prepositions.has(word) or sources.has(word) or word == "to" }
+
 // Also reads "THING in PLACE" and "THING from PLACE", which only mean a thing that's there.
 fn Context.located(self, phrase: [Str]) -> Target {
   words = phrase[phrase.find_where(word => not particles.has(word)) else phrase.size..]
-  @target(words) catch Puzzlement.no_such_thing {
-    what = before(before(words, prepositions), ["from", "off", "out"])
-    if not (0 < what.size < words.size) { fail Puzzlement.no_such_thing }
-    :spot(spot) = @target(words[what.size..]) else fail Puzzlement.no_such_thing
-    words_after = words.size - what.size
-    @target(what, within: spot, words_after: words_after) catch Puzzlement.no_such_thing {
-      fail Puzzlement.not_there(spot)
-    }
+  target = @target(words) catch Puzzlement.no_such_thing { return @in_place(words) }
+
+  // "The fish in the keyhole" is the key, if it's there, and not the fish that's painted over it.
+  if target is :detail(_) {
+    @in_place(words) catch Puzzlement(_) { target }
+  } else {
+    target
   }
+}
+
+fn Context.in_place(self, words: [Str]) -> Target {
+  what = @first_name(words, before(before(words, prepositions), sources).size)
+  if not (0 < what.size < words.size) { fail Puzzlement.no_such_thing }
+  :spot(spot) = @target(words[what.size..]) else fail Puzzlement.no_such_thing
+  words_after = words.size - what.size
+  @target(what, within: spot, words_after: words_after) catch Puzzlement.no_such_thing {
+    fail if @only_fits_details(what) { Puzzlement.no_such_thing } else { :not_there(spot) }
+  }
+}
+
+// Whether or not they answer now.
+fn Context.only_fits_details(self, phrase: [Str]) -> Bool {
+  words = without_particles(phrase)
+  Target.details().any(target => @is_named_by(target, words))
+    and not Target.every().any(target => @is_named_by(target, words))
 }
 
 // Reads "get down THING" or "get out THING". With anything else, it's the character who moves.
@@ -236,7 +274,9 @@ fn Context.fetched(self, words: [Str]) -> Thing? {
   ["get", "down" | "out", next, ..] = words else return none
   rest = words[2..]
   if particles.has(next) or Spot.all.any(spot => @answers_to(:spot(spot), rest)) { return none }
+  if @only_fits_details(before(rest, sources)) { return movable(@located(rest)) }
   target = @located(rest) catch Puzzlement(_) { return none }
+  if target is :detail(_) { fail Puzzlement.cannot_move_detail }
   if target is :thing(thing) and thing != :stool and not @is_missing(target) { thing } else { none }
 }
 
@@ -257,7 +297,7 @@ fn Context.opening(self, words: [Str]) -> Command {
 
 // Reads "TOOL", or "TOOL on TARGET".
 fn Context.using(self, words: [Str]) -> Command {
-  tool = before(words, prepositions)
+  tool = @first_name(words, before(words, prepositions).size)
   if words[tool.size..].has("it") {
     _ = @target(tool, words_after: words.size - tool.size)
     fail Puzzlement.missing_place
@@ -289,9 +329,11 @@ const particles = [
   "from", "off", "to",
 ]
 
+fn without_particles(phrase: [Str]) -> List<Str> { phrase.filter(word => not particles.has(word)) }
+
 // `words_after` counts the line's words after the phrase, to tell where a short answer would go.
 fn Context.target(self, phrase: [Str], within: Spot? = none, words_after: Size = 0) -> Target {
-  words = phrase.filter(word => not particles.has(word))
+  words = without_particles(phrase)
   last = phrase.find_last_where(word => not particles.has(word)) else fail Puzzlement.missing_thing
   if phrase[last] == "it" { fail Puzzlement.missing_thing }
   after_name = words_after + phrase.size - 1 - last
@@ -352,9 +394,8 @@ fn Context.matching(self, words: [Str], within: Spot?) -> List<Target> {
   matches =
     Target.every().filter(target => @answers_to(target, words) and @lies_within(target, within))
   if matches.any(target => @is_at_hand(target)) { return matches }
-  details = Detail.all
-    .map(detail => Target.detail(detail))
-    .filter(target => @answers_to(target, words) and @lies_within(target, within))
+  details =
+    Target.details().filter(target => @answers_to(target, words) and @lies_within(target, within))
   if details.is_empty() { matches } else { details }
 }
 
@@ -378,11 +419,14 @@ fn Context.is_named_by(self, target: Target, words: [Str]) -> Bool {
   words.all(word => nouns.has(word) or describing.has(word))
 }
 
-// Whether the target is a thing that can be found in the spot. With no spot, anything will do.
+// Whether the target is a thing that can be found in the spot, or a detail of either. With no spot,
+// anything will do.
 fn Context.lies_within(self, target: Target, within: Spot?) -> Bool {
   spot = within else return true
-  target is :thing(thing)
-    and not @is_missing(target)
+  whole: Target? = if target is :detail(detail) { owner_of(detail) } else { target }
+  if target is :detail(_) and whole == :spot(spot) { return true }
+  whole is some(:thing(thing))
+    and not @is_missing(:thing(thing))
     and @game.place(thing) is :at(place)
     and (place == spot or (place == :keyhole and spot == :post_box))
 }

@@ -1,4 +1,7 @@
+import ./details { Detail }
 import ./helpers { unknown_words }
+import ./names { owner_of }
+import ./script { spot_view, thing_view }
 import ./timeline { Place }
 import ./vocabulary { plain_words }
 
@@ -1071,4 +1074,98 @@ test "a close look changes with the truth, and the moon needs the hollow noticed
     == "He painted it three times over, knowing that nobody might ever see it."
   expect session.after("be 3; look at the candles")
     == "Daddy draws them tall and thin, with a tiny sun on top."
+}
+
+test "a detail's full name can be typed in the middle of a line, or finished by a short answer" {
+  line = each("move ?", "drop ?", "put ? on the desk", "post ? in the box", "take ? from the rug")
+  expect after("{two_sawdusts}; {line.replace("?", "the sawdust in the rug")}") == cannot_move
+  expect after("{two_sawdusts}; put the sawdust on the desk") == which_sawdust
+  expect after("{two_sawdusts}; put the sawdust on the desk; reader") == cannot_move
+  expect after("{two_sawdusts}; use the sawdust on the desk; rug") == on_the_rug
+  expect after("{two_sawdusts}; read the reader; use the sawdust in the rug") == on_the_rug
+}
+
+test "I can say where a detail is" {
+  expect after("be 8; climb; look at the dots on the shelf")
+    .starts_with("They go on right to the end.")
+  expect after("be 8; climb; look at the dots on the rug") == not_seen
+  expect after("be 8; take the dots from the shelf") == not_seen
+}
+
+// The story so far at each age, as it is and with every thing that can be kept at hand.
+fn among_details() -> List<Session> {
+  kept = "hide book in cave; hide fish in cave; post paper; climb; hide fox in cave; be 8; open box"
+    + "; climb; post note; post star; put red book in box; put fox in box; put blue book on desk"
+    + "; be 3; read book; hide book in cave; be 8; read blue book"
+  var story = Session.new(), starts = along_the_story()
+  for moves in [
+    "climb; take fox",
+    "{kept}; climb",
+    "read red book; {fifteen}",
+    forty_four,
+    "think; move trunk; climb",
+  ][..] {
+    _ = story.after(moves)
+    starts.push(story)
+  }
+
+  starts
+}
+
+// Whether looking at the detail's owner gives the owner's description.
+fn Session.describes_owner_of(self, detail: Detail) -> Bool {
+  owner = owner_of(detail) else return true
+  mind = @game.mind
+  if not owner.names().any(name => mind.knows(name.0)) { return false }
+  var session = copy self
+  answer = session.answer("look at {owner.name(mind)}")
+  match detail.owner {
+    :thing(thing) => answer.starts_with(thing_view(mind, thing))
+    :spot(spot) => answer.starts_with(spot_view(mind, spot))
+    :room => true
+  }
+}
+
+const looking_lines = ["look at ?", "touch ?", "read ?", "open ?", "use ?", "go in ?"]
+
+// Each has a ? for a detail's name, and the refusal.
+const refused_lines: List<(Text, Text)> = [
+  ("take ?", cannot_move),
+  ("pick ? up", cannot_move),
+  ("get down ?", cannot_move),
+  ("move ?", cannot_move),
+  ("drop ?", cannot_move),
+  ("post ?", cannot_move),
+  ("put ? under the bed", cannot_move),
+  ("put the step on ?", not_a_place),
+  ("hide the step in ?", not_a_place),
+  ("climb on ?", "You can't climb on that."),
+  ("look under ?", "You do not see a place to hide things there."),
+  ("put the step behind ?", "You do not see a place to hide things there."),
+]
+
+test "a detail answers just while its owner would be described, and nothing but \"it\" changes" {
+  set_time_limit(120s)
+  start = each(among_details())
+  mind = start.game.mind
+  for detail in Detail.all.filter(detail => mind.knows(detail.since)) {
+    name = Target.detail(detail).name(mind)
+    answers = start.describes_owner_of(detail)
+    var noted = copy start
+    if answers and owner_of(detail) is some(owner) { noted.recent.note(owner) }
+    for line in looking_lines[..].map(line => line.replace("?", name)) {
+      var session = copy start
+      expected: Text = if answers { close_look(mind, detail) } else { not_seen }
+      expect (line, session.answer(line)) == (line, expected)
+      expect session == noted
+    }
+
+    for (wording, refusal) in refused_lines {
+      var session = copy start
+      line = wording.replace("?", name)
+      expected = if answers { refusal[..] } else { not_seen }
+      expect (line, session.answer(line).first_bytes(expected.size)) == (line, expected)
+      expect session == start
+    }
+  }
 }
