@@ -24,3 +24,16 @@ test "every thing has a name from the age when it comes" {
     expect not thing_name(mind, thing).is_empty()
   }
 }
+
+test "no detail's name has a word that comes too early" {
+  names: List<Phrase> =
+    Detail.all.map(detail => (detail.since, "{detail.label} {detail.describing}"))
+  expect early_words(names) == []
+}
+
+test "details are offered with things first, then spots, then the room" {
+  owners = Target.every()
+  expect Detail.all
+    .map(detail => owners.find_where(owner => owner_of(detail) == owner) else owners.size)
+    .is_sorted()
+}

@@ -68,3 +68,22 @@ test "only these sections name both a thing and a spot" {
 
   expect pairings == ["help", "recall loose_board"]
 }
+
+test "a detail has a close look of its own for each age from its first" {
+  for detail in Detail.all {
+    phrases = section("detail {detail.name}")
+    expect phrases.any(phrase => phrase.0 == detail.since)
+    for age in Age.all.filter(age => detail.since.earliest.is_before(age)) {
+      expect phrases.any(phrase => phrase.0.comes_with_age and phrase.0.earliest == age)
+    }
+  }
+}
+
+test "a close look is one to three sentences, and no two are alike" {
+  looks = Detail.all.flat_map(detail => section("detail {detail.name}").map(phrase => phrase.1))
+  for look in looks {
+    expect look.ends_with(".") and look.bytes.count(byte => byte is '.' | '?' | '!') <= 3
+  }
+
+  expect Set.of(looks).size == looks.size
+}

@@ -25,12 +25,47 @@ hindsight: You have beaten the rug twice, and there is still some in it. You hav
   trying.
 doubt: There is more of it by the desk than anywhere else.
 
+[detail shirts]
+hindsight: You can still tell which were his. It is the only thing of Mum's making in the room, and
+  it has outlasted them both.
+doubt: Mum cut them up the winter before you were born. Dad has only ever worn one colour.
+school: They were all Dad's. If you lie down and sniff hard, you can still tell.
+
+[detail path]
+truth: It was his way to school, and it is three strides long. You walked over it every day.
+hindsight: You try it, and have to stretch. Whoever wore it always knew just where he was going.
+
 [detail dip]
 hindsight: It never did come out. You sit beside it, and not in it.
 doubt: It is still there, though he says good night from the door now. You sleep with your feet in
   it.
 school: It is not as deep as it was. He doesn't stay long enough now to make it warm.
 play: It is still a bit warm from Daddy.
+
+[detail bed_end]
+truth: He went on coming to sit here with nothing to say. You thought that he had lost interest.
+hindsight: It is rubbed darker than the rest. You could find it with your eyes shut.
+doubt: It gets nearer every year. Dad has offered to move it, and you said not to bother.
+school: It is where Dad sits. You keep your feet pulled up, in case he wants to stay.
+play: This is where the boat stops. Then it is all sea.
+
+[detail bed_wall]
+hindsight: There is nothing straight about it. He cut the bed to follow it so closely that you can't
+  get a fingernail in.
+doubt: You spend a lot of time staring at it. If you put your head against it, you can hear Mum and
+  Dad not talking.
+
+[detail ash]
+hindsight: It was white when it was new, and it has gone the colour of honey. He said that it would
+  bend a long way before it broke.
+
+[detail dovetails]
+truth: Every one is cut by eye, and no two differ. You had been calling it a hobby, when it was his
+  handwriting.
+hindsight: They are as tight as the day he cut them. Most are where nobody would ever look.
+
+[detail bed_dust]
+hindsight: It lies as smooth as snow. Nobody has been through since you were small.
 
 [detail chair]
 truth: He could have made himself a bigger one in an afternoon. But then you would have asked what
@@ -40,11 +75,70 @@ doubt: You outgrew it years ago, but Dad won't hear of getting rid of it. He has
   twice, and you hardly sit in it.
 school: Dad made it to fit you. Anyone with long legs would have to sit a long way back.
 
+[detail desk_legs]
+hindsight: They are too short for anyone in the house, and have been for thirty years. He never
+  suggested that it could go.
+doubt: They are too short now. You have to sit sideways, like a visitor.
+school: You kick the left one when you are thinking. It doesn't seem to mind.
+play: They stand very still. You think they walk at night.
+
+[detail dents]
+truth: It is the alphabet, again and again. He bore down on it as he would on any job that wouldn't
+  give.
+hindsight: They have got deeper since you left home. They have also got smaller, and straighter.
+doubt: They go over each other so many times that you can't make out any of it. It must have made
+  somebody's hand ache.
+
+[detail desk_wood]
+hindsight: It is only pine, and takes every impression. He could have planed it smooth in ten
+  minutes, and he never did.
+doubt: It is soft, and it remembers everything. Dad would go mad if you treated it like that, but he
+  hasn't said a thing.
+
+[detail drawer]
+truth: It is empty, and polished where he sat against it. Nothing else that he made was ever allowed
+  to be the wrong size.
+
 [detail boatyard]
 hindsight: It closed the year after he retired. You still look for it first.
 doubt: It looks smaller every year. He is always the first one in, and you can't think what he has
   to show for it.
 school: It is a long way off, but sometimes you think you can hear Dad in there.
+
+[detail sill_sun]
+hindsight: It still calls every morning. It has been the only one to, since March.
+doubt: It comes in at some stupid hour, and wakes you up. By this time of day it has gone round the
+  other side.
+school: It hasn't come today. Dad says it is still there, only not saying anything.
+play: It sits up there and looks at you. When you have had your toast, it goes away.
+
+[detail river]
+hindsight: There is less of it to be seen now, between the flats. It is still going about its
+  business.
+doubt: It is brown, and it is leaving. You know how it feels.
+school: It is grey today, and full of rain. Everything that Dad builds goes away down it.
+
+[detail men]
+truth: Some of them must have known. You think of all the forms that got filled in for him, and
+  nothing said.
+hindsight: They are old themselves now. They all came in March, and each one told you that Dad was
+  the best he ever saw.
+doubt: They are too far off to tell apart. They still come and ask him how to do things.
+
+[detail flats]
+hindsight: They are called Shipwright's Quay. He watched them go up, and said only that they
+  wouldn't float.
+
+[detail books]
+truth: He dusted them every week, and always put them back in the same order. He must have done it
+  by colour, at first.
+hindsight: You boxed them up this morning. It had never struck you that there were none downstairs.
+doubt: Most of yours live at school now. Dad always asks what they are about, and then really
+  listens.
+school: You haven't got many yet, but Dad has left room for lots. He made it long on purpose.
+
+[detail plank]
+hindsight: It is oak, and good enough for a boat. It has not sagged by a hair.
 
 [detail finger_marks]
 truth: They are his, from reaching up, day after day. He chose the one place that he thought you
@@ -52,6 +146,71 @@ truth: They are his, from reaching up, day after day. He chose the one place tha
 hindsight: They have darkened with the years, from being made over and over. You hold up your own
   hand, and it is still too small.
 doubt: They are much too big to be yours, and too high to be Mum's.
+
+[detail coat]
+hindsight: It went to a cousin forty years ago. You can still feel Mum doing it up under your chin.
+doubt: It was given away years ago. You don't wear one now, whatever Mum says.
+school: That one got too small, and Mum gave it away. You cried, but you were only little.
+play: It is red, and it is for going out. He gives it back if Mummy asks.
+
+[detail tummy]
+hindsight: It is empty, and it booms a little when you knock. You feel that you ought to have left
+  him something.
+doubt: It is just the inside of a wardrobe. You can't believe that you used to say sorry to it.
+school: It is only the inside, where the clothes go. You still shut it at night.
+play: It is big and dark in there. You knock, and he says boom.
+
+[detail clothes]
+hindsight: They are long gone. Mum sewed your name into every one, as though you might forget it.
+doubt: They are bigger now, and just as grey. You wear them as wrongly as the rules allow.
+school: They are grey and they itch. Mum gets them too big, so that you can grow.
+
+[detail ceiling]
+hindsight: It is much lower than you remember. You did most of your growing up looking at it.
+doubt: You know every bit of it. It has not helped with the revising.
+
+[detail edge]
+hindsight: He rounded it off, even up there, where no child could ever have bumped into it.
+doubt: It is rubbed shiny in the middle. Things don't get like that from being touched once.
+
+[detail wardrobe_wall]
+hindsight: It is still the yellow that it was when you were three. Nobody could get in to paint it.
+
+[detail gap_dust]
+hindsight: Some of it must be as old as you are. It can go with the house.
+doubt: It has been piling up ever since you stopped cleaning it with your tummy.
+school: It is grey and soft. It used to come out on you, and Mum always knew where you had been.
+
+[detail box_wall]
+hindsight: It is scuffed, low down, where you used to stand and wait for an answer.
+doubt: It will have to come down before the post box does. Dad doesn't do things by halves.
+school: Dad knocked all over it first, to find the strong part. He let you listen too.
+play: It is cold, and it goes up and up. It holds the red mouth so it can't get away.
+
+[detail little_door]
+hindsight: It still hangs perfectly true. He took as much trouble over it as over any door in the
+  house.
+doubt: It is about the size of your hand. He made it work properly, because he can't make anything
+  that doesn't.
+school: It fits so well that you can't get a finger round it. It is no good pulling, because it only
+  listens to the lock.
+
+[detail screws]
+hindsight: They are brass, and have never been out. You decide that the buyers can have this too.
+doubt: There are four, all turned to point the same way. He says that you can always tell.
+
+[detail lettering]
+truth: He left room for it, exactly the right amount. He must have thought that he might get to it
+  one day.
+hindsight: The paint is three coats deep, with a neat blank where the lettering should go. It isn't
+  like him to leave a job unfinished.
+
+[detail painted_fish]
+hindsight: It is no longer than your thumbnail, and it looks about to dart off. He did it so that
+  you would know which key, without being told.
+doubt: It is really well done, for something so small. You never saw him paint anything else for
+  fun.
+keys: It is gold, and it is swimming down to the keyhole. It is so you know which key.
 
 [detail candles]
 truth: He could not write the date, so he gave you the birthday.
@@ -61,8 +220,68 @@ school: The last eight are all just the same size. He takes ages over them, and 
   still.
 play: Daddy draws them tall and thin, with a tiny sun on top.
 
+[detail line]
+hindsight: The lowest is barely above your knees. Each is dead level, and he never needed two tries.
+doubt: The last two are almost touching. He looked at them for a while, and said that was about
+  that, then.
+school: Last year's comes up to your chin. You tried standing tall for this one, but Dad can always
+  tell.
+play: That is how big you are. You are a bit more than that now.
+
+[detail tiny_sun]
+hindsight: Every candle has one, and they all lean the same way. He drew them just as you were about
+  to blow.
+doubt: They are flames, obviously. You still think of them as suns.
+school: You know now that it is a flame. There is one for every candle, and he never lets one go
+  out.
+play: It is not hot. You blow and blow, but it stays.
+
+[detail printed_name]
+truth: It gets a little steadier each year. Yours was not the only growing that was being measured
+  here.
+hindsight: It is the same every year, and yet no two are alike. The last is almost elegant.
+doubt: It is only Pip, and it takes him about a minute. He holds his breath the whole time.
+
+[detail door_pencil]
+hindsight: It was the flat kind, from work, and lived behind his ear. It has not smudged in all this
+  time.
+
+[detail low_marks]
+hindsight: You have to kneel to see them properly. So must he have, to make them.
+
+[detail high_marks]
+hindsight: They crowd together, and stop at eighteen. You put up with the last few, and wish now
+  that you had stood straighter.
+
+[detail first_word]
+truth: He had been at it for three years by then. Of all the words that he had, this is the one that
+  he let you see.
+
+[detail boards]
+loose_board: They are all of a width, and all but one run right to the wall. He matched the short
+  one so well that you lived beside it for eighteen years.
+hindsight: He laid them himself. In all these years, you have never heard them creak.
+doubt: They are freezing in the mornings. You have asked for something to go over them, and Dad said
+  that they were fine as they were.
+school: They are cold, and good for sliding on. Dad put them down before you were born.
+
+[detail join]
+loose_board: You find it with your fingertips, and lose it again when you look. It may be the best
+  work that he ever did.
+
 [detail moon]
 loose_board: He painted it three times over, knowing that nobody might ever see it.
+
+[detail joists]
+loose_board: They are rough and dark, and older than anything else in the room. He fitted his work
+  between them without taking a shaving off either.
+
+[detail cedar]
+loose_board: The smell comes up as fresh as if it were cut yesterday. It is what you use for
+  something that may have a long wait.
+
+[detail bottom]
+loose_board: It is painted a deep blue, all round the moon. You would know that sea anywhere.
 
 [detail dad]
 truth: You thought that he had left nothing to explain him. He is all over this room, and you have

@@ -1,20 +1,22 @@
-actually always
-before brass
-certificate charge
-declined dented direction driven dusts
-eleven exercise
-far father fifteen foreman form
-getting
-handwriting hardly her heron hollow humped
+ache actually against allow almost apart
+believe bother brass breath
+certificate charge cleaning colour cut
+declined dented dents direction done driven dusts
+each eleven exercise
+far father feels fifteen fine flames foreman form freezing fun
+getting given
+halves hand handwriting hardly helped her heron hollow hour humped
 jargon
 kid
-latin
-mallet manual meant minded
+latin leaving live
+mad mallet manual meant minded minute most
 nine
-outgrew outgrown
-paperwork picture pleased position press pressed prints
-rag reconsider regret revising rid rows
-screwed seams shout shouts show singing sleep slight sloping stapled supposed suspect
-though times tired trained
+obviously offered outgrew outgrown
+paint paperwork picture piling pleased point position press pressed prints properly
+rag reconsider regret remembers revising rid row rows rubbed rules
+saw screw screwed screws seams short shout shouts show side sideways singing sleep slight sloping
+somebody sorry spend stapled staring stupid supposed suspect
+talking though times tired touched touching trained treated
 ugly unfolded usual
-wonderful
+visitor
+wear wonderful work worn wrongly

@@ -1,25 +1,25 @@
-a about all already and are ask at away
-back be bear bed behind big bigger bit blue boat book bounce box brown but by bye
+a about all already and are ask asks at away
+back be bear bed behind big bigger bit blow blue boat book boom bounce box brown but by bye
 came can can't candle candles cave chin climb climbing coat cold come comes corner could crack crawl
 daddy dark dip do does door down draws
 ear eats empty end ever
 feel feet fell find first fish floor for four fox from
-get giant go goes good got green
-hands has have he head heavy help here hid hide high him his home how
+get giant gives go goes going good got green
+had hands has have he head heavy help here hid hide high him his holds home hot how
 if in inside is it its
 just
-knees know
-legs lift like line little lives long look looked looking looks lot
+knees knock know
+leg legs lift like line lines little lives long look looked looking looks lot
 made makes moon more morning mouth move mummy
 nearly never nice night no not nothing now
 of on one only open opens or out
 paper people pip place put
 reach red right room round rug
 sad safe said same say says sea see shh shiny sits sleeping sleeps smaller smells so something
-squeeze squiggle squiggles stands star stays step still story stuck sun sunny
-table tail take tall tastes teeth that the them then there thin thing things think this three time
-tiny to toast too took top toy tree trees tummy two
+squeeze squiggle squiggles stand stands star stays step still stops story stuck sun sunny suns
+table tail take tall tastes teeth than that the them then there they thin thing things think this
+three time tiny to toast too took top toy tree trees tummy two
 under up upside
 very
-wakes walks wall warm was way what when where which will window with word would
+wakes walk walks wall warm was way what when where which will window with word would
 yet you your yours
