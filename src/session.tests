@@ -3,7 +3,7 @@ import ./helpers { unknown_words }
 import ./names { owner_of }
 import ./script { spot_view, thing_view }
 import ./timeline { Place }
-import ./vocabulary { plain_words }
+import ./vocabulary { knows_word, plain_words }
 
 // Plays lines that are separated by semicolons, and returns the last answer on one line.
 fn Session.after(edit self, lines: Str) -> Text {
@@ -1168,4 +1168,77 @@ test "a detail answers just while its owner would be described, and nothing but 
       expect session == start
     }
   }
+}
+
+test "Dad and Mum are there at every age, by the names that I have for them" {
+  age = each(Age.all)
+  (name, early_name) = each(("Dad", "Daddy"), ("Mum", "Mummy"))
+  answer = after("be {age.years}; look at {early_name}")
+  expect answer != not_seen
+  expect after("be {age.years}; look at {name}")
+    == if age == :toddler { "You do not know that word yet." } else { answer[..] }
+}
+
+test "\"the fish\" is the key while I can reach it, and otherwise the painted one" {
+  expect after("be 8; look at the fish").starts_with("It is gold")
+  expect after("{holding_the_key}; look at the fish").starts_with("A little key")
+  expect after("{holding_the_key}; look at the tiny fish").starts_with("It is gold")
+  expect after("{holding_the_key}; put the fish in the keyhole; take the fish from the keyhole")
+    == "You take the fish key."
+}
+
+test "a close look into a gap doesn't take me in" {
+  expect after("be 8; climb; look at the dust; look").ends_with("You are up on the stool.")
+}
+
+test "no name of a thing or a spot ever means a detail" {
+  for start in among_details() {
+    for name in Target.every().flat_map(target => target.names().map(phrase => phrase.1)) {
+      command = start.understand("look at {name}") catch _ { continue }
+      expect command is not :examine(:detail(_))
+    }
+  }
+}
+
+test "each noun for a detail leads to it, once its owner is \"it\"" {
+  for start in among_details() {
+    mind = start.game.mind
+    for detail in Detail.all.filter(detail => start.game.shows(detail)) {
+      var session = copy start
+      session.recent = Recent()
+      session.recent.note(:detail(detail))
+      for noun in detail.nouns.words().filter(noun => knows_word(mind.age, noun)) {
+        command = session.understand("look at the {noun}") catch :ambiguous(question) {
+          expect detail.owner == :room and question.choices.last() == :detail(detail)
+          continue
+        }
+
+        // A thing or a spot has first claim on a name.
+        if command is :examine(:detail(meant)) { expect meant == detail }
+      }
+    }
+  }
+}
+
+test "whichever detail I'm offered, a short answer does what its full name does" {
+  set_time_limit(120s)
+  line = each("look at ?", "move ?", "put ? on the desk", "put the step in ?", "use ? on the bed")
+  var questions = 0
+  for start in among_details() {
+    for noun in Set.of(Detail.all.flat_map(detail => detail.nouns.words().list())) {
+      var asked = copy start
+      _ = asked.answer(line.replace("?", "the {noun}"))
+      question = asked.question else continue
+      questions += 1
+      for choice in question.choices {
+        name = choice.name(start.game.mind)
+        expect_alike(asked, name, start, line.replace("?", name))
+        var answered = copy asked
+        _ = answered.answer(name)
+        expect answered.question is none
+      }
+    }
+  }
+
+  expect questions > 0
 }

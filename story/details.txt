@@ -3,6 +3,104 @@
 # Each is one to three sentences, and there's one for each age from the detail's first. It can't
 # know where a thing is now, and whatever it mentions has to answer too.
 
+[detail stool_legs]
+hindsight: They are splayed just enough, and wedged so that your weight only makes them tighter. He
+  never explained that, and you never fell.
+doubt: You have been tipping back on two of them for years. They have never so much as creaked.
+school: Dad says that three is better than four, because three can't wobble. You have tried, and he
+  is right.
+
+[detail lid]
+hindsight: He steamed it into that curve, as he would have for a boat. It still shuts with a small
+  sigh.
+doubt: It is too round to put anything on. You suspect that this is the point.
+school: Whatever you put on it slides off. You can only get it up a tiny bit, and then it bites.
+
+[detail blankets]
+hindsight: They are folded in three, the way that Mum did everything. They were only ever there to
+  keep the tools dry.
+doubt: They are being kept for visitors. Nobody ever comes to stay.
+school: You can just feel one, under the lid. It is the kind that itches, and it does not clank at
+  all.
+
+[detail tools]
+truth: None of them ever asked him to read anything. No wonder that he took such care of them.
+hindsight: So that is what clanked. He oiled every one before he put it away.
+
+[detail book_squiggles]
+truth: You remember how they looked at three. They looked the same to him, and he never let it slow
+  Fox down.
+hindsight: They have been plain English for most of your life. You can't make them be squiggles
+  again, however you squint.
+doubt: They are just print now. You almost miss not knowing.
+school: They have stopped being squiggles, now that you can read. You liked some of them better
+  before.
+play: They are little and black, and there are lots and lots. They do not move, but you think they
+  want to.
+
+[detail book_pages]
+truth: They are worn evenly, all the way through. He took care to turn one about as often as a
+  reader would.
+hindsight: They have gone soft with turning, every one. You would not have thought that such a book
+  could be so loved.
+doubt: They smell of Dad's work. Every one has been turned hundreds of times.
+school: They are thick and soft, and they smell like Dad. You know just how they sound when he turns
+  them.
+
+[detail ear]
+hindsight: One is a good deal shorter than the other. He offered to even them up, and you wouldn't
+  let him.
+doubt: One of them is chewed. You can't think who would have done that.
+school: One ear is not as sharp as the other. You don't suck it any more, unless you are ill.
+play: It is a bit wet. He does not mind.
+
+[detail tree]
+hindsight: It came down in a gale, the year before you were born. This is all that is left, and it
+  is the best part.
+doubt: It blew down years ago. Dad can't see anything go to waste.
+school: It was only a bit of a tree, really. Dad says that Fox was in there all along.
+play: It is all Little Fox now. He still smells of it.
+
+[detail pear_wood]
+hindsight: It has darkened to just the red of a fox. He must have known that it would, in forty
+  years or so.
+
+[detail knife]
+hindsight: It went everywhere with him, and it has gone with him now. You can still follow where it
+  went, stroke by stroke.
+
+[detail tooth_marks]
+hindsight: They are very small and very determined. He could have sanded them out, and he waxed over
+  them instead.
+
+[detail teeth]
+hindsight: He filed them by hand, and they are still sharp. There is no other set like them
+  anywhere.
+doubt: There are three, all different. You run your thumb over them when you are meant to be
+  working.
+school: They are the part that works the lock. You used to think that they could bite.
+play: They are little, and they do not bite. You put a finger on them to see.
+
+[detail tail]
+hindsight: It is as straight as the day that he made it. It was made to last far longer than any toy
+  needs to.
+doubt: It is just the end that goes in. It does look a bit like a tail.
+school: It is really the end that goes in the keyhole. No wonder it could never swim.
+play: It is long and thin, and it will not wag. You think the fish is sleeping.
+
+[detail letter_words]
+truth: He would have had to carry it home and wait for Mum. It could have been the sack, for all
+  that he could tell.
+hindsight: They are what people use when they mean well and are a little hurt. You have written a
+  few yourself.
+doubt: They aren't so long now. They are very polite, and they take ages to get to the point.
+school: You can do the start of most of them. Then they go on without you.
+
+[detail folds]
+truth: He kept opening it, as though one day it might have changed. You suppose that one day it had.
+hindsight: They are almost worn through. You open them as gently as you can.
+doubt: They have gone furry. Nobody does that to something that they don't care about.
+
 [detail dots]
 truth: Each one is a place where he stopped, and worked it out, and went on. There are hundreds, and
   he did them after a full day's work.
@@ -17,6 +115,116 @@ hindsight: It has been shut in there for thirty-six years, and it still smells f
 doubt: It is pressed right down into the middle, as if someone had the book open for a long time.
 school: It is soft and yellow, and it makes you sneeze. It wasn't there when the book came home from
   school.
+
+[detail reader_words]
+truth: They were the first that he ever read. He had Fox in his head, and he had to make do with
+  Ben.
+hindsight: They are all very short. You had forgotten that they were ever hard.
+doubt: They are huge, and there are only about twenty different ones. You still know them by heart.
+school: They are big and black and easy. You can do them without your finger now.
+
+[detail reader_pages]
+truth: There is not a crease or a smear on any of them. He must have washed his hands first, since
+  it was yours.
+hindsight: They lie quite flat, wherever you open it. It has been read far more than it deserves.
+doubt: There are only sixteen. You never gave it back, and the school never asked.
+school: They stay open by themselves now. They didn't when you got it.
+
+[detail bag]
+truth: He must have eased it open in the dark, a yard from your head. You never once woke.
+hindsight: It fell to pieces long ago. You can still smell the inside of it.
+doubt: It fell apart years ago. You have another now, and you keep it where you can see it.
+school: It is downstairs, drying. You did it up last night, you know you did.
+
+[detail pocket]
+truth: He must have got it out on the bus and in his dinner hour, and worked at it. That is how it
+  came to fall.
+hindsight: You went through all of his in March. There was not a scrap of writing in any of them.
+doubt: He pats it before he goes out, these days. You don't think that he has dropped anything
+  since.
+school: It is downstairs, with the rest of Dad. You never knew him keep a note in it before.
+
+[detail handwriting]
+lessons: It is quick, but she has taken care to finish every word. She meant it to be hard, and not
+  too hard.
+hindsight: It belongs to somebody who wrote all day, and liked it. It has hardly faded.
+doubt: It leans forward, as if it can't wait to see him. You don't like it.
+school: It goes round and round and never stops for breath. You can't even find where to start.
+
+[detail wobbly_letters]
+truth: He could cut a curve by eye to within a hair. And he sat and made these, and let somebody see
+  them.
+hindsight: They are smaller by the end, and stand up by themselves. None of them has been hurried.
+doubt: They are pressed so hard that you can feel them from the other side. Some face the wrong way,
+  and have been done again.
+
+[detail cover]
+truth: He never put his name on it. By the time that he could have, he was hiding it from you.
+hindsight: It has faded almost to grey. It is curved a little, from being carried inside something.
+doubt: It is the same kind that you had in the infants. Nobody has put whose it is.
+
+[detail staples]
+hindsight: They have rusted, and held. Somebody wanted that form kept with the work.
+doubt: There are two, very straight. Whoever put them in does it a lot.
+
+[detail jargon]
+truth: Not one of those words says that he was clever, or that he was frightened. There was no box
+  for either.
+hindsight: They are cold words, for the most part. You have the feeling that whoever wrote them was
+  not.
+doubt: It looks like something from the doctor's. You try saying it aloud, and that doesn't help.
+
+[detail copybook_pages]
+truth: Not one has been torn out. He kept the bad ones too, as he would have kept an offcut.
+hindsight: There is not an inch wasted on any of them. It must have taken years.
+doubt: They are all the same, over and over. You would have given up by the second one.
+
+[detail your_name]
+truth: He did the rest because he was told to. This one he did for himself.
+hindsight: It is the best made thing on every page. It has had the most practice.
+doubt: It is there more often than anything else. It makes you go cold all over.
+
+[detail unfinished_letter]
+truth: He could spell it long before he could think how to go on. You know the feeling.
+hindsight: It never gets past the second word. There is always plenty of room left for the rest.
+doubt: It gets as far as your name, and stops. You want to know what comes next, and you don't.
+
+[detail last_line]
+hindsight: It is as careful as the first. There is no sign that anybody thought they had finished.
+
+[detail boxes]
+truth: He was three years younger than you are now. You try to imagine walking into that room.
+hindsight: Whoever left the one empty could have left the other too. Perhaps they thought that 41
+  was something to be proud of.
+
+[detail picture]
+hindsight: It is the view that they sold at the paper shop, with the sky too blue. He must have gone
+  in specially.
+
+[detail harbour]
+hindsight: It is just as it was when you were small, with the tide in. He could have told you who
+  built everything afloat.
+
+[detail capitals]
+truth: There is not a wobble in them. You know now what that cost.
+hindsight: Each one stands a little apart, like something that has been built. You would not have
+  known them for his.
+
+[detail ruled_lines]
+hindsight: They are very faint, and perfectly even. He marked out the job before he began, as he
+  always did.
+
+[detail sheet]
+hindsight: You can see the light through it. He could have taken a fresh one, but he never gave up
+  on a piece once he had started.
+
+[detail page_pencil]
+truth: It lies lightly, all the way down. Somewhere along the way, he had stopped having to press.
+hindsight: It is soft and grey, and would come off on your thumb. You are careful where you hold it.
+
+[detail mistakes]
+truth: They are only a roughness now. You would have liked to have those too.
+hindsight: They are only a roughness now, thickest toward the end. He went on until he had it right.
 
 [detail rug_sawdust]
 truth: He brought it up from work with him, every time that he came to practise. You used to
@@ -294,3 +502,58 @@ doubt: He won't be back until nine. He will come in looking tired and pleased, a
   day before you can ask about his.
 school: He is downstairs, being quiet. He is quiet a lot since last winter.
 play: He is a long way down, but the room still smells like him.
+
+[detail mum]
+truth: She read him everything that came to the house, and made it sound like gossip. It can't have
+  been easy, being the one who knew.
+hindsight: She went first, and without any fuss. You had meant to ask her, when there was a good
+  moment.
+suspicion: She is downstairs, and she is singing. You can't tell if she doesn't know, or doesn't
+  mind.
+doubt: She is downstairs with the radio. She always seems happy on Tuesdays, which makes it worse.
+school: She is downstairs, and she says you are not to be under her feet. When you ask about Fox,
+  she finds something to wash.
+play: She is a long way down, making toast. If you call, she will come.
+
+[detail sun]
+hindsight: It is low now, and has almost left the room. You had meant to be finished before it went.
+doubt: It has gone off the floor for today. Everyone else is out in it.
+school: There is none on the floor today. You know just where it would be.
+play: It is warm on your feet. You can't pick it up.
+
+[detail body]
+hindsight: You are dusty all over, and your knees hurt. You have his hands, without the skill.
+doubt: None of you seems to match the rest. Mum says that it will sort itself out.
+school: You are all there, and mostly clean. Your knees are never clean.
+play: That is you. It all comes with you when you go.
+
+[detail rain]
+hindsight: It is dry today, which is good for the move. You always remember this room with it
+  raining.
+doubt: There is none today, just when you could do with it. It would make staying in easier.
+school: It runs down the window. You pick a drop to win, and it doesn't.
+
+[detail shirt]
+truth: He ironed it himself, every week. He was not going to be ashamed of anything that he could
+  help.
+hindsight: He kept one for Tuesdays to the end. You gave it away with the others, and then wished
+  that you hadn't.
+doubt: It has gone out, with him in it. He irons it himself, and he doesn't do that for Mum.
+
+[detail radio]
+truth: She never could tell a lie. So she turned it up, for seven years and more, and kept her
+  promise.
+hindsight: It went with the kitchen things. He had never moved it off her station.
+doubt: You can hear it through the floor. It gets louder whenever you ask a good question.
+
+[detail house]
+hindsight: It sounds bigger with nothing in it. The buyers have a little one, who has already asked
+  for this room.
+
+[detail oblongs]
+hindsight: You can name every poster from the shape that it left. He kept them up for twenty-six
+  years, and can't have liked one.
+
+[detail bedroom]
+truth: You thought that it was only where you slept. He had been writing to you the whole time.
+hindsight: It is three strides by four. You can't think how it all fitted in.

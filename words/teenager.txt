@@ -1,22 +1,26 @@
-ache actually against allow almost apart
-believe bother brass breath
-certificate charge cleaning colour cut
-declined dented dents direction done driven dusts
-each eleven exercise
-far father feels fifteen fine flames foreman form freezing fun
+ache actually against allow almost aloud apart aren't
+believe blew bother brass
+care certificate charge chewed cleaning colour creaked cut
+declined dented dents different direction doctor done driven dropped dusts
+each easier eleven everyone exercise
+face far father feels fifteen fine flames fold folds foreman form forward freezing fun furry
 getting given
-halves hand handwriting hardly helped her heron hollow hour humped
+halves handwriting happy hardly heart helped heron himself hollow hour humped hundreds
+infants irons itself
 jargon
-kid
-latin leaving live
-mad mallet manual meant minded minute most
+kid knowing
+latin leans leaving live louder
+mad mallet manual match meant minded minute miss
 nine
-obviously offered outgrew outgrown
-paint paperwork picture piling pleased point position press pressed prints properly
+obviously offered often ones outgrew outgrown own
+paint paperwork pats picture piling pleased point polite position press pressed print prints
+properly
+question
 rag reconsider regret remembers revising rid row rows rubbed rules
-saw screw screwed screws seams short shout shouts show side sideways singing sleep slight sloping
-somebody sorry spend stapled staring stupid supposed suspect
-talking though times tired touched touching trained treated
-ugly unfolded usual
-visitor
-wear wonderful work worn wrongly
+saw screw screwed screws seams second seems short shout shouts show side sideways singing sixteen
+sleep slight sloping somebody sorry sort spend staple stapled staples staring staying straight
+stupid supposed suspect
+talking though times tipping tired touched touching trained treated twenty
+ugly unfinished unfolded usual
+visitor visitors
+wait waste wear whenever whose wonderful work working worn worse wrong wrongly
