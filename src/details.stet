@@ -14,6 +14,7 @@ pub table Detail    | owner: Owner            | since: Idea  | label: Str       
   lid               | :thing(:trunk)          | :school      | "the round lid of"         | "lid hump"
   blankets          | :thing(:trunk)          | :school      | "the blankets in"          | "blankets blanket"
   tools             | :thing(:trunk)          | :hindsight   | "the old tools in"         | "tools tool"
+  round_back        | :thing(:trunk)          | :play        | "the round back of"        | "back"                       | "his"
   book_squiggles    | :thing(:blue_book)      | :play        | "the black squiggles in"   | "squiggles squiggle"
   book_pages        | :thing(:blue_book)      | :school      | "the pages of"             | "pages page chapter"         | "every four"
   ear               | :thing(:fox)            | :play        | "the ear of"               | "ear ears"                   | "his one"
@@ -23,6 +24,7 @@ pub table Detail    | owner: Owner            | since: Idea  | label: Str       
   tooth_marks       | :thing(:fox)            | :hindsight   | "the tooth marks in"       | "marks tooth"
   teeth             | :thing(:key)            | :play        | "the teeth on"             | "teeth"                      | "its"
   tail              | :thing(:key)            | :play        | "the tail of"              | "tail"                       | "its"
+  key_top           | :thing(:key)            | :school      | "the fish-shaped top of"   | "top"                        | "shaped"
   letter_words      | :thing(:letter)         | :school      | "the long words in"        | "words word"                 | "very"
   folds             | :thing(:letter)         | :doubt       | "the folds in"             | "folds fold"
   dots              | :thing(:reader)         | :school      | "the dots in"              | "dots dot"                   | "pencil"
@@ -45,6 +47,7 @@ pub table Detail    | owner: Owner            | since: Idea  | label: Str       
   harbour           | :thing(:postcard)       | :hindsight   | "the harbour on"           | "harbour tide"
   capitals          | :thing(:postcard)       | :hindsight   | "the capitals on"          | "capitals pencil writing"
   ruled_lines       | :thing(:postcard)       | :hindsight   | "the ruled lines on"       | "lines line"
+  postcard_back     | :thing(:postcard)       | :hindsight   | "the ruled back of"        | "back"
   sheet             | :thing(:last_page)      | :hindsight   | "the sheet of"             | "sheet paper"                | "one thin worn"
   page_pencil       | :thing(:last_page)      | :hindsight   | "the pencil on"            | "pencil"
   mistakes          | :thing(:last_page)      | :hindsight   | "the mistakes on"          | "mistakes mistake"
@@ -76,6 +79,8 @@ pub table Detail    | owner: Owner            | since: Idea  | label: Str       
   ceiling           | :spot(:wardrobe)        | :doubt       | "the ceiling over"         | "ceiling"
   edge              | :spot(:wardrobe)        | :doubt       | "the edge of"              | "edge"
   wardrobe_wall     | :spot(:wardrobe)        | :hindsight   | "the wall behind"          | "wall"
+  wardrobe_back     | :spot(:wardrobe)        | :school      | "the wooden back of"       | "back wood"
+  wardrobe_top      | :spot(:wardrobe)        | :doubt       | "the dusty top of"         | "top"
   gap_dust          | :spot(:behind_wardrobe) | :school      | "the dust in"              | "dust"
   box_wall          | :spot(:post_box)        | :play        | "the wall by"              | "wall"
   little_door       | :spot(:post_box)        | :school      | "the little door of"       | "door"

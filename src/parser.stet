@@ -107,7 +107,15 @@ fn command_in(words: [Str], context: Context) -> Command {
 }
 
 fn telling_words(text: Str) -> List<Text> {
-  plain_words(text).filter(word => not word.is_empty() and not fillers.has(word))
+  var words = List<Text>(), follows_filler = false
+  for word in plain_words(text).filter(word => not word.is_empty()) {
+    // "The" is kept here, to tell "look at the back" from "go back".
+    if follows_filler and sides.has(word) { words.push("the") }
+    follows_filler = fillers.has(word)
+    if not follows_filler { words.push(word) }
+  }
+
+  words
 }
 
 fn Context.words_for(self, target: Target) -> List<Text> { telling_words(target.name(@game.mind)) }
@@ -213,6 +221,8 @@ fn Context.placing(self, words: [Str]) -> Command? {
     :spot(spot) => :put(thing, spot)
     :thing(other) if @is_at_hand(:thing(other)) => fail Puzzlement.not_a_place(other)
     :thing(_) => fail Puzzlement.no_such_thing
+    // The top is the side of the wardrobe that holds things.
+    :detail(:wardrobe_top) => :put(thing, :wardrobe)
     :detail(_) => fail Puzzlement.detail_is_no_place
   }
 }
@@ -220,7 +230,7 @@ fn Context.placing(self, words: [Str]) -> Command? {
 // The words before the link. A detail's name has a link of its own, so it can run on to a later
 // one, as in "put the sawdust in the rug on the desk".
 fn Context.first_name(self, words: [Str], link: Size) -> [Str] {
-  start = without_particles(words[..link])
+  start = name_words(words[..link])
   if @matching(start, none).any(target => target is not :detail(_) and @is_at_hand(target)) {
     return words[..link]
   }
@@ -241,7 +251,7 @@ fn is_link(word: Str) -> Bool { prepositions.has(word) or sources.has(word) or w
 
 // Also reads "THING in PLACE" and "THING from PLACE", which only mean a thing that's there.
 fn Context.located(self, phrase: [Str]) -> Target {
-  words = phrase[phrase.find_where(word => not particles.has(word)) else phrase.size..]
+  words = phrase[phrase.find_where(word => not particles.has(word)) else 0..]
   target = @target(words) catch Puzzlement.no_such_thing { return @in_place(words) }
 
   // "The fish in the keyhole" is the key, if it's there, and not the fish that's painted over it.
@@ -264,7 +274,7 @@ fn Context.in_place(self, words: [Str]) -> Target {
 
 // Whether or not they answer now.
 fn Context.only_fits_details(self, phrase: [Str]) -> Bool {
-  words = without_particles(phrase)
+  words = name_words(phrase)
   Target.details().any(target => @is_named_by(target, words))
     and not Target.every().any(target => @is_named_by(target, words))
 }
@@ -282,7 +292,8 @@ fn Context.fetched(self, words: [Str]) -> Thing? {
 
 // The board is part of a spot and not a thing, but people try to lift it.
 fn Context.is_loose_board(self, words: [Str]) -> Bool {
-  @answers_to(:spot(:under_board), words.filter(word => word != "up"))
+  not words.any(word => sides.has(word))
+    and @answers_to(:spot(:under_board), words.filter(word => word != "up"))
 }
 
 // Reads "TARGET", or "TARGET with KEY".
@@ -326,22 +337,31 @@ fn movable(target: Target) -> Thing {
 // These only say how the verb meets its object, as in "pick up" and "look inside".
 const particles = [
   "in", "into", "inside", "on", "onto", "through", "up", "down", "top", "of", "back", "out", "with",
-  "from", "off", "to",
+  "from", "off", "to", "the",
 ]
 
-fn without_particles(phrase: [Str]) -> List<Str> { phrase.filter(word => not particles.has(word)) }
+// These particles can also be the nouns of details.
+const sides = ["top", "back"]
+
+fn can_be_in_name(word: Str) -> Bool { sides.has(word) or not particles.has(word) }
+fn name_words(phrase: [Str]) -> List<Str> { phrase.filter(word => can_be_in_name(word)) }
 
 // `words_after` counts the line's words after the phrase, to tell where a short answer would go.
 fn Context.target(self, phrase: [Str], within: Spot? = none, words_after: Size = 0) -> Target {
-  words = without_particles(phrase)
-  last = phrase.find_last_where(word => not particles.has(word)) else fail Puzzlement.missing_thing
-  if phrase[last] == "it" { fail Puzzlement.missing_thing }
+  last = phrase.find_last_where(word => can_be_in_name(word)) else fail Puzzlement.missing_thing
   after_name = words_after + phrase.size - 1 - last
-  if words[0] is "under" | "behind" {
-    return :spot(@hidden_by(words[0], @named(words[1..], none, after_name)))
+  first = phrase.find_where(word => not particles.has(word)) else {
+    if not phrase.has("the") { fail Puzzlement.missing_thing }
+    return @named(name_words(phrase), within, after_name)
   }
 
-  @named(words, within, after_name)
+  if phrase.last_where(word => not particles.has(word)) == "it" { fail Puzzlement.missing_thing }
+  if phrase[first] is "under" | "behind" {
+    cover = @named(name_words(phrase[first + 1..]), none, after_name)
+    return :spot(@hidden_by(phrase[first], cover))
+  }
+
+  @named(name_words(phrase), within, after_name)
 }
 
 // For a command that wouldn't itself refuse a thing that's hidden or absent, and so give it away.
@@ -369,7 +389,9 @@ fn Context.named(self, words: [Str], within: Spot?, words_after: Size) -> Target
   claim if succeeds {
     every word in words {
       knows_word(@game.age(), word)
-        and (result.nouns(@game.mind).has(word) or result.describing_words(@game.mind).has(word))
+        and (result.nouns(@game.mind).has(word)
+          or result.describing_words(@game.mind).has(word)
+          or sides.has(word))
     }
   }
 
@@ -416,7 +438,7 @@ fn Context.is_named_by(self, target: Target, words: [Str]) -> Bool {
   nouns = target.nouns(@game.mind)
   if not words.any(word => nouns.has(word)) { return false }
   describing = target.describing_words(@game.mind)
-  words.all(word => nouns.has(word) or describing.has(word))
+  words.all(word => nouns.has(word) or describing.has(word) or sides.has(word))
 }
 
 // Whether the target is a thing that can be found in the spot, or a detail of either. With no spot,

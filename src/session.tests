@@ -1161,6 +1161,7 @@ test "a detail answers just while its owner would be described, and nothing but 
     }
 
     for (wording, refusal) in refused_lines {
+      if detail == :wardrobe_top and refusal == not_a_place { continue }
       var session = copy start
       line = wording.replace("?", name)
       expected = if answers { refusal[..] } else { not_seen }
@@ -1241,4 +1242,23 @@ test "whichever detail I'm offered, a short answer does what its full name does"
   }
 
   expect questions > 0
+}
+
+test "\"the back\" and \"the top\" can be details, but not in \"go back\" or \"on top\"" {
+  expect after("look at the back").starts_with("You pat it")
+  expect after("look at his round back").starts_with("You pat it")
+  expect after("take the back") == cannot_move
+  expect after("look at the top") == not_seen
+  expect after("be 8; look under the back; wardrobe") == after("be 8; look under the desk")
+  for line in ["go back", "look back", "climb back up", "put the stool on top", "take it back"] {
+    expect after("be 15; {line}") == "Say what, too."
+  }
+
+  expect after("go back under the bed") == after("go under the bed")
+  expect after("be 15; look at the back of the wardrobe") == after("be 15; look at the wardrobe")
+}
+
+test "the wardrobe's top holds things, as it always has" {
+  expect after("be 15; climb; take the green book; put it on the top")
+    == "You put the green exercise book on top of the wardrobe. It will be safe there."
 }

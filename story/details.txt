@@ -27,6 +27,13 @@ school: You can just feel one, under the lid. It is the kind that itches, and it
 truth: None of them ever asked him to read anything. No wonder that he took such care of them.
 hindsight: So that is what clanked. He oiled every one before he put it away.
 
+[detail round_back]
+hindsight: You run a hand over it, and catch yourself doing it gently. Something in you still
+  expects it to be warm.
+doubt: It is only a lid. You have never once sat on it, all the same.
+school: It turned out to be the lid. You still go quiet when you walk by.
+play: You pat it, but just a little. You think it goes up and down.
+
 [detail book_squiggles]
 truth: You remember how they looked at three. They looked the same to him, and he never let it slow
   Fox down.
@@ -87,6 +94,12 @@ hindsight: It is as straight as the day that he made it. It was made to last far
 doubt: It is just the end that goes in. It does look a bit like a tail.
 school: It is really the end that goes in the keyhole. No wonder it could never swim.
 play: It is long and thin, and it will not wag. You think the fish is sleeping.
+
+[detail key_top]
+hindsight: It sits exactly under your thumb. He must have measured a much smaller one, and allowed
+  for growth.
+doubt: Anyone else would have made it plain. It must have taken him longer than the lock.
+school: It is flat and cold, and just right for turning. It always looks a bit surprised.
 
 [detail letter_words]
 truth: He would have had to carry it home and wait for Mum. It could have been the sack, for all
@@ -213,6 +226,9 @@ hindsight: Each one stands a little apart, like something that has been built. Y
 [detail ruled_lines]
 hindsight: They are very faint, and perfectly even. He marked out the job before he began, as he
   always did.
+
+[detail postcard_back]
+hindsight: There is no address on it. He knew where you would come, sooner or later.
 
 [detail sheet]
 hindsight: You can see the light through it. He could have taken a fresh one, but he never gave up
@@ -383,6 +399,17 @@ doubt: It is rubbed shiny in the middle. Things don't get like that from being t
 
 [detail wardrobe_wall]
 hindsight: It is still the yellow that it was when you were three. Nobody could get in to paint it.
+
+[detail wardrobe_back]
+hindsight: It is finished as finely as the front. You give it a push, for old times' sake.
+doubt: It is still only wood. You haven't checked for at least a year.
+school: You have pushed every bit of it, and knocked. Dad makes things much too well for them to go
+  anywhere.
+
+[detail wardrobe_top]
+hindsight: It is still over your head. You never did get as tall as he was.
+doubt: You can't see onto it from anywhere in the room. Nor can Mum, which is why it gets away with
+  it.
 
 [detail gap_dust]
 hindsight: Some of it must be as old as you are. It can go with the house.

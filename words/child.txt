@@ -6,8 +6,8 @@ copying cover cried
 dad dads date day days dear deep den desk did didn't doesn't dog don't dot dots downstairs draw drop
 drying dust dusty
 easy edge eight either else enough even every everything explain
-family filled finds fit fits fixed flame flat floorboard floorboards folded follow forgive found
-frame full
+family filled finds fish-shaped fit fits fixed flame flat floorboard floorboards folded follow
+forgive found frame full
 gap gave gets gold gone grand grey grow
 happens hard hasn't haven't hear height her hidden hiding higher hint holding huge hump
 ill instead into isn't itch itches
@@ -25,8 +25,8 @@ quick quiet quit
 radio rain raining ran read reader reading ready really rest river run runs
 sawdust saying school seem sent seven shaped sharp shelf ship shirt shirts should shut sick sill
 since sit size slides sliding slot slowly small smell sneeze sniff soft some someone sometimes sound
-space stairs standing start started starting stay stool stop stopped strong suck swim swimming
-swings
+space stairs standing start started starting stay stool stop stopped strong suck surprised swim
+swimming swings
 takes tell themselves these thick thinking those thought through tidied tidies today together told
 tom tonight touch tried trunk try tuesday tuesdays turn turned turning turns twice type typed
 unless until upstairs used

@@ -9,18 +9,18 @@ halves handwriting happy hardly heart helped heron himself hollow hour humped hu
 infants irons itself
 jargon
 kid knowing
-latin leans leaving live louder
+latin leans least leaving live longer louder
 mad mallet manual match meant minded minute miss
-nine
-obviously offered often ones outgrew outgrown own
-paint paperwork pats picture piling pleased point polite position press pressed print prints
+nine nor
+obviously offered often ones onto outgrew outgrown own
+paint paperwork pats picture piling plain pleased point polite position press pressed print prints
 properly
 question
 rag reconsider regret remembers revising rid row rows rubbed rules
-saw screw screwed screws seams second seems short shout shouts show side sideways singing sixteen
-sleep slight sloping somebody sorry sort spend staple stapled staples staring staying straight
-stupid supposed suspect
-talking though times tipping tired touched touching trained treated twenty
+sat saw screw screwed screws seams second seems short shout shouts show side sideways singing
+sixteen sleep slight sloping somebody sorry sort spend staple stapled staples staring staying
+straight stupid supposed suspect
+taken talking though times tipping tired touched touching trained treated twenty
 ugly unfinished unfolded usual
 visitor visitors
 wait waste wear whenever whose wonderful work working worn worse wrong wrongly

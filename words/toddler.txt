@@ -15,7 +15,7 @@ leg legs lift like line lines little lives long look looked looking looks lot lo
 made makes making mind moon more morning mouth move mummy
 nearly never nice night no not nothing now
 of on one only open opens or out
-paper people pick pip place put
+paper pat people pick pip place put
 reach red right room round rug
 sad safe said same say says sea see she shh shiny sits sleeping sleeps smaller smells so something
 squeeze squiggle squiggles stand stands star stays step still stops story stuck sun sunny suns
