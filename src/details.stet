@@ -22,18 +22,18 @@ pub table Detail    | owner: Owner            | since: Idea  | label: Str       
   pear_wood         | :thing(:fox)            | :hindsight   | "the pear wood of"         | "wood pear"
   knife             | :thing(:fox)            | :hindsight   | "the knife on"             | "knife"                      | "pocket"
   tooth_marks       | :thing(:fox)            | :hindsight   | "the tooth marks in"       | "marks tooth"
-  teeth             | :thing(:key)            | :play        | "the teeth on"             | "teeth"                      | "its"
+  teeth             | :thing(:key)            | :play        | "the teeth on"             | "teeth"                      | "its tail"
   tail              | :thing(:key)            | :play        | "the tail of"              | "tail"                       | "its"
-  key_top           | :thing(:key)            | :school      | "the fish-shaped top of"   | "top"                        | "shaped"
+  key_top           | :thing(:key)            | :school      | "the fish-shaped top of"   | "top"                        | "shaped like fish"
   letter_words      | :thing(:letter)         | :school      | "the long words in"        | "words word"                 | "very"
   folds             | :thing(:letter)         | :doubt       | "the folds in"             | "folds fold"
-  dots              | :thing(:reader)         | :school      | "the dots in"              | "dots dot"                   | "pencil"
-  reader_sawdust    | :thing(:reader)         | :school      | "the sawdust in"           | "sawdust"
+  dots              | :thing(:reader)         | :school      | "the dots in"              | "dots dot"                   | "pencil under every word"
+  reader_sawdust    | :thing(:reader)         | :school      | "the sawdust in"           | "sawdust"                    | "middle every page"
   reader_words      | :thing(:reader)         | :school      | "the words in"             | "words word"                 | "every"
   reader_pages      | :thing(:reader)         | :school      | "the pages of"             | "pages page middle"          | "every"
   bag               | :thing(:reader)         | :school      | "the bag for"              | "bag"                        | "school"
   pocket            | :thing(:note)           | :school      | "the pocket for"           | "pocket"                     | "dad"
-  handwriting       | :thing(:note)           | :school      | "the writing on"           | "writing handwriting joined" | "quick loopy"
+  handwriting       | :thing(:note)           | :school      | "the writing on"           | "writing handwriting joined" | "quick loopy sloping"
   wobbly_letters    | :thing(:copybook)       | :doubt       | "the wobbly letters in"    | "letters pencil"             | "huge"
   cover             | :thing(:copybook)       | :doubt       | "the cover of"             | "cover"
   staples           | :thing(:copybook)       | :doubt       | "the staples in"           | "staples staple"
@@ -43,7 +43,7 @@ pub table Detail    | owner: Owner            | since: Idea  | label: Str       
   unfinished_letter | :thing(:copybook)       | :doubt       | "the unfinished letter in" | "letter"                     | "you"
   last_line         | :thing(:copybook)       | :hindsight   | "the last line of"         | "line"
   boxes             | :thing(:copybook)       | :hindsight   | "the boxes in"             | "boxes box pupil age"        | "for name blank"
-  picture           | :thing(:postcard)       | :hindsight   | "the picture on"           | "picture view sky"
+  picture           | :thing(:postcard)       | :hindsight   | "the picture on"           | "picture view sky"           | "harbour"
   harbour           | :thing(:postcard)       | :hindsight   | "the harbour on"           | "harbour tide"
   capitals          | :thing(:postcard)       | :hindsight   | "the capitals on"          | "capitals pencil writing"
   ruled_lines       | :thing(:postcard)       | :hindsight   | "the ruled lines on"       | "lines line"
@@ -53,8 +53,8 @@ pub table Detail    | owner: Owner            | since: Idea  | label: Str       
   mistakes          | :thing(:last_page)      | :hindsight   | "the mistakes on"          | "mistakes mistake"
   rug_sawdust       | :spot(:rug)             | :doubt       | "the sawdust in"           | "sawdust"
   shirts            | :spot(:rug)             | :school      | "the old shirts in"        | "shirts rags"                | "blue"
-  path              | :spot(:rug)             | :hindsight   | "the worn path on"         | "path places"
-  dip               | :spot(:bed)             | :play        | "the dip in"               | "dip"
+  path              | :spot(:rug)             | :hindsight   | "the worn path on"         | "path places"                | "door desk"
+  dip               | :spot(:bed)             | :play        | "the dip in"               | "dip"                        | "end"
   bed_end           | :spot(:bed)             | :play        | "the end of"               | "end"
   bed_wall          | :spot(:bed)             | :doubt       | "the wall by"              | "wall"
   ash               | :spot(:bed)             | :hindsight   | "the ash of"               | "ash"
@@ -73,7 +73,7 @@ pub table Detail    | owner: Owner            | since: Idea  | label: Str       
   books             | :spot(:shelf)           | :school      | "the books on"             | "books"                      | "only"
   plank             | :spot(:shelf)           | :hindsight   | "the plank of"             | "plank"                      | "one level"
   finger_marks      | :spot(:wardrobe)        | :doubt       | "the finger marks on"      | "marks"                      | "along edge"
-  coat              | :spot(:wardrobe)        | :play        | "the coat in"              | "coat"
+  coat              | :spot(:wardrobe)        | :play        | "the coat in"              | "coat"                       | "his tummy"
   tummy             | :spot(:wardrobe)        | :play        | "the tummy of"             | "tummy"                      | "his"
   clothes           | :spot(:wardrobe)        | :school      | "the school clothes in"    | "clothes"
   ceiling           | :spot(:wardrobe)        | :doubt       | "the ceiling over"         | "ceiling"
@@ -83,7 +83,7 @@ pub table Detail    | owner: Owner            | since: Idea  | label: Str       
   wardrobe_top      | :spot(:wardrobe)        | :doubt       | "the dusty top of"         | "top"
   gap_dust          | :spot(:behind_wardrobe) | :school      | "the dust in"              | "dust"
   box_wall          | :spot(:post_box)        | :play        | "the wall by"              | "wall"
-  little_door       | :spot(:post_box)        | :school      | "the little door of"       | "door"
+  little_door       | :spot(:post_box)        | :school      | "the little door of"       | "door"                       | "keyhole"
   screws            | :spot(:post_box)        | :doubt       | "the screws in"            | "screws screw"
   lettering         | :spot(:post_box)        | :hindsight   | "the lettering on"         | "lettering paint blank"
   painted_fish      | :spot(:keyhole)         | :keys        | "the tiny fish over"       | "fish"                       | "painted"

@@ -26,8 +26,7 @@ test "every thing has a name from the age when it comes" {
 }
 
 test "no detail's name has a word that comes too early" {
-  names: List<Phrase> =
-    Detail.all.map(detail => (detail.since, "{detail.label} {detail.describing}"))
+  names: List<Phrase> = Detail.all.map(detail => (detail.since, "{detail.label}"))
   expect early_words(names) == []
 }
 

@@ -251,8 +251,8 @@ fn is_link(word: Str) -> Bool { prepositions.has(word) or sources.has(word) or w
 
 // Also reads "THING in PLACE" and "THING from PLACE", which only mean a thing that's there.
 fn Context.located(self, phrase: [Str]) -> Target {
-  words = phrase[phrase.find_where(word => not particles.has(word)) else 0..]
-  target = @target(words) catch Puzzlement.no_such_thing { return @in_place(words) }
+  words = phrase[phrase.find_where(word => not particles.has(word)) else phrase.size..]
+  target = @target(phrase) catch Puzzlement.no_such_thing { return @in_place(words) }
 
   // "The fish in the keyhole" is the key, if it's there, and not the fish that's painted over it.
   if target is :detail(_) {

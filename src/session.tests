@@ -1092,19 +1092,11 @@ test "I can say where a detail is" {
   expect after("be 8; take the dots from the shelf") == not_seen
 }
 
-// The story so far at each age, as it is and with every thing that can be kept at hand.
+// The sessions along the story, and some more with all that can be kept at hand.
 fn among_details() -> List<Session> {
-  kept = "hide book in cave; hide fish in cave; post paper; climb; hide fox in cave; be 8; open box"
-    + "; climb; post note; post star; put red book in box; put fox in box; put blue book on desk"
-    + "; be 3; read book; hide book in cave; be 8; read blue book"
+  kept = "{three}; hide fox in cave; {eight}; put red book in box; put fox in box"
   var story = Session.new(), starts = along_the_story()
-  for moves in [
-    "climb; take fox",
-    "{kept}; climb",
-    "read red book; {fifteen}",
-    forty_four,
-    "think; move trunk; climb",
-  ][..] {
+  for moves in ["climb; take fox", kept, fifteen, forty_four, "think; move trunk; climb"][..] {
     _ = story.after(moves)
     starts.push(story)
   }
@@ -1261,4 +1253,61 @@ test "\"the back\" and \"the top\" can be details, but not in \"go back\" or \"o
 test "the wardrobe's top holds things, as it always has" {
   expect after("be 15; climb; take the green book; put it on the top")
     == "You put the green exercise book on top of the wardrobe. It will be safe there."
+}
+
+// Read off the descriptions by hand, and worded as they word it.
+table mentioned_at(age: Age) -> Str {
+  :toddler  => """
+    the sun on the floor; Daddy; Mummy; a dip at the end; the end; four legs; your coat in his tummy
+    his tummy; the wall; a line; your head; candles; a tiny sun; a round back; a tree; his ear
+    teeth on its tail; its tail; your chin; your knees; your feet
+    """
+  :child    => """
+    the rain; Dad; old shirts; the chair; the boatyard; a bit of the river; your books
+    school clothes; the back; wood; the dust; a little door with a keyhole; a tiny fish; bare boards
+    three legs; a round lid; blankets; every page; a top shaped like a fish; very long words
+    your bag; a pencil dot under every word; sawdust down the middle of every page; Dad's pocket
+    """
+  :teenager => """
+    a clean shirt; Mum; the radio; the rags; rows of letters; a pencil; the wood; men; the ceiling
+    the top; finger marks along the edge; the edge; the screws; your name; the hump; the folds
+    quick, sloping handwriting; huge, wobbly pencil letters; the staples; the cover; jargon; pages
+    """
+  :adult    => """
+    the house; a small back bedroom; pale oblongs; the posters; a path from the door to the desk
+    the worn places; ash; the dovetails; a few inches of dust; the drawer; the flats; one plank
+    the lettering; his pencil; the low marks; the high ones; a small, effortful word; the join
+    two joists; cedar; the bottom; a full moon; old tools; pear wood; a pocket knife; one ear
+    your tooth marks; the last line; the box for the pupil's name; the box for age; the harbour
+    a picture of the harbour; pencil capitals; one sheet; the mistakes
+    """
+}
+
+test "I can look at whatever a description mentions, in its own words" {
+  age = each(Age.all)
+  starts = among_details().filter(start => start.game.age() == age)
+  phrases = mentioned_at(age).lines().flat_map(line => line.split(';').list())
+  unanswered = phrases.filter(phrase => {
+    not starts.any(start => {
+      (start.understand("look at {phrase}") is :examine(:detail(_))) catch puzzlement {
+        puzzlement is :ambiguous(question) and question.choices.all(choice => choice is :detail(_))
+      }
+    })
+  })
+
+  expect unanswered == []
+}
+
+test "the tests reach each detail at each age, but for the blue book, which nobody can hand on" {
+  starts = among_details()
+  var unreached = Set<Text>()
+  for detail in Detail.all {
+    for age in Age.all.filter(age => not age.is_before(detail.since.earliest)) {
+      if not starts.any(start => start.game.age() == age and start.game.shows(detail)) {
+        unreached.add("{age.years}: {detail.owner}")
+      }
+    }
+  }
+
+  expect unreached.keys() == ["15: thing(blue_book)", "44: thing(blue_book)"]
 }

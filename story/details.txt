@@ -158,8 +158,7 @@ doubt: He pats it before he goes out, these days. You don't think that he has dr
 school: It is downstairs, with the rest of Dad. You never knew him keep a note in it before.
 
 [detail handwriting]
-lessons: It is quick, but she has taken care to finish every word. She meant it to be hard, and not
-  too hard.
+lessons: It is quick, but she has taken care to be clear. She meant it to be hard, and not too hard.
 hindsight: It belongs to somebody who wrote all day, and liked it. It has hardly faded.
 doubt: It leans forward, as if it can't wait to see him. You don't like it.
 school: It goes round and round and never stops for breath. You can't even find where to start.
@@ -211,8 +210,8 @@ hindsight: Whoever left the one empty could have left the other too. Perhaps the
   was something to be proud of.
 
 [detail picture]
-hindsight: It is the view that they sold at the paper shop, with the sky too blue. He must have gone
-  in specially.
+hindsight: It is the view that they sold in every shop, with the sky too blue. He must have gone in
+  specially.
 
 [detail harbour]
 hindsight: It is just as it was when you were small, with the tide in. He could have told you who
@@ -307,8 +306,7 @@ school: You kick the left one when you are thinking. It doesn't seem to mind.
 play: They stand very still. You think they walk at night.
 
 [detail dents]
-truth: It is the alphabet, again and again. He bore down on it as he would on any job that wouldn't
-  give.
+truth: It is A to Z, again and again. He bore down on it as he would on any job that wouldn't give.
 hindsight: They have got deeper since you left home. They have also got smaller, and straighter.
 doubt: They go over each other so many times that you can't make out any of it. It must have made
   somebody's hand ache.
@@ -395,13 +393,14 @@ doubt: You know every bit of it. It has not helped with the revising.
 
 [detail edge]
 hindsight: He rounded it off, even up there, where no child could ever have bumped into it.
-doubt: It is rubbed shiny in the middle. Things don't get like that from being touched once.
+doubt: It is rubbed shiny, just where the marks are. Things don't get like that from being touched
+  once.
 
 [detail wardrobe_wall]
 hindsight: It is still the yellow that it was when you were three. Nobody could get in to paint it.
 
 [detail wardrobe_back]
-hindsight: It is finished as finely as the front. You give it a push, for old times' sake.
+hindsight: It is finished as finely as the rest. You give it a push, for old times' sake.
 doubt: It is still only wood. You haven't checked for at least a year.
 school: You have pushed every bit of it, and knocked. Dad makes things much too well for them to go
   anywhere.
@@ -478,8 +477,8 @@ hindsight: It is the same every year, and yet no two are alike. The last is almo
 doubt: It is only Pip, and it takes him about a minute. He holds his breath the whole time.
 
 [detail door_pencil]
-hindsight: It was the flat kind, from work, and lived behind his ear. It has not smudged in all this
-  time.
+hindsight: It was the flat kind, from work, and he was never without it. It has not smudged in all
+  this time.
 
 [detail low_marks]
 hindsight: You have to kneel to see them properly. So must he have, to make them.

@@ -16,7 +16,7 @@ obviously offered often ones onto outgrew outgrown own
 paint paperwork pats picture piling plain pleased point polite position press pressed print prints
 properly
 question
-rag reconsider regret remembers revising rid row rows rubbed rules
+rag rags reconsider regret remembers revising rid row rows rubbed rules
 sat saw screw screwed screws seams second seems short shout shouts show side sideways singing
 sixteen sleep slight sloping somebody sorry sort spend staple stapled staples staring staying
 straight stupid supposed suspect
