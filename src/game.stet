@@ -6,8 +6,8 @@ import ./mystery { Deduction }
 import ./reading { clues_in }
 import ./room { Spot, Thing, slot_width }
 import ./rules {
-  can_move, can_touch, earns_what_is_learned, fits, gets_to, keeps_the_future, keeps_the_past, load,
-  load_with, moves_only, obeys_the_measurements, respects_what_is_shut,
+  can_move, can_touch, earns_what_is_learned, fits, gets_to, is_in_view, keeps_the_future,
+  keeps_the_past, load, load_with, moves_only, obeys_the_measurements, respects_what_is_shut,
 }
 import ./timeline { Place, Timeline }
 
@@ -75,6 +75,8 @@ pub fn Game.notices(self, spot: Spot) -> Bool {
 
 // Whether a detail answers: it's been mentioned, and looking at its owner would describe that now.
 pub fn Game.shows(self, detail: Detail) -> Bool {
+  claim result == is_in_view(self, detail)
+
   @mind.knows(detail.since) and match detail.owner {
     :thing(thing) => @out_of_touch(thing) is none
     :spot(spot) => @obstacle(spot) is not some(:unnoticed | :covered)

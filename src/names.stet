@@ -46,18 +46,35 @@ pub fn Target.nouns(self, mind: Mind) -> List<Str> {
 
 // The words of the target's names, which the player can put with a noun.
 pub fn Target.describing_words(self, mind: Mind) -> List<Text> {
+  // A detail has words of its own, and only those of its owner's that have been earned.
+  claim every word in result {
+    if self is :detail(detail) {
+      own_words(detail).has(word)
+        or (owner_of(detail) is some(owner)
+          and (owner.nouns(mind).has(word) or is_in_earned_name(mind, owner, word)))
+    } else {
+      is_in_earned_name(mind, self, word)
+    }
+  }
+
   :detail(detail) = self else return @words_of_names(mind)
-  own = plain_words("{detail.label} {detail.describing}")
-  owner = owner_of(detail) else return own + ["room"]
-  own + owner.words_of_names(mind) + owner.nouns(mind).map(noun => "{noun}")
+  owner = owner_of(detail) else return own_words(detail)
+  own_words(detail) + owner.words_of_names(mind) + owner.nouns(mind).map(noun => copy noun)
+}
+
+spec fn is_in_earned_name(mind: Mind, target: Target, word: Str) -> Bool {
+  (target == :spot(:under_bed) and word == "boat") or any phrase in target.names() {
+    is_earned(mind, phrase.0) and plain_words(phrase.1).has(word)
+  }
+}
+
+fn own_words(detail: Detail) -> List<Text> {
+  room = if detail.owner == :room { "room" } else { "" }
+  plain_words("{detail.label} {room} {detail.describing}")
 }
 
 fn Target.words_of_names(self, mind: Mind) -> List<Text> {
-  claim every word in result {
-    (self == :spot(:under_bed) and word == "boat") or any phrase in @names() {
-      is_earned(mind, phrase.0) and plain_words(phrase.1).has(word)
-    }
-  }
+  claim every word in result { is_in_earned_name(mind, self, word) }
 
   words =
     @names().filter(phrase => is_earned(mind, phrase.0)).flat_map(phrase => plain_words(phrase.1))

@@ -6,7 +6,7 @@ import ./names { Target, owner_of }
 import ./question { Question }
 import ./recent { Recent, Role }
 import ./room { Spot, Thing }
-import ./rules { asks_fairly, offers_only_what_is_known }
+import ./rules { asks_fairly, is_in_view, offers_only_what_is_known }
 import ./vocabulary { knows_word, plain_words }
 
 pub type Command =
@@ -386,6 +386,7 @@ fn Context.hidden_by(self, side: Str, cover: Target) -> Spot {
 fn Context.named(self, words: [Str], within: Spot?, words_after: Size) -> Target {
   // Whatever is named has been noticed, and each word for it is both known and earned.
   claim if succeeds and result is :spot(spot) { @game.notices(spot) }
+  claim if succeeds and result is :detail(detail) { is_in_view(@game, detail) }
   claim if succeeds {
     every word in words {
       knows_word(@game.age(), word)
@@ -413,6 +414,8 @@ fn Context.named(self, words: [Str], within: Spot?, words_after: Size) -> Target
 
 // A name only means a detail if it fits no spot, and no thing that's at hand.
 fn Context.matching(self, words: [Str], within: Spot?) -> List<Target> {
+  claim every target in result { @answers_to(target, words) }
+
   matches =
     Target.every().filter(target => @answers_to(target, words) and @lies_within(target, within))
   if matches.any(target => @is_at_hand(target)) { return matches }
@@ -423,6 +426,8 @@ fn Context.matching(self, words: [Str], within: Spot?) -> List<Target> {
 
 // Among several details, those of whatever "look at it" would show come first.
 fn Context.of_it_if_any(self, matches: List<Target>) -> List<Target> {
+  claim every target in result { matches.has(target) }
+
   it = @recent.latest else return matches
   owned = matches.filter(target => target is :detail(detail) and owner_of(detail) == it)
   if owned.is_empty() { matches } else { owned }

@@ -15,8 +15,8 @@ import ./recent { Recent }
 import ./replies
 import ./room { Spot, Thing }
 import ./rules {
-  asks_fairly, earns_what_is_learned, keeps_the_future, keeps_the_past, moves_if_allowed,
-  moves_only, obeys_the_measurements, respects_what_is_shut,
+  asks_fairly, earns_what_is_learned, is_in_view, keeps_the_future, keeps_the_past,
+  moves_if_allowed, moves_only, obeys_the_measurements, respects_what_is_shut,
 }
 import ./script { Remark, close_look, recall, remark, thought }
 import ./speech { Speech }
@@ -88,6 +88,17 @@ pub fn Session.respond(edit self, line: Str) -> Speech {
   claim if (old self).understand(line) returns :open(:spot(spot))
       and not (spot is :post_box | :keyhole and (old self).can_unlock()) {
     @recent.latest == :spot(spot)
+  }
+
+  // A close look is only of a detail that's in view. It moves nothing, not even me, and teaches
+  // nothing. All that it changes is "it", which becomes the owner unless that's the room.
+  claim if (old self).understand(line) returns :examine(target) | :enter(target) | :open(target)
+      and target is :detail(detail) {
+    is_in_view(old @game, detail) and @game == old @game and match detail.owner {
+      :thing(thing) => @recent.latest == :thing(thing) and @recent.place == (old @recent).place
+      :spot(spot) => @recent.latest == :spot(spot) and @recent.thing == (old @recent).thing
+      :room => @recent == old @recent
+    }
   }
 
   // Once the key has turned, the box is later than the key.
