@@ -361,7 +361,15 @@ fn Context.target(self, phrase: [Str], within: Spot? = none, words_after: Size =
     return :spot(@hidden_by(phrase[first], cover))
   }
 
-  @named(name_words(phrase), within, after_name)
+  target = @named(name_words(phrase), within, after_name)
+
+  // A detail comes before its owner, so "the book in the box" isn't the box in the exercise book.
+  link = first + (phrase[first..].find_where(word => is_link(word)) else phrase.size - first)
+  if target is :detail(_) and not @is_named_by(target, name_words(phrase[..link])) {
+    fail Puzzlement.no_such_thing
+  }
+
+  target
 }
 
 // For a command that wouldn't itself refuse a thing that's hidden or absent, and so give it away.

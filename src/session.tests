@@ -1311,3 +1311,10 @@ test "the tests reach each detail at each age, but for the blue book, which nobo
 
   expect unreached.keys() == ["15: thing(blue_book)", "44: thing(blue_book)"]
 }
+
+test "a thing in a place isn't taken for a detail that has the same words" {
+  start = "{three}; {eight}; {fifteen}; {forty_four}"
+  expect after("{start}; look at the box in the book").starts_with("Whoever left the one empty")
+  expect after("{start}; take the book from the box") == "You can't see that in the toy post box."
+  expect after("{start}; open the book in the box") == not_seen
+}

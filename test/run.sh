@@ -17,3 +17,9 @@ grep -q 'You put the squiggle paper on the big bed.' out
 
 { printf 'look at '; yes place | head -n 200000 | tr '\n' ' '; printf '\nsunny\n'; } | "$PROGRAM" > out
 grep -q 'The sun sits here in the morning.' out
+
+{ printf 'move the '; yes 'sun on the' | head -n 200000 | tr '\n' ' '; printf 'sunny place\n'; } | "$PROGRAM" > out
+grep -q "You can't move that." out
+
+{ printf 'look at the '; yes sun | head -n 200000 | tr '\n' ' '; printf '\ntiny\n'; } | "$PROGRAM" > out
+grep -q 'It is not hot.' out
