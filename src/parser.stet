@@ -57,6 +57,8 @@ pub fn parse(line: Str, context: Context) -> Command {
     asks_fairly(context.game, question)
   }
 
+  claim if succeeds { looks_only_at_what_is_in_view(context.game, result) }
+
   typed = telling_words(line)
   words = context.finished_by(typed) else context.spell_out_it(typed.map(word => word[..]))
   command_in(words.map(word => word[..]), context) catch Doubt(doubt) {
@@ -69,7 +71,14 @@ pub fn parse(line: Str, context: Context) -> Command {
   }
 }
 
+spec fn looks_only_at_what_is_in_view(game: Game, command: Command) -> Bool {
+  if command is :examine(target) | :enter(target) | :open(target) and target is :detail(detail) {
+    is_in_view(game, detail)
+  }
+}
+
 fn command_in(words: [Str], context: Context) -> Command {
+  claim if succeeds { looks_only_at_what_is_in_view(context.game, result) }
   claim if fails Doubt(doubt) { offers_only_what_is_known(context.game, doubt.choices) }
 
   // A doubt is only ever reported as a Doubt, which `parse` turns into the question.
@@ -251,6 +260,10 @@ fn is_link(word: Str) -> Bool { prepositions.has(word) or sources.has(word) or w
 
 // Also reads "THING in PLACE" and "THING from PLACE", which only mean a thing that's there.
 fn Context.located(self, phrase: [Str]) -> Target {
+  claim if succeeds and result is :detail(detail) { is_in_view(@game, detail) }
+  claim if fails Doubt(doubt) { offers_only_what_is_known(@game, doubt.choices) }
+  claim never (fails Puzzlement.ambiguous(_))
+
   words = phrase[phrase.find_where(word => not particles.has(word)) else phrase.size..]
   target = @target(phrase) catch Puzzlement.no_such_thing { return @in_place(words) }
 
@@ -348,6 +361,10 @@ fn name_words(phrase: [Str]) -> List<Str> { phrase.filter(word => can_be_in_name
 
 // `words_after` counts the line's words after the phrase, to tell where a short answer would go.
 fn Context.target(self, phrase: [Str], within: Spot? = none, words_after: Size = 0) -> Target {
+  claim if succeeds and result is :detail(detail) { is_in_view(@game, detail) }
+  claim if fails Doubt(doubt) { offers_only_what_is_known(@game, doubt.choices) }
+  claim never (fails Puzzlement.ambiguous(_))
+
   last = phrase.find_last_where(word => can_be_in_name(word)) else fail Puzzlement.missing_thing
   after_name = words_after + phrase.size - 1 - last
   first = phrase.find_where(word => not particles.has(word)) else {
