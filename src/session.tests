@@ -1318,3 +1318,44 @@ test "a thing in a place isn't taken for a detail that has the same words" {
   expect after("{start}; take the book from the box") == "You can't see that in the toy post box."
   expect after("{start}; open the book in the box") == not_seen
 }
+
+const unlearned = "You do not know that word yet."
+
+test "at three, a thing or a place answers to the words that I've just read" {
+  var session = Session.new()
+  expect session.after("look at the big blue book") == after("look at the blue book")
+  expect session.after("take the big book") == "You take the Fox book."
+  expect session.after("put it on the blue rug") == "You put the Fox book on the rug."
+  expect session.after("look at the big brown bear").starts_with("He is big and brown")
+  expect session.after("put the cold fish in the dark cave")
+    == "You put the shiny fish in the cave. It will be safe there."
+  expect session.after("look at the green rug") == not_seen
+  expect session.after("look at the blue rag rug") == unlearned
+}
+
+test "at eight, those words don't find what's out of reach or gone" {
+  var session = Session.new()
+  expect session.after("be 8; look at the thin dusty gap").starts_with("A thin, dusty gap.")
+  expect session.after("take the lost key") == not_seen
+  expect session.after("look at the big blue book") == not_seen
+  expect session.after("look at the brown chest").starts_with("It is brown, with a round lid.")
+  expect session.after("put the note on top of the tall wardrobe")
+    == "You can't reach what is on top of the wardrobe. It is too high."
+}
+
+test "those words go in any order, and within a detail's name" {
+  var session = Session.new()
+  expect session.after("be 15; look at the blue rag rug").starts_with("A blue rag rug.")
+  expect session.after("look at the sawdust in the blue rag rug") == on_the_rug
+  expect session.after("move the humped brown trunk") == "The trunk is too heavy for you."
+  expect session.after("be 44; move the brown humped trunk") == "You put the trunk on the rug."
+  expect session.after("look at the child's desk").starts_with("Your desk.")
+  expect session.after("look at the worn path").starts_with("You try it, and have to stretch.")
+}
+
+test "one of those words is a short answer" {
+  var session = Session.new()
+  expect session.after("{two_books}; take the book") == which_book
+  expect session.after("the big one") == "You take the blue book."
+  expect session.after("hands") == "You have the blue book."
+}
