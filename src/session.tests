@@ -1359,3 +1359,131 @@ test "one of those words is a short answer" {
   expect session.after("the big one") == "You take the blue book."
   expect session.after("hands") == "You have the blue book."
 }
+
+// The words between "a", "the" or "your" and one of these nouns, as in "a thin, dusty gap".
+fn words_before(nouns: [Str], text: Str) -> List<Text> {
+  var found = List<Text>()
+  for words in text.split('.').map(sentence => plain_words(sentence)) {
+    for at, word in words {
+      start = words[..at].find_last_where(other => other is "a" | "the" | "your") else continue
+      if nouns.has(word) and at - start <= 3 { found.extend(words[start + 1..at]) }
+    }
+  }
+
+  found
+}
+
+// The words that a sentence says of "it" or "he", as in "it is dark and warm".
+fn words_said_of_it(text: Str) -> List<Text> {
+  var found = List<Text>()
+  for words in text.split('.').map(sentence => plain_words(sentence)) {
+    if words is not ["it" | "he", "is", ..] { continue }
+    said = words[2..].filter(word => word is not "very" | "too" | "all" | "just")
+    found.extend(said.first_items(1))
+    if said is [_, "and", second, ..] { found.push(second) }
+  }
+
+  found.filter(word => word is not "a" | "the")
+}
+
+fn Session.can_describe(self, target: Target) -> Bool {
+  match target {
+    :thing(thing) => @game.out_of_touch(thing) is none
+    :spot(spot) => @game.obstacle(spot) is not some(:unnoticed | :covered)
+    :detail(detail) => @game.shows(detail)
+  }
+}
+
+// If a word is added to this list, make sure that it doesn't say what the thing or spot is like.
+test "whatever the narrator calls a thing or a spot, I can call it that" {
+  set_time_limit(120s)
+  var refused = Set<Text>()
+  for start in among_details() + among_books() {
+    for target in Target.every().filter(target => start.can_describe(target)) {
+      var session = copy start
+      name = target.name(start.game.mind)
+      answer = session.answer("look at {name}")
+      told = answer.lines().filter(line => not line.starts_with(" ")).join(" ")
+      nouns = target.nouns(session.game.mind)
+      for word in words_before(nouns, "{session.say(:opening)} {told}") + words_said_of_it(told) {
+        meant = session.understand("look at {word} {name}") catch _ { Command.look }
+        if meant != :examine(target) { refused.add("{plainest_name(target)}: {word}") }
+      }
+    }
+  }
+
+  // "The low marks" and "joined up" are details. The rest are of something else, or no description.
+  expect refused.keys().sorted() == [
+    "Little Fox: looking",
+    "the Fox book: like",
+    "the cave: hard",
+    "the door: low",
+    "the giant: he",
+    "the giant: high",
+    "the high place: where",
+    "the loopy note: joined",
+    "the sleeping bear: dad",
+  ]
+}
+
+// Read off the descriptions by hand. No clue is needed for any of these.
+const described_as: List<(Target, Text)> = [
+  (:thing(:stool), "heavy"),
+  (:thing(:trunk), "big brown humped ugly full heavy"),
+  (:thing(:blue_book), "big heavy"),
+  (:thing(:fox), "carved"),
+  (:thing(:key), "cold little lost"),
+  (:thing(:letter), "soft"),
+  (:thing(:reader), "old baby"),
+  (:thing(:copybook), "full filled stapled"),
+  (:thing(:postcard), "hardly faded"),
+  (:thing(:last_page), "thin worn rewritten"),
+  (:spot(:rug), "blue rag worn"),
+  (:spot(:bed), "big dovetailed"),
+  (:spot(:under_bed), "dark warm"),
+  (:spot(:desk), "child's"),
+  (:spot(:shelf), "perfectly level"),
+  (:spot(:wardrobe), "very tall full"),
+  (:spot(:behind_wardrobe), "thin dark dusty"),
+  (:spot(:post_box), "locked"),
+  (:spot(:keyhole), "real"),
+  (:spot(:under_board), "lined shorter"),
+]
+
+test "a line with a description's words does just what it does with the usual name" {
+  set_time_limit(120s)
+  (target, words) = each(described_as)
+  lines = lines_with_it[..].map(line => line.replace("LATER", "THING").replace("PLACE", "THING"))
+  for start in among_details() + among_books() {
+    known = words.words().filter(word => knows_word(start.game.age(), word))
+    usual = plainest_name(target)
+    for line in lines {
+      named = line.replace("THING", usual)
+      expect_alike(start, line.replace("THING", "{known.join(" ")} {usual}"), start, named)
+    }
+  }
+}
+
+test "each such word goes with each noun, once I've learned it" {
+  set_time_limit(120s)
+  (target, words) = each(described_as)
+  for start in (among_details() + among_books()).filter(start => start.can_describe(target)) {
+    age = start.game.age()
+    for noun in target.nouns(start.game.mind) {
+      for word in words.words() {
+        line = "look at the {word} {noun}"
+        if not (knows_word(age, word) and knows_word(age, noun)) {
+          expect start.understand(line) fails :unlearned_word
+          continue
+        }
+
+        command = start.understand(line) catch :ambiguous(question) {
+          expect question.choices.has(target)
+          continue
+        }
+
+        expect (line, command) == (line, :examine(target))
+      }
+    }
+  }
+}
