@@ -1,14 +1,12 @@
 # Notes
 
 ## Open questions about the spec
-- **Is something a detail if a description says that it isn't there, or only compares with it?**
-  Here it isn't, so the postcard's stamp, the diary and the bunk in a ship get "You can't see that
-  here." Nor is what a writing or the Fox story tells of. What's real but somewhere else, such as
-  the radio, is a detail.
 - **Should "open the little door" unlock the post box?** Here it's a close look, as for any detail.
   "Open the box" unlocks it.
-- **Should a thing or a place answer to the words of its description?** Here only a detail does. So
-  "the pale oblongs" works, and "the blue rag rug" doesn't.
+- **What if a description's word for a thing already makes a detail's name?** Here the detail keeps
+  it, and the thing doesn't get the word. So "the ash bed", "the pear wood fox", "the cedar hollow"
+  and "the joined up note" are close looks. "The folded paper" is the last page's sheet, so the
+  letter doesn't answer to "folded".
 
 ## Rules that must always hold
 1. The narrator never uses a word or an idea that I haven't learned at that age.
@@ -30,6 +28,10 @@
     or hidden thing that looking at its owner wouldn't.
 13. A detail's name and its close look keep to the words and ideas that I have at that age, whatever
     I've found out when older.
+14. If a description calls a thing or a place something, I can call it that, and the line does just
+    what it does with the usual name.
+15. No name works with a word that I haven't learned, or gives away a thing, a place or a clue that
+    I haven't earned.
 
 ## Other rules
 - Any age can be visited at any time. It's as I left it, unless the past has changed, but I arrive
@@ -48,6 +50,10 @@
   tells of a clue or a conclusion that I don't have yet. Any other name works once I know its words,
   as "the blue book" does at three. Verbs work at every age. An adult knows every word, and figures
   are learned by eight.
+- A thing or a place also answers to the words that its descriptions, or an opening, use for what
+  it's like, as in "the big blue book". They work as the words of its names do, at any age that
+  knows them, and the narrator's names don't change. "The teacher's note" tells of a conclusion, so
+  it has to be earned. "Heavy" and "locked" work even once they've stopped being so.
 - A name with a word that I haven't learned is refused as that. So at three, "take the postcard"
   says that I don't know the word yet, where "take the spoon" says that I can't see one.
 - "In" and "on" are alike. A place has one side that holds things, and the answer says which. So "in
@@ -83,7 +89,9 @@
 - "Sea" is another name for the rug, "boat" for the bed, and "form" for the exercise book.
 - A detail is anything to see or touch that a description mentions, and that isn't a thing or a
   place. Its owner is what's described, or the room for the openings and `look`. Dad, Mum and my own
-  body are details of the room at every age.
+  body are details of the room at every age. What's real but somewhere else, such as the radio, is a
+  detail. What a description says isn't there, or only compares with, is not, and nor is what a
+  writing or the Fox story tells of.
   - Looking at, touching, reading, opening, using or going to one gives a close look: one to three
     sentences in the voice of my age, which mention nothing new to see unless that answers too. It
     changes with the truth about Dad, where that changes its meaning.

@@ -31,6 +31,15 @@ pub fn Target.names(self) -> [Phrase] {
   }
 }
 
+// All that the player can take words from: the names, and what the descriptions say it's like.
+fn Target.wordings(self) -> List<Phrase> {
+  match self {
+    :thing(thing) => thing_names(thing) + thing_qualities(thing)
+    :spot(spot) => spot_names(spot) + spot_qualities(spot)
+    :detail(_) => []
+  }
+}
+
 // The words that can stand for the target by themselves, when the player types them.
 pub fn Target.nouns(self, mind: Mind) -> List<Str> {
   claim every noun in result { is_earned(mind, noun_needs(noun)) }
@@ -44,26 +53,26 @@ pub fn Target.nouns(self, mind: Mind) -> List<Str> {
   nouns.words().list().filter(noun => is_earned(mind, noun_needs(noun)))
 }
 
-// The words of the target's names, which the player can put with a noun.
+// The words that the player can put with a noun.
 pub fn Target.describing_words(self, mind: Mind) -> List<Text> {
   // A detail has words of its own, and only those of its owner's that have been earned.
   claim every word in result {
     if self is :detail(detail) {
       own_words(detail).has(word)
         or (owner_of(detail) is some(owner)
-          and (owner.nouns(mind).has(word) or is_in_earned_name(mind, owner, word)))
+          and (owner.nouns(mind).has(word) or is_earned_word(mind, owner, word)))
     } else {
-      is_in_earned_name(mind, self, word)
+      is_earned_word(mind, self, word)
     }
   }
 
-  :detail(detail) = self else return @words_of_names(mind)
+  :detail(detail) = self else return @earned_words(mind)
   owner = owner_of(detail) else return own_words(detail)
-  own_words(detail) + owner.words_of_names(mind) + owner.nouns(mind).map(noun => copy noun)
+  own_words(detail) + owner.earned_words(mind) + owner.nouns(mind).map(noun => copy noun)
 }
 
-spec fn is_in_earned_name(mind: Mind, target: Target, word: Str) -> Bool {
-  (target == :spot(:under_bed) and word == "boat") or any phrase in target.names() {
+spec fn is_earned_word(mind: Mind, target: Target, word: Str) -> Bool {
+  (target == :spot(:under_bed) and word == "boat") or any phrase in target.wordings() {
     is_earned(mind, phrase.0) and plain_words(phrase.1).has(word)
   }
 }
@@ -73,11 +82,12 @@ fn own_words(detail: Detail) -> List<Text> {
   plain_words("{detail.label} {room} {detail.describing}")
 }
 
-fn Target.words_of_names(self, mind: Mind) -> List<Text> {
-  claim every word in result { is_in_earned_name(mind, self, word) }
+fn Target.earned_words(self, mind: Mind) -> List<Text> {
+  claim every word in result { is_earned_word(mind, self, word) }
 
-  words =
-    @names().filter(phrase => is_earned(mind, phrase.0)).flat_map(phrase => plain_words(phrase.1))
+  words = @wordings()
+    .filter(phrase => is_earned(mind, phrase.0))
+    .flat_map(phrase => plain_words(phrase.1))
 
   // The bed's other name works in "the den under the boat" too.
   if self == :spot(:under_bed) { words + ["boat"] } else { words }
@@ -141,6 +151,39 @@ table spot_names(spot: Spot) -> [Phrase] {
   :door_frame      => [(:school, "the door frame"), (:play, "the door")]
   :corner          => [(:play, "the corner")]
   :under_board     => [(:loose_board, "the hollow under the loose board")]
+}
+
+// What the descriptions say that each is like. These words are only ever typed. One that tells of a
+// clue or a conclusion is labelled with it, and the rest work as soon as they're known.
+table thing_qualities(thing: Thing) -> [Phrase] {
+  :stool     => [(:play, "heavy")]
+  :trunk     => [(:play, "big brown humped ugly full heavy")]
+  :blue_book => [(:play, "big heavy")]
+  :fox       => [(:play, "carved")]
+  :key       => [(:play, "cold little lost")]
+  :letter    => [(:play, "soft")]
+  :reader    => [(:play, "old baby")]
+  :gold_star => []
+  :note      => [(:lessons, "teacher's")]
+  :copybook  => [(:play, "full filled stapled")]
+  :postcard  => [(:play, "hardly faded")]
+  :last_page => [(:play, "thin worn rewritten")]
+}
+
+table spot_qualities(spot: Spot) -> [Phrase] {
+  :rug             => [(:play, "blue rag worn")]
+  :bed             => [(:play, "dovetailed")]
+  :under_bed       => [(:play, "dark warm")]
+  :desk            => [(:play, "child's")]
+  :windowsill      => []
+  :shelf           => [(:play, "perfectly level")]
+  :wardrobe        => [(:play, "very tall full")]
+  :behind_wardrobe => [(:play, "thin dark dusty")]
+  :post_box        => [(:play, "locked")]
+  :keyhole         => [(:play, "real")]
+  :door_frame      => []
+  :corner          => []
+  :under_board     => [(:loose_board, "lined shorter")]
 }
 
 table thing_nouns(thing: Thing) -> Str {

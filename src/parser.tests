@@ -53,6 +53,8 @@ test "old words still work, and words that are yet to come don't" {
 
 test "what hasn't been noticed can't be named" {
   expect parse_at(:adult, "look at board") fails :no_such_thing
+  expect parse_at(:adult, "look at the shorter board") fails :no_such_thing
+  expect parse_at(:toddler, "look at the real lock") fails :no_such_thing
   expect parse_at(:child, "put stool in postcard") fails :no_such_thing
 }
 
@@ -106,6 +108,8 @@ const telling_names: List<(Text, Age, Idea, Thing)> = [
   ("boatyard letter", :teenager, :refused_job, :letter),
   ("Margaret's note", :child, :tuesdays, :note),
   ("Margaret's note", :teenager, :tuesdays, :note),
+  ("teacher's note", :teenager, :lessons, :note),
+  ("teacher's note", :adult, :lessons, :note),
   ("dad's book", :teenager, :truth, :copybook),
   ("Dad's exercise book", :adult, :truth, :copybook),
   ("last page", :adult, :story_ending, :last_page),

@@ -1472,17 +1472,11 @@ test "each such word goes with each noun, once I've learned it" {
     for noun in target.nouns(start.game.mind) {
       for word in words.words() {
         line = "look at the {word} {noun}"
-        if not (knows_word(age, word) and knows_word(age, noun)) {
+        if knows_word(age, word) and knows_word(age, noun) {
+          expect (line, start.understand(line)) == (line, :examine(target))
+        } else {
           expect start.understand(line) fails :unlearned_word
-          continue
         }
-
-        command = start.understand(line) catch :ambiguous(question) {
-          expect question.choices.has(target)
-          continue
-        }
-
-        expect (line, command) == (line, :examine(target))
       }
     }
   }
