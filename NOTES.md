@@ -54,6 +54,8 @@
   it's like, as in "the big blue book". They work as the words of its names do, at any age that
   knows them, and the narrator's names don't change. "The teacher's note" tells of a conclusion, so
   it has to be earned. "Heavy" and "locked" work even once they've stopped being so.
+- A place that's mentioned in another name can have its own words there, but only along with its
+  noun. So "the gap behind the tall wardrobe" works, and "the tall gap" doesn't.
 - A name with a word that I haven't learned is refused as that. So at three, "take the postcard"
   says that I don't know the word yet, where "take the spoon" says that I can't see one.
 - "In" and "on" are alike. A place has one side that holds things, and the answer says which. So "in

@@ -53,22 +53,44 @@ pub fn Target.nouns(self, mind: Mind) -> List<Str> {
   nouns.words().list().filter(noun => is_earned(mind, noun_needs(noun)))
 }
 
-// The words that the player can put with a noun.
-pub fn Target.describing_words(self, mind: Mind) -> List<Text> {
-  // A detail has words of its own, and only those of its owner's that have been earned.
+// The words that the player can put with a noun, in a name that has the `typed` words.
+pub fn Target.describing_words(self, mind: Mind, typed: [Str]) -> List<Text> {
+  // A detail has words of its own, and only those of its owner's that have been earned. Nor does a
+  // landmark lend any that haven't.
   claim every word in result {
-    if self is :detail(detail) {
-      own_words(detail).has(word)
-        or (owner_of(detail) is some(owner)
-          and (owner.nouns(mind).has(word) or is_earned_word(mind, owner, word)))
-    } else {
-      is_earned_word(mind, self, word)
-    }
+    (landmark(self) is some(spot) and is_earned_word(mind, :spot(spot), word))
+      or if self is :detail(detail) {
+        own_words(detail).has(word)
+          or (owner_of(detail) is some(owner)
+            and (owner.nouns(mind).has(word) or is_earned_word(mind, owner, word)))
+      } else {
+        is_earned_word(mind, self, word)
+      }
   }
 
-  :detail(detail) = self else return @earned_words(mind)
-  owner = owner_of(detail) else return own_words(detail)
-  own_words(detail) + owner.earned_words(mind) + owner.nouns(mind).map(noun => copy noun)
+  lent = @landmark_words(mind, typed)
+  :detail(detail) = self else return @earned_words(mind) + lent
+  owner = owner_of(detail) else return own_words(detail) + lent
+  own_words(detail) + owner.earned_words(mind) + owner.nouns(mind).map(noun => copy noun) + lent
+}
+
+// A landmark's words only go with one of its nouns, so that "the gap behind the tall wardrobe"
+// works and "the tall gap" doesn't.
+fn Target.landmark_words(self, mind: Mind, typed: [Str]) -> List<Text> {
+  spot = Target.spot(landmark(self) else return [])
+  nouns = spot.nouns(mind)
+  if not typed.any(word => nouns.has(word)) { return [] }
+  spot.earned_words(mind).filter(word => not nouns.has(word))
+}
+
+// The other spot that a name can mention, as in "the sun on the floor".
+table landmark(target: Target) -> Spot? {
+  :spot(:under_bed) or :detail(:bed_dust) => :bed
+  :spot(:behind_wardrobe) or :detail(:gap_dust) => :wardrobe
+  :detail(:sun)                           => :rug
+  :detail(:path)                          => :desk
+  :detail(:little_door)                   => :keyhole
+  else                                    => none
 }
 
 spec fn is_earned_word(mind: Mind, target: Target, word: Str) -> Bool {

@@ -60,7 +60,8 @@ pub fn parse(line: Str, context: Context) -> Command {
   claim if succeeds { looks_only_at_what_is_in_view(context.game, result) }
 
   typed = telling_words(line)
-  words = context.finished_by(typed) else context.spell_out_it(typed.map(word => word[..]))
+  said = typed.map(word => word[..])
+  words = context.finished_by(said) else context.spell_out_it(said)
   command_in(words.map(word => word[..]), context) catch Doubt(doubt) {
     end = words.size - doubt.words_after
     fail Puzzlement.ambiguous(Question {
@@ -130,7 +131,7 @@ fn telling_words(text: Str) -> List<Text> {
 fn Context.words_for(self, target: Target) -> List<Text> { telling_words(target.name(@game.mind)) }
 
 // The waiting command with the chosen name in it, or none if this line is no answer.
-fn Context.finished_by(self, reply: [Text]) -> List<Text>? {
+fn Context.finished_by(self, reply: [Str]) -> List<Text>? {
   question = try @question
   choices = question.choices_fitting(@game.mind, reply)
   if choices.size > 1 { fail Puzzlement.ambiguous(Question { ..question, choices }) }
@@ -246,7 +247,8 @@ fn Context.first_name(self, words: [Str], link: Size) -> [Str] {
 
   var size = link
   for target in Target.details().filter(target => @is_named_by(target, start)) {
-    known = target.describing_words(@game.mind) + target.nouns(@game.mind).map(noun => "{noun}")
+    known =
+      target.describing_words(@game.mind, words) + target.nouns(@game.mind).map(noun => "{noun}")
     other = words.find_where(word => not (known.has(word) or particles.has(word))) else return words
     size = max(size, words[..=other].find_last_where(word => is_link(word)) else link)
   }
@@ -416,7 +418,7 @@ fn Context.named(self, words: [Str], within: Spot?, words_after: Size) -> Target
     every word in words {
       knows_word(@game.age(), word)
         and (result.nouns(@game.mind).has(word)
-          or result.describing_words(@game.mind).has(word)
+          or result.describing_words(@game.mind, words).has(word)
           or sides.has(word))
     }
   }
@@ -467,7 +469,7 @@ fn Context.answers_to(self, target: Target, words: [Str]) -> Bool {
 fn Context.is_named_by(self, target: Target, words: [Str]) -> Bool {
   nouns = target.nouns(@game.mind)
   if not words.any(word => nouns.has(word)) { return false }
-  describing = target.describing_words(@game.mind)
+  describing = target.describing_words(@game.mind, words)
   words.all(word => nouns.has(word) or describing.has(word) or sides.has(word))
 }
 

@@ -7,21 +7,24 @@ import ./vocabulary { knows_word }
 pub data Question { before: List<Text>, choices: List<Target>, after: List<Text> }
 
 // The choices that a reply has only words for. If there are none, it's no answer.
-pub fn Question.choices_fitting(self, mind: Mind, reply: [Text]) -> List<Target> {
+pub fn Question.choices_fitting(self, mind: Mind, reply: [Str]) -> List<Target> {
   // A reply only picks among the choices offered, and only by words that are both known and earned.
   claim every choice in result {
     @choices.has(choice) and every word in reply {
       word == "one"
         or (knows_word(mind.age, word)
-          and (choice.nouns(mind).has(word) or choice.describing_words(mind).has(word)))
+          and (choice.nouns(mind).has(word) or choice.describing_words(mind, reply).has(word)))
     }
   }
 
   if reply.all(word => word == "one") { return [] }
-  @choices.filter(choice => reply.all(word => word == "one" or is_word_for(mind, choice, word)))
+  @choices.filter(choice => has_only_words_for(mind, choice, reply))
 }
 
-fn is_word_for(mind: Mind, target: Target, word: Str) -> Bool {
-  knows_word(mind.age, word)
-    and (target.nouns(mind).has(word) or target.describing_words(mind).has(word))
+fn has_only_words_for(mind: Mind, target: Target, reply: [Str]) -> Bool {
+  nouns = target.nouns(mind)
+  describing = target.describing_words(mind, reply)
+  reply.all(word => {
+    word == "one" or (knows_word(mind.age, word) and (nouns.has(word) or describing.has(word)))
+  })
 }

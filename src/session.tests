@@ -1481,3 +1481,38 @@ test "each such word goes with each noun, once I've learned it" {
     }
   }
 }
+
+// Names that mention another spot, each with a ? where that spot's own words can go.
+const names_with_landmarks: List<(Text, Text)> = [
+  ("the gap behind the ? wardrobe", "very tall"),
+  ("the dust in the gap behind the ? wardrobe", "tall"),
+  ("the cave under the ? bed", "big"),
+  ("the den under the ? boat", "big"),
+  ("the dust under the ? bed", "dovetailed"),
+  ("the sun on the ? floor", "blue"),
+  ("the sun on the ? rug", "worn blue rag"),
+  ("the path from the door to the ? desk", "child's"),
+  ("the little door with a ? keyhole", "real"),
+]
+
+test "a spot that's mentioned in another name can have its own words there" {
+  set_time_limit(120s)
+  (name, words) = each(names_with_landmarks)
+  lines = looking_lines[..].map(line => "{line}") + refused_lines.map(((line, _)) => line)
+  for start in along_the_story() {
+    known = words.words().filter(word => knows_word(start.game.age(), word)).join(" ")
+    for line in lines.map(line => line.replace("?", name)) {
+      expect_alike(start, line.replace("?", known), start, line.replace("?", ""))
+    }
+  }
+}
+
+test "it can have them in a short answer too" {
+  expect after("look at the sun; the blue rug") == after("look at the sun on the rug")
+  expect after("look at the sun; blue") == not_understood
+}
+
+test "a word that doesn't describe the thing is refused" {
+  name = each("tall gap", "big cave", "blue sun", "child's path", "real door", "level sunny place")
+  expect after("be 44; look at the {name}") == not_seen
+}
