@@ -1516,3 +1516,31 @@ test "a word that doesn't describe the thing is refused" {
   name = each("tall gap", "big cave", "blue sun", "child's path", "real door", "level sunny place")
   expect after("be 44; look at the {name}") == not_seen
 }
+
+const swings_open = "The key turns, and the little door of the post box swings open. There is nothing in the post box."
+
+test "the little door opens with the key" {
+  var session = Session.new()
+  expect session.after("put the fish in the cave; be 8; take the little key")
+    == "You take the fish key."
+  expect session.after("open the little door") == swings_open
+  expect session.after("put the note in it")
+    == "You put the loopy note in the post box. It will be safe there."
+  expect session.after("open the door").starts_with("Dad marks how tall you are here")
+}
+
+test "the little door isn't there at three, and is locked without the key" {
+  var session = Session.new()
+  expect session.after("open the little door") == not_seen
+  expect session.after("be 8; open the little door")
+    .ends_with("The post box is locked. Only flat things will go through the slot.")
+  expect session.after("be 3; put the fish in the cave; be 8; unlock the little door with the key")
+    == swings_open
+  expect session.after("take the key") == "You take the fish key."
+  expect session.after("use the key on the little door") == swings_open
+}
+
+test "the close look at the little door is true whether it's open or shut" {
+  expect after("{holding_the_key}; {each("look", "open the box")}; look at the little door")
+    == "When it is shut, it fits so well that you can't get a finger round it. It only listens to the lock."
+}
