@@ -15,7 +15,7 @@ import ./recent { Recent }
 import ./replies
 import ./room { Spot, Thing }
 import ./rules {
-  asks_fairly, earns_what_is_learned, is_in_view, keeps_the_future, keeps_the_past,
+  asks_fairly, can_move, earns_what_is_learned, is_in_view, keeps_the_future, keeps_the_past,
   moves_if_allowed, moves_only, obeys_the_measurements, respects_what_is_shut,
 }
 import ./script { Remark, close_look, recall, remark, thought }
@@ -69,6 +69,13 @@ pub fn Session.respond(edit self, line: Str) -> Speech {
 
   claim if (old self).understand(line) returns :pick_up(thing) {
     moves_if_allowed(old @game, @game, thing, :held)
+  }
+
+  // If I can get the key to the lock, the box opens, whichever part of it I try to open.
+  claim if (old self).understand(line) returns :open(target)
+      and target is :spot(:post_box | :keyhole) | :detail(:little_door)
+      and can_move(old @game, :key, :at(:keyhole)) {
+    @game.is_box_open()
   }
 
   // A thing that has just been moved is the last thing.

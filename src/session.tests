@@ -1544,3 +1544,32 @@ test "the close look at the little door is true whether it's open or shut" {
   expect after("{holding_the_key}; {each("look", "open the box")}; look at the little door")
     == "When it is shut, it fits so well that you can't get a finger round it. It only listens to the lock."
 }
+
+const opening_lines = [
+  "open ?",
+  "unlock ?",
+  "open up ?",
+  "open ? with the key",
+  "unlock ? with the fish",
+  "open ? with it",
+  "open ? with the stool",
+  "use the key on ?",
+  "use the fish on ?",
+  "use it on ?",
+  "turn the key in ?",
+]
+
+test "opening the little door does just what opening the post box does, with the key or without" {
+  set_time_limit(120s)
+  name = each("the little door", "the door of the post box", "the locked door")
+  for story in among_details() {
+    for moves in ["hands", "take the key", "put the key on the shelf", "open the box"] {
+      var start = copy story
+      _ = start.answer(moves)
+      if start.game.age() == :toddler { continue }
+      for line in opening_lines {
+        expect_alike(start, line.replace("?", name), start, line.replace("?", "the post box"))
+      }
+    }
+  }
+}
