@@ -1,8 +1,6 @@
 # Notes
 
 ## Open questions about the spec
-- **Should "open the little door" unlock the post box?** Here it's a close look, as for any detail.
-  "Open the box" unlocks it.
 - **What if a description's word for a thing already makes a detail's name?** Here the detail keeps
   it, and the thing doesn't get the word. So "the ash bed", "the pear wood fox", "the cedar hollow"
   and "the joined up note" are close looks. "The folded paper" is the last page's sheet, so the
@@ -97,9 +95,12 @@
   - Looking at, touching, reading, opening, using or going to one gives a close look: one to three
     sentences in the voice of my age, which mention nothing new to see unless that answers too. It
     changes with the truth about Dad, where that changes its meaning.
-  - It answers from when its owner's description would mention it, read or not, and at all later
-    ages. It only answers while looking at the owner would give that description. Otherwise I get
-    "You can't see that here.", whatever the command.
+  - From eight on, opening or unlocking the post box's little door, or using the key on it, is no
+    close look. It does just what that line does with "post box", whether or not I have the key.
+    "The door" is still the door frame.
+  - A detail answers from when its owner's description would mention it, read or not, and at all
+    later ages. It only answers while looking at the owner would give that description. Otherwise I
+    get "You can't see that here.", whatever the command.
   - Moving one gets "You can't move that.", and putting a thing in or on one gets "That is not a
     good place for things." Climbing on one, or looking under it, is refused as for the desk.
   - A name that fits a place that I've noticed, or a thing within reach, means that. So at eight

@@ -58,6 +58,7 @@ pub fn parse(line: Str, context: Context) -> Command {
   }
 
   claim if succeeds { looks_only_at_what_is_in_view(context.game, result) }
+  claim if succeeds { result != :open(:detail(:little_door)) }
 
   typed = telling_words(line)
   said = typed.map(word => word[..])
@@ -80,6 +81,7 @@ spec fn looks_only_at_what_is_in_view(game: Game, command: Command) -> Bool {
 
 fn command_in(words: [Str], context: Context) -> Command {
   claim if succeeds { looks_only_at_what_is_in_view(context.game, result) }
+  claim if succeeds { result != :open(:detail(:little_door)) }
   claim if fails Doubt(doubt) { offers_only_what_is_known(context.game, doubt.choices) }
 
   // A doubt is only ever reported as a Doubt, which `parse` turns into the question.
@@ -318,7 +320,12 @@ fn Context.opening(self, words: [Str]) -> Command {
     fail Puzzlement.unknown_verb
   }
 
-  :open(@target(what, words_after: words.size - what.size))
+  :open(what_opens(@target(what, words_after: words.size - what.size)))
+}
+
+// To open the little door is to open the post box.
+fn what_opens(target: Target) -> Target {
+  if target == :detail(:little_door) { :spot(:post_box) } else { target }
 }
 
 // Reads "TOOL", or "TOOL on TARGET".
@@ -332,7 +339,7 @@ fn Context.using(self, words: [Str]) -> Command {
   used_on: Target? = if tool.size < words.size { @present(words[tool.size..]) } else { none }
   match @present(tool, words_after: words.size - tool.size) {
     :thing(:stool) => :climb(:thing(:stool))
-    :thing(:key) if @game.notices(:keyhole) => :open(used_on else :spot(:post_box))
+    :thing(:key) if @game.notices(:keyhole) => :open(what_opens(used_on else :spot(:post_box)))
     target => :examine(target)
   }
 }
