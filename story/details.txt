@@ -1,7 +1,8 @@
 # A close look at each detail of src/details.stet. src/script.stet explains the format.
 #
 # Each is one to three sentences, and there's one for each age from the detail's first. It can't
-# know where a thing is now, and whatever it mentions has to answer too.
+# know where a thing is now, or whether the post box is open, and whatever it mentions has to answer
+# too.
 
 [detail stool_legs]
 hindsight: They are splayed just enough, and wedged so that your weight only makes them tighter. He
@@ -426,8 +427,8 @@ hindsight: It still hangs perfectly true. He took as much trouble over it as ove
   house.
 doubt: It is about the size of your hand. He made it work properly, because he can't make anything
   that doesn't.
-school: It fits so well that you can't get a finger round it. It is no good pulling, because it only
-  listens to the lock.
+school: When it is shut, it fits so well that you can't get a finger round it. It only listens to
+  the lock.
 
 [detail screws]
 hindsight: They are brass, and have never been out. You decide that the buyers can have this too.
