@@ -85,12 +85,14 @@ fn Target.landmark_words(self, mind: Mind, typed: [Str]) -> List<Text> {
 
 // The other spot that a name can mention, as in "the sun on the floor".
 table landmark(target: Target) -> Spot? {
-  :spot(:under_bed) or :detail(:bed_dust) => :bed
-  :spot(:behind_wardrobe) or :detail(:gap_dust) => :wardrobe
-  :detail(:sun)                           => :rug
-  :detail(:path)                          => :desk
-  :detail(:little_door)                   => :keyhole
-  else                                    => none
+  :spot(:under_bed)       => :bed
+  :spot(:behind_wardrobe) => :wardrobe
+  :detail(:bed_dust)      => :bed
+  :detail(:gap_dust)      => :wardrobe
+  :detail(:sun)           => :rug
+  :detail(:path)          => :desk
+  :detail(:little_door)   => :keyhole
+  else                    => none
 }
 
 spec fn is_earned_word(mind: Mind, target: Target, word: Str) -> Bool {

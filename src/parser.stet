@@ -476,6 +476,7 @@ fn Context.answers_to(self, target: Target, words: [Str]) -> Bool {
 fn Context.is_named_by(self, target: Target, words: [Str]) -> Bool {
   nouns = target.nouns(@game.mind)
   if not words.any(word => nouns.has(word)) { return false }
+  if words.size == 1 { return true }
   describing = target.describing_words(@game.mind, words)
   words.all(word => nouns.has(word) or describing.has(word) or sides.has(word))
 }

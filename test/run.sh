@@ -23,3 +23,6 @@ grep -q "You can't move that." out
 
 { printf 'look at the '; yes sun | head -n 200000 | tr '\n' ' '; printf '\ntiny\n'; } | "$PROGRAM" > out
 grep -q 'It is not hot.' out
+
+{ printf 'look at the sun\n'; yes blue | head -n 200000 | tr '\n' ' '; printf 'rug\n'; } | "$PROGRAM" > out
+grep -q 'It is warm on your feet.' out
