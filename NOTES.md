@@ -1,6 +1,10 @@
 # Notes
 
 ## Open questions about the spec
+- **Should `where is` tell of a hidden thing that I've never found?** The ticket makes no exception,
+  but rule 15 forbids it, and the rule is kept. So the key, the exercise book, the postcard and the
+  last page get "You do not know where that is." until I've found them or can get to them. At eight
+  `the fish` gets that too, if I never found the key.
 - **What if a description's word for a thing already makes a detail's name?** Here the detail keeps
   it, and the thing doesn't get the word. So "the ash bed", "the pear wood fox", "the cedar hollow"
   and "the joined up note" are close looks. "The folded paper" is the last page's sheet, so the
@@ -30,6 +34,8 @@
     what it does with the usual name.
 15. No name works with a word that I haven't learned, or gives away a thing, a place or a clue that
     I haven't earned.
+16. When I'm told where a thing is, that's where it is in this visit.
+17. Asking where something is moves nothing, not even me.
 
 ## Other rules
 - Any age can be visited at any time. It's as I left it, unless the past has changed, but I arrive
@@ -71,10 +77,12 @@
 - If I say where a thing is, as in "take the book from the shelf", I only mean one that's there.
   The keyhole counts as part of the post box.
 - "It" is the last thing or the last place of this visit. The last thing is the one that I last
-  moved or looked at, or that a hint told me to move, look at or climb on. The last place is the one
-  that I last looked at, opened or went into, even if it was locked or out of reach. A close look
-  counts as looking at the detail's owner, unless that's the room.
-  - As the thing to be moved, read or used, and in any "with it", it's the last thing.
+  moved or looked at, that a hint told me to move, look at or climb on, or that was the only one in
+  an answer to `where is`. The last place is the one that I last looked at, opened or went into,
+  even if it was locked or out of reach. A close look counts as looking at the detail's owner,
+  unless that's the room.
+  - As the thing to be moved, read or used, in "where is it", and in any "with it", it's the last
+    thing.
   - As where a thing is to go, and in "use the key on it", it's the last place.
   - Anywhere else, it's whichever came later. Turning the key counts as opening the post box, and
     the box is then later than the key.
@@ -100,7 +108,7 @@
     "The door" is still the door frame.
   - A detail answers from when its owner's description would mention it, read or not, and at all
     later ages. It only answers while looking at the owner would give that description. Otherwise I
-    get "You can't see that here.", whatever the command.
+    get "You can't see that here.", whatever the command, apart from `where is`.
   - Moving one gets "You can't move that.", and putting a thing in or on one gets "That is not a
     good place for things." Climbing on one, or looking under it, is refused as for the desk.
   - A name that fits a place that I've noticed, or a thing within reach, means that. So at eight
@@ -110,5 +118,17 @@
     its owner, as in "the sawdust in the rug", and that name can be typed.
   - "The back" and "the top" can be details, but "go back" and "on top" aren't about them. A thing
     that's put on the wardrobe's top goes on top of the wardrobe.
+- `where is NAME`, or `where's NAME`, says that a thing is in or on a place, that I have it, or that
+  it has been tidied away, even if it's out of sight or out of reach. `help` lists it at every age.
+  - A name that fits a thing that has come into the room by this age means that thing, and not a
+    detail. If it fits several, I'm told of each on its own line, in the order of "Which one?".
+  - A thing that comes into the room hidden is left out unless I can get to it now, or have found it
+    at this age or an earlier one. I've found it once it has been the last thing, or I've been told
+    where it is, by a look in its place or by asking. It stays found if I change the past.
+  - A place gets "That is right here.", and doesn't become "it". A detail gets what `look at` gives.
+    A name that fits several places or details is asked about, as usual.
+  - With nothing to tell, the answer is "You do not know where that is." That goes for a thing that
+    hasn't come yet, a place that I haven't noticed, and a detail that doesn't answer now.
+  - With no name, the answer is "Say what, too." "Where" without "is" is no command.
 - An age may gain words, so long as every writing reads at each age as it does now.
 - An empty line means `look`, and the end of the input ends the game.
