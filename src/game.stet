@@ -61,6 +61,8 @@ pub fn Game.body(self) -> Body { @age().body }
 pub fn Game.place(self, thing: Thing) -> Place { @timeline.place(@age(), thing) }
 pub fn Game.things_in(self, place: Place) -> List<Thing> { @timeline.things_in(@age(), place) }
 
+pub fn Game.has_come(self, thing: Thing) -> Bool { not @age().is_before(thing.arrives) }
+
 pub fn Game.footing(self) -> Cm {
   if @stance == :on_stool { Thing.stool.thickness } else { 0 }
 }

@@ -53,6 +53,16 @@ pub fn describe_hands(game: Game) -> Text {
   }
 }
 
+// A toddler lacks the word "tidied", but nothing has gone by then.
+pub fn describe_whereabouts(game: Game, thing: Thing) -> Text {
+  name = thing_name(game.mind, thing)
+  match game.place(thing) {
+    :at(spot) => "{capitalized(name)} is {at_spot(game.mind, spot)}."
+    :held => "You have {name}."
+    :elsewhere => "{capitalized(name)} has been tidied away."
+  }
+}
+
 pub fn describe_spot(game: Game, spot: Spot) -> Text {
   var text: Text = spot_view(game.mind, spot)
   if spot == :door_frame {

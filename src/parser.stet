@@ -7,7 +7,7 @@ import ./question { Question }
 import ./recent { Recent, Role }
 import ./room { Spot, Thing }
 import ./rules { asks_fairly, is_in_view, offers_only_what_is_known }
-import ./vocabulary { knows_word, plain_words }
+import ./vocabulary { knows_word, plain_form }
 
 pub type Command =
   | look
@@ -21,6 +21,8 @@ pub type Command =
   | enter(Target)
   | get_down
   | inventory
+  | locate(List<Thing>)
+  | locate_spot
   | visit(Age)
   | think
   | ask
@@ -113,6 +115,7 @@ fn command_in(words: [Str], context: Context) -> Command {
       else => :put(context.thing(rest), :post_box)
     }
     "use" | "turn" => context.using(rest)
+    "where is" => context.locating(rest)
     "be" | "age" | "visit" => fail Puzzlement.no_such_age
     else => fail Puzzlement.unknown_verb
   }
@@ -120,11 +123,20 @@ fn command_in(words: [Str], context: Context) -> Command {
 
 fn telling_words(text: Str) -> List<Text> {
   var words = List<Text>(), follows_filler = false
-  for word in plain_words(text).filter(word => not word.is_empty()) {
+  for typed in text.words() {
+    word = plain_form(typed)
+    if word.is_empty() { continue }
+
     // "The" is kept here, to tell "look at the back" from "go back".
     if follows_filler and sides.has(word) { words.push("the") }
     follows_filler = fillers.has(word)
     if not follows_filler { words.push(word) }
+
+    // "Where is" and "where's" count as one word, the verb.
+    if words is ["where", "is"]
+        or (words is ["where"] and typed.lower_ascii().contains("where's")) {
+      words = ["where is"]
+    }
   }
 
   words
@@ -155,9 +167,9 @@ fn Context.spell_out_it(self, words: [Str]) -> List<Text> {
   in_full
 }
 
-// The verbs that can be told where a thing is to go, and the others that move, read or use one.
+// The verbs that can be told where a thing is to go, and the others that are about one.
 const placing_verbs = ["put", "hide", "place", "drop", "leave", "move", "push", "pull", "post"]
-const handling_verbs = ["take", "get", "pick", "grab", "lift", "read", "use", "turn"]
+const handling_verbs = ["take", "get", "pick", "grab", "lift", "read", "use", "turn", "where is"]
 
 // The part that "it" would play in place of each word.
 fn roles(words: [Str]) -> List<Role> {
@@ -344,6 +356,33 @@ fn Context.using(self, words: [Str]) -> Command {
   }
 }
 
+// Reads the name after "where is". If it fits no thing, it means what it would after "look at".
+fn Context.locating(self, phrase: [Str]) -> Command {
+  things = @things_named(phrase)
+  if not things.is_empty() { return :locate(things) }
+  target = @located(phrase) catch Puzzlement(puzzlement) {
+    if puzzlement is :missing_thing | :unlearned_word { fail puzzlement }
+    return :locate([])
+  }
+
+  match target {
+    :thing(thing) => :locate([thing])
+    :spot(_) => :locate_spot
+    :detail(_) => :examine(target)
+  }
+}
+
+// All that "THING" or "THING in PLACE" fits, of those that have come by now, in reach or not.
+fn Context.things_named(self, phrase: [Str]) -> List<Thing> {
+  link = phrase.find_where(word => is_link(word)) else phrase.size
+  words = name_words(phrase[..link])
+  if not words.all(word => knows_word(@game.age(), word)) { return [] }
+  things = Thing.all.filter(thing => @game.has_come(thing) and @is_named_by(:thing(thing), words))
+  if link == phrase.size { return things }
+  place = @target(phrase[link..]) catch _ { return [] }
+  things.filter(thing => place is :spot(spot) and @lies_in(thing, spot))
+}
+
 fn Context.thing(self, words: [Str], words_after: Size = 0) -> Thing {
   movable(@target(words, words_after: words_after))
 }
@@ -487,10 +526,11 @@ fn Context.lies_within(self, target: Target, within: Spot?) -> Bool {
   spot = within else return true
   whole: Target? = if target is :detail(detail) { owner_of(detail) } else { target }
   if target is :detail(_) and whole == :spot(spot) { return true }
-  whole is some(:thing(thing))
-    and not @is_missing(:thing(thing))
-    and @game.place(thing) is :at(place)
-    and (place == spot or (place == :keyhole and spot == :post_box))
+  whole is some(:thing(thing)) and not @is_missing(:thing(thing)) and @lies_in(thing, spot)
+}
+
+fn Context.lies_in(self, thing: Thing, spot: Spot) -> Bool {
+  @game.place(thing) is :at(place) and (place == spot or (place == :keyhole and spot == :post_box))
 }
 
 fn Context.is_missing(self, target: Target) -> Bool {

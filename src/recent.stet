@@ -29,8 +29,8 @@ pub fn Recent.note(edit self, target: Target) {
   @latest = noted
 }
 
-// The part that "it" plays in a line. What's `handled` is moved, read or used, and a `destination`
-// is where a thing is to go, or what it's used on.
+// The part that "it" plays in a line. What's `handled` is moved, read, used or asked after, and a
+// `destination` is where a thing is to go, or what it's used on.
 pub type Role = handled | destination | other
 
 // `previous` is the word before "it".

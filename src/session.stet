@@ -7,7 +7,7 @@ import ./mystery { can_deduce, loose_ends }
 import ./names { Target, at_spot, thing_name }
 import ./narrator {
   capitalized, describe_contents, describe_hands, describe_room, describe_spot, describe_thing,
-  listed_things,
+  describe_whereabouts, listed_things,
 }
 import ./parser { Command, Context, Puzzlement, parse }
 import ./question { Question }
@@ -170,6 +170,8 @@ fn Session.play(edit self, command: Command) -> Text {
       "You are on the rug."
     }
     :inventory => describe_hands(@game)
+    :locate(things) => @locate(things)
+    :locate_spot => "That is right here."
     :visit(age) => @visit(age)
     :think => @think()
     :hint => @hint()
@@ -248,6 +250,18 @@ fn Session.climb(edit self, target: Target) -> Text {
     :spot(spot) if spot.gap is not none => @examine(target)
     else => "You can't climb on that. {capitalized(@name(:stool))} is good for climbing."
   }
+}
+
+fn Session.locate(edit self, things: [Thing]) -> Text {
+  known = things.filter(thing => @knows_where(thing))
+  if known.is_empty() { return "You do not know where that is." }
+  if known is [only] { @recent.note(:thing(only)) }
+  known.map(thing => describe_whereabouts(@game, thing)).join("\n")
+}
+
+// A thing that comes into the room hidden isn't given away.
+fn Session.knows_where(self, thing: Thing) -> Bool {
+  @game.has_come(thing) and (not thing.home.hides or @game.out_of_touch(thing) is none)
 }
 
 fn Session.think(edit self) -> Text {

@@ -332,7 +332,13 @@ test "no answer names a hidden thing that I can't get to" {
   expect leaks.keys() == []
 }
 
-type Typed = be(Age) | verb(u8, Target) | put(Thing, Spot) | bare(u8) | noise(Text)
+type Typed =
+  | be(Age)
+  | verb(u8, Target)
+  | put(Thing, Spot)
+  | bare(u8)
+  | where_is(Target)
+  | noise(Text)
 
 fn Typed.line(self) -> Text {
   match self {
@@ -340,6 +346,7 @@ fn Typed.line(self) -> Text {
     :verb(pick, target) => "{verbs[Int(pick) % verbs.size]} {plainest_name(target)}"
     :put(thing, spot) => "put {plainest_name(:thing(thing))} in {plainest_name(:spot(spot))}"
     :bare(pick) => bare_commands[Int(pick) % bare_commands.size]
+    :where_is(target) => "where is {plainest_name(target)}"
     :noise(text) => text
   }
 }
@@ -695,6 +702,9 @@ const lines_with_it = [
   "read THING",
   "use THING",
   "turn THING",
+  "where is THING",
+  "where's THING",
+  "where is THING in LATER",
   "play with THING",
   "open LATER with THING",
   "put THING in PLACE",
@@ -884,6 +894,7 @@ const doubtful_lines: List<(Text, Text)> = [
   ("take the book from ?", "place"),
   ("use the book on ?", "place"),
   ("go up to ?", "place"),
+  ("where is ?", "place"),
 ]
 
 test "a short answer does just what the line with the full name does" {
@@ -1217,7 +1228,14 @@ test "each noun for a detail leads to it, once its owner is \"it\"" {
 
 test "whichever detail I'm offered, a short answer does what its full name does" {
   set_time_limit(120s)
-  line = each("look at ?", "move ?", "put ? on the desk", "put the step in ?", "use ? on the bed")
+  line = each(
+    "look at ?",
+    "move ?",
+    "put ? on the desk",
+    "put the step in ?",
+    "use ? on the bed",
+    "where is ?",
+  )
   var questions = 0
   for start in among_details() {
     for noun in Set.of(Detail.all.flat_map(detail => detail.nouns.words().list())) {
@@ -1574,4 +1592,147 @@ test "opening the little door does just what opening the post box does, with the
       }
     }
   }
+}
+
+const no_idea = "You do not know where that is."
+const right_here = "That is right here."
+
+test "I'm told where a thing is, and asking doesn't take me there" {
+  var session = Session.new()
+  expect session.after("where is the fox book") == "The Fox book is on the big bed."
+  expect session.after("take it") == "You take the Fox book."
+  expect session.after("where is it") == "You have the Fox book."
+  expect session.after("put it in the cave; climb; where's the big blue book")
+    == "The Fox book is in the cave."
+  expect session.after("where is the bear") == "The sleeping bear is in the corner."
+  expect session.after("take little fox") == "You take Little Fox."
+}
+
+test "I'm told of what's locked in or tidied away, as the past now has it" {
+  var session = Session.new()
+  expect session.after("put the paper in the mouth; be 8; where is the letter")
+    == "The typed letter is in the post box."
+  expect session.after("where is the blue book") == "The blue book has been tidied away."
+  expect session.after("take it") == not_seen
+  expect session.after("be 3; put the fox book in the cave; be 8; where is the blue book")
+    == "The blue book is in your den under the bed."
+}
+
+const three_books =
+  "put the fox book in the cave; be 8; climb; take the red book; be 15; climb; take the green book"
+
+test "a name that fits several things is answered for each, and leaves \"it\" alone" {
+  var session = Session.new()
+  _ = session.after(three_books)
+  expect session.respond("where is the book").lines() == [
+    "The blue book is in the space under the bed.",
+    "The school reader has been tidied away.",
+    "You have the green exercise book.",
+  ]
+  expect session.after("put it on the wardrobe; where is it")
+    == "The green exercise book is on top of the wardrobe."
+  expect session.after("look at the trunk; where is the book; where is it")
+    == "The trunk is in the corner."
+}
+
+test "asking after a place, a detail or nothing" {
+  var session = Session.new()
+  expect session.after("where is it") == "Say what, too."
+  expect session.after("where is") == "Say what, too."
+  expect session.after("Where's?") == "Say what, too."
+  expect session.after("where is the spoon") == no_idea
+  expect session.after("where is the wardrobe") == unlearned
+  expect session.after("where is the key") == unlearned
+  expect session.after("climb; where is the cave") == right_here
+  expect session.after("look at it") == "Say what, too."
+  expect session.after("take little fox") == "You take Little Fox."
+  expect session.after("where is Daddy")
+    == "He is a long way down, but the room still smells like him."
+  expect session.after("be 15; where is Dad").starts_with("He won't be back until nine.")
+}
+
+test "in \"where is it\", it's the last thing, even if a place came later" {
+  expect after("look at the bear; look at the bed; where is it")
+    == "The sleeping bear is in the corner."
+  expect after("look at the bed; where is it") == "Say what, too."
+}
+
+test "\"where\" is no command without \"is\"" {
+  line = each("where", "where book", "where am I", "where are the candles", "where Daddy's book")
+  expect after(line) == not_understood
+}
+
+test "the help tells of \"where is\" at every age, under \"hands\"" {
+  var session = Session.new()
+  _ = session.after("be {each(Age.all).years}")
+  lines = session.respond("help").lines()
+  hands = lines.find_where(line => line.starts_with("    hands")) else panic("no line for hands")
+  expect lines[hands + 1] == "    where is the book - if you can't find it"
+}
+
+test "a thing that hasn't come yet hasn't been tidied away, and takes no name from a detail" {
+  expect after("where is the book") == "The Fox book is on the big bed."
+  expect after("where is the star") == no_idea
+  expect after("be 15; where is the postcard") == no_idea
+  expect after("be 8; climb; where is the page") == after("be 8; climb; look at the page")
+}
+
+test "a name that fits a thing means the thing, even if it's gone or out of reach" {
+  expect after("post the paper; where is the squiggles")
+    == "The squiggle paper is in the red mouth."
+  expect after("be 15; climb; where is the letter") == "The typed letter has been tidied away."
+  expect after("be 44; where is the ash bed") == after("be 44; look at the ash bed")
+}
+
+test "if I say where a thing is, I'm only told of those that are there" {
+  expect after("{three_books}; where is the book under the bed")
+    == "The blue book is in the space under the bed."
+  expect after("{three_books}; where is the book on the shelf") == no_idea
+  expect after("{two_books}; put the blue book on the shelf; where is the book on the shelf")
+    == "The blue book is on the shelf. Your red reading book is on the shelf."
+}
+
+test "asking after a detail does just what looking at it does, if it answers" {
+  start = each(among_details())
+  mind = start.game.mind
+  for detail in Detail.all.filter(detail => mind.knows(detail.since)) {
+    name = Target.detail(detail).name(mind)
+    if start.describes_owner_of(detail) {
+      expect_alike(start, "where is {name}", start, "look at {name}")
+    } else {
+      expect_alike(start, "where is {name}", start, "where is xyzzy")
+    }
+  }
+}
+
+test "a place is right here once I've noticed it, and asking changes nothing" {
+  for start in along_the_story() {
+    for spot in Spot.all {
+      var session = copy start
+      expected = if start.game.notices(spot) { right_here } else { no_idea }
+      expect session.answer("where is {plainest_name(:spot(spot))}") == expected
+      expect session == start
+    }
+  }
+}
+
+test "asking doesn't give away a hidden thing that I've never found" {
+  (age, name) = each(
+    (8, "key"),
+    (8, "fish"),
+    (8, "fish in the gap"),
+    (15, "green book"),
+    (15, "form"),
+    (44, "postcard"),
+    (44, "page"),
+  )
+  var start = Session.new()
+  _ = start.after("be {age}")
+  expect_alike(start, "where is the {name}", start, "where is the spoon")
+}
+
+test "a hidden thing that I can get to is no secret" {
+  expect after("where is the fish") == "The shiny fish is in the crack."
+  expect after("be 15; climb; where is the form")
+    == "The green exercise book is on top of the wardrobe."
 }

@@ -7,6 +7,7 @@ school: You can type things like these:
   | climb on the stool, get down, go under the bed
   | open the post box
   | hands - what you are holding
+  | where is the book - if you can't find it
   | think - put together what you have found
   | ask - call down the stairs
   | hint - if you are stuck
@@ -19,6 +20,7 @@ play: You can say:
   | take the book, put it in the cave
   | climb on the step, get down
   | hands - what you have
+  | where is the book - if you can't find it
   | think, ask Daddy
   | stuck - if you do not know what to do
   | bigger, smaller - to be big, and to come back
