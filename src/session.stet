@@ -1,5 +1,6 @@
 // One sitting: takes each typed line, plays it, and answers.
 import ./body { Age }
+import ./finds { Finds }
 import ./game { Game, Refusal }
 import ./hints { next_step }
 import ./mind { Idea }
@@ -26,6 +27,7 @@ pub type Session {
   pub readonly has_quit: Bool = false,
   visited: Set<Age>,
   recent: Recent = Recent(),
+  finds: Finds = Finds(),
   question: Question? = none,
 }
 
@@ -98,7 +100,7 @@ pub fn Session.respond(edit self, line: Str) -> Speech {
   }
 
   // A close look is only of a detail that's in view. It moves nothing, not even me, and teaches
-  // nothing. All that it changes is "it", which becomes the owner unless that's the room.
+  // nothing. "It" becomes the owner, unless that's the room.
   claim if (old self).understand(line) returns :examine(target) | :enter(target) | :open(target)
       and target is :detail(detail) {
     is_in_view(old @game, detail) and @game == old @game and match detail.owner {
@@ -187,22 +189,35 @@ fn Session.play(edit self, command: Command) -> Text {
 fn Session.say(self, which: Remark) -> Text { remark(@game.mind, which) }
 fn Session.name(self, thing: Thing) -> Text { thing_name(@game.mind, thing) }
 
+// Makes a thing the last thing, which I've then found.
+fn Session.note_thing(edit self, thing: Thing) {
+  @recent.note(:thing(thing))
+  @finds.add(@game.age(), thing)
+}
+
+// Makes a spot the last place. If I can get to it, I'm shown what's there, and have found that.
+fn Session.note_spot(edit self, spot: Spot) {
+  @recent.note(:spot(spot))
+  if @game.obstacle(spot) is not none { return }
+  for thing in @game.things_in(:at(spot)) { @finds.add(@game.age(), thing) }
+}
+
 fn Session.examine(edit self, target: Target) -> Text {
   match target {
     :spot(spot) => {
       can_get_in = @game.obstacle(spot) is none and @game.too_bulky_for(spot) is none
       if spot.gap is not none and can_get_in { @game.squeeze_into(spot) }
-      @recent.note(target)
+      @note_spot(spot)
       describe_spot(@game, spot)
     }
     :thing(thing) => {
       @game.study(thing)
-      @recent.note(target)
+      @note_thing(thing)
       text = describe_thing(@game, thing)
       if can_deduce(@game.mind) { "{text}\n\n{@say(:something_fits)}" } else { text }
     }
     :detail(detail) => {
-      @recent.note(target)
+      if detail.owner is :thing(thing) { @note_thing(thing) } else { @recent.note(target) }
       close_look(@game.mind, detail)
     }
   }
@@ -214,15 +229,15 @@ fn Session.can_unlock(self) -> Bool {
 
 fn Session.pick_up(edit self, thing: Thing) -> Text {
   @game.pick_up(thing)
-  @recent.note(:thing(thing))
+  @note_thing(thing)
   "You take {@name(thing)}."
 }
 
 fn Session.put(edit self, thing: Thing, spot: Spot) -> Text {
   @game.put(thing, spot)
-  @recent.note(:thing(thing))
+  @note_thing(thing)
   if spot == :keyhole {
-    @recent.note(:spot(:post_box))
+    @note_spot(:post_box)
     return "{@say(:unlocked)}\n{describe_contents(@game, :post_box)}"
   }
 
@@ -253,15 +268,11 @@ fn Session.climb(edit self, target: Target) -> Text {
 }
 
 fn Session.locate(edit self, things: [Thing]) -> Text {
-  known = things.filter(thing => @knows_where(thing))
+  known = things.filter(thing => @finds.can_place(@game, thing))
   if known.is_empty() { return "You do not know where that is." }
+  for thing in known { @finds.add(@game.age(), thing) }
   if known is [only] { @recent.note(:thing(only)) }
   known.map(thing => describe_whereabouts(@game, thing)).join("\n")
-}
-
-// A thing that comes into the room hidden isn't given away.
-fn Session.knows_where(self, thing: Thing) -> Bool {
-  @game.has_come(thing) and (not thing.home.hides or @game.out_of_touch(thing) is none)
 }
 
 fn Session.think(edit self) -> Text {
@@ -282,7 +293,7 @@ fn Session.think(edit self) -> Text {
 
 fn Session.hint(edit self) -> Text {
   step = next_step(@game) else return "There is nothing more to find."
-  if step.age == @game.age() and step.task.thing() is some(thing) { @recent.note(:thing(thing)) }
+  if step.age == @game.age() and step.task.thing() is some(thing) { @note_thing(thing) }
   replies.hint(@game, step)
 }
 

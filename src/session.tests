@@ -1156,6 +1156,9 @@ test "a detail answers just while its owner would be described, and nothing but 
     answers = start.describes_owner_of(detail)
     var noted = copy start
     if answers and owner_of(detail) is some(owner) { noted.recent.note(owner) }
+
+    // Whatever has been the last thing has been found.
+    if answers and detail.owner is :thing(thing) { noted.finds.add(mind.age, thing) }
     for wording in looking_lines {
       if detail == :little_door and wording == "open ?" { continue }
       var session = copy start
@@ -1735,4 +1738,128 @@ test "a hidden thing that I can get to is no secret" {
   expect after("where is the fish") == "The shiny fish is in the crack."
   expect after("be 15; climb; where is the form")
     == "The green exercise book is on top of the wardrobe."
+}
+
+test "I'm told where I hid the fish, at every age" {
+  var session = Session.new()
+  expect session.after("put the fish in the cave; be 15; where is the key")
+    == "The brass key is in the space under the bed."
+  expect session.after("take it") == not_seen
+  expect session.after("be 8; where is the fish") == "The fish key is in your den under the bed."
+  expect session.after("open the post box; Where is the key?") == "The fish key is in the keyhole."
+}
+
+test "at eight, \"the fish\" is the key that I found, wherever it has got to" {
+  expect after("look in the crack; be 8; where is the fish")
+    == "The fish key is in the gap behind the wardrobe."
+  expect after("take the fish; be 8; where is the fish") == "The fish key has been tidied away."
+}
+
+test "a thing that I've been shown can be asked after once it's out of reach" {
+  finding = each(
+    "look on the wardrobe",
+    "read the green book",
+    "look at the staples",
+    "where is the form",
+    "where is the book",
+  )
+  expect after("be 15; climb; {finding}; get down; look at the trunk; where is the form")
+    == "The green exercise book is on top of the wardrobe."
+}
+
+test "so can one that a hint named, or that the key showed me" {
+  on_the_stool = "{three}; {eight}; think; be 15; read letter; read note; climb"
+  expect after("{on_the_stool}; hint; get down; where is it")
+    == "The green exercise book is on top of the wardrobe."
+  expect after(
+    "{holding_the_key}; open box; be 44; take key; open box; take key; where is the card"
+  ) == "The postcard is in the toy post box."
+}
+
+test "a glimpse doesn't find a thing, and nor does having been near it" {
+  expect after("be 8; look behind the wardrobe; where is the key") == no_idea
+  expect after("be 15; look on the wardrobe; climb; get down; where is the form") == no_idea
+  expect after("be 44; look in the box; where is the postcard") == no_idea
+  expect after("{three}; {eight}; {fifteen}; {forty_four}; think; where is the page") == no_idea
+}
+
+test "what I find is known to my older selves, and not to my younger ones" {
+  expect after("be 15; climb; read the form; be 44; where is the form")
+    == "The green exercise book is on top of the wardrobe."
+  expect after("be 44; climb; read the form; be 15; where is the form") == no_idea
+}
+
+test "a thing stays found when I change the past" {
+  found = "hide fish in cave; be 8; open box; be 44; look in the box"
+  expect after("{found}; be 3; take fish; be 44; where is the postcard")
+    == "The postcard is in the toy post box."
+}
+
+// The ticket's answer for a thing, worded from the timeline alone.
+fn true_whereabouts(game: Game, thing: Thing) -> Text {
+  name = thing_name(game.mind, thing)
+  answer = match game.timeline.place(game.mind.age, thing) {
+    :at(spot) => "{name} is {at_spot(game.mind, spot)}."
+    :held => "you have {name}."
+    :elsewhere => "{name} has been tidied away."
+  }
+
+  answer.lower_ascii()
+}
+
+// Asks after every thing. `named` has each thing that I've been shown, with my age at the time.
+fn Session.expect_fair_whereabouts(self, named: Set<(Age, Thing)>) {
+  game = @game
+  age = game.age()
+  for thing in Thing.all {
+    var asked = copy self
+    answer = asked.answer("where is {plainest_name(:thing(thing))}")
+    was_named = Age.all.any(then => then.years <= age.years and named.has((then, thing)))
+    is_secret = thing.home.hides and not was_named and game.out_of_touch(thing) is not none
+    expect asked.game == game and unknown_words(age, answer) == []
+    if age.years < thing.arrives.years or is_secret {
+      expect (answer == no_idea or answer == unlearned) and asked == self
+    } else {
+      expect answer.lower_ascii() == true_whereabouts(game, thing) and asked.recent.thing == thing
+    }
+  }
+}
+
+test "whatever I've typed, I'm told truly of what I've been shown, and of no secret" (
+  rounds: List<(u8, List<Typed>)>,
+) {
+  set_time_limit(120s)
+  var session = Session.new(), named = Set<(Age, Thing)>()
+  for (hints, lines) in rounds {
+    for _ in 0..Int(hints) % 12 {
+      hint = session.answer_noting("hint", edit named)
+      _ = session.answer_noting(suggestion(hint, :whole) else break, edit named)
+    }
+
+    for typed in lines { _ = session.answer_noting(typed.line(), edit named) }
+    for age in Age.all {
+      var visit = copy session
+      visit.question = none
+      if visit.game.age() != age { _ = visit.answer("be {age.years}") }
+      visit.expect_fair_whereabouts(named)
+    }
+  }
+}
+
+// Answers a line, and notes each thing that it leaves as the last thing, or says is somewhere.
+fn Session.answer_noting(edit self, line: Str, edit named: Set<(Age, Thing)>) -> Text {
+  answer = @answer(line)
+  for thing in Thing.all.filter(thing => @game.place(thing) != :elsewhere) {
+    // The narrator has no name for a spot that I haven't noticed.
+    if @game.place(thing) is :at(spot) and not @game.notices(spot) { continue }
+    name = @name(thing)
+    is_listed = @game.place(thing) is :at(spot) and answer.lines().any(row => {
+      row.starts_with("{capitalized(at_spot(@game.mind, spot))}:") and row.contains(name)
+    })
+
+    is_told = answer.lower_ascii().contains(true_whereabouts(@game, thing))
+    if is_listed or is_told or @recent.thing == thing { named.add((@game.age(), thing)) }
+  }
+
+  answer
 }
