@@ -6,7 +6,7 @@ import ./mystery { Deduction }
 import ./reading { clues_in }
 import ./room { Spot, Thing, slot_width }
 import ./rules {
-  can_move, can_touch, earns_what_is_learned, fits, gets_to, is_in_view, keeps_the_future,
+  can_move, can_touch, earns_what_is_learned, fits, gets_to, is_in_view, is_shut, keeps_the_future,
   keeps_the_past, load, load_with, moves_only, obeys_the_measurements, respects_what_is_shut,
 }
 import ./timeline { Place, Timeline }
@@ -94,6 +94,8 @@ fn Game.obstacle_from(self, footing: Cm, spot: Spot) -> Obstacle? {
   claim if @notices(spot) {
     (result == :too_high or result == :too_narrow) == not gets_to(@body(), footing, :at(spot))
   }
+
+  claim if result is none { not is_shut(self, spot) }
 
   if not @notices(spot) { return :unnoticed }
   if not @body().can_reach(footing, spot.height) { return :too_high }

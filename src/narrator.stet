@@ -55,6 +55,12 @@ pub fn describe_hands(game: Game) -> Text {
 
 // A toddler lacks the word "tidied", but nothing has gone by then.
 pub fn describe_whereabouts(game: Game, thing: Thing) -> Text {
+  claim match game.timeline.place(game.mind.age, thing) {
+    :at(spot) => result.ends_with(" is {at_spot(game.mind, spot)}.")
+    :held => result.starts_with("You have ")
+    :elsewhere => result.ends_with(" has been tidied away.")
+  }
+
   name = thing_name(game.mind, thing)
   match game.place(thing) {
     :at(spot) => "{capitalized(name)} is {at_spot(game.mind, spot)}."

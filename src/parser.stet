@@ -86,6 +86,10 @@ fn command_in(words: [Str], context: Context) -> Command {
   claim if succeeds { result != :open(:detail(:little_door)) }
   claim if fails Doubt(doubt) { offers_only_what_is_known(context.game, doubt.choices) }
 
+  claim if succeeds and words is ["where is", ..] {
+    result is :locate(_) | :locate_spot | :examine(:detail(_))
+  }
+
   // A doubt is only ever reported as a Doubt, which `parse` turns into the question.
   claim never (fails Puzzlement.ambiguous(_))
 

@@ -2,6 +2,7 @@
 // and the state alone, and mustn't call the helpers that it checks.
 import ./body { Age, Body }
 import ./details { Detail }
+import ./finds { Finds }
 import ./game { Game }
 import ./mind { Idea, Mind }
 import ./mystery { Deduction }
@@ -176,6 +177,16 @@ pub spec fn is_in_view(game: Game, detail: Detail) -> Bool {
     :spot(:under_board) => not is_shut(game, :under_board)
     :spot(_) | :room => true
   }
+}
+
+// To say where this thing is would give away a thing or a spot that I haven't earned.
+pub spec fn is_secret(game: Game, finds: Finds, thing: Thing) -> Bool {
+  now = game.mind.age
+  place = game.timeline.place(now, thing)
+  now.years < thing.arrives.years
+    or (thing.home.hides and not finds.has(now, thing) and not can_touch(game, thing))
+    or (place == :at(:keyhole) and not game.mind.knows_at(now, :keys))
+    or (place == :at(:under_board) and not game.mind.knows_at(now, :loose_board))
 }
 
 // Whether this clue can be found in this thing.

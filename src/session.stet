@@ -16,8 +16,8 @@ import ./recent { Recent }
 import ./replies
 import ./room { Spot, Thing }
 import ./rules {
-  asks_fairly, can_move, earns_what_is_learned, is_in_view, keeps_the_future, keeps_the_past,
-  moves_if_allowed, moves_only, obeys_the_measurements, respects_what_is_shut,
+  asks_fairly, can_move, can_touch, earns_what_is_learned, is_in_view, keeps_the_future,
+  keeps_the_past, moves_if_allowed, moves_only, obeys_the_measurements, respects_what_is_shut,
 }
 import ./script { Remark, close_look, recall, remark, thought }
 import ./speech { Speech }
@@ -38,6 +38,7 @@ pub fn Session.new() -> Session {
       == (idea.comes_with_age and idea.earliest.years <= age.years)
   }
 
+  claim every age: Age, thing: Thing { not result.finds.has(age, thing) }
   claim result.question is none and result.recent.latest is none
 
   Session { game: Game.new(), visited: Set.of([Age.toddler]) }
@@ -110,6 +111,31 @@ pub fn Session.respond(edit self, line: Str) -> Speech {
     }
   }
 
+  // Asking where a thing or a place is moves nothing, not even me, and teaches nothing.
+  claim if (old self).understand(line) returns :locate(_) | :locate_spot { @game == old @game }
+
+  // No find is forgotten, and none changes an earlier visit.
+  claim every age: Age, thing: Thing {
+    if @finds.has(age, thing) != (old @finds).has(age, thing) {
+      @finds.has(age, thing) and (old @game).age().years <= age.years
+    }
+  }
+
+  // Neither asking nor looking in a spot finds a hidden thing that I can't get to.
+  claim if (old self).understand(line) returns :locate(_) { earns_what_is_found(old self, self) }
+  claim if (old self).understand(line) returns :examine(:spot(_)) | :enter(:spot(_)) {
+    earns_what_is_found(old self, self)
+  }
+
+  // A thing that I move is found, from this age on.
+  claim every age: Age, thing: Thing {
+    now = (old @game).age()
+    if @game.timeline.place(now, thing) != (old @game).timeline.place(now, thing)
+        and now.years <= age.years {
+      @finds.has(age, thing)
+    }
+  }
+
   // Once the key has turned, the box is later than the key.
   claim if @game.age() == (old @game).age()
       and @game.is_box_open()
@@ -131,6 +157,15 @@ pub fn Session.respond(edit self, line: Str) -> Speech {
 
   text = @answer(line)
   Speech(@game.age(), text)
+}
+
+spec fn earns_what_is_found(before: Session, after: Session) -> Bool {
+  now = before.game.mind.age
+  every thing: Thing {
+    if thing.home.hides and after.finds.has(now, thing) and not before.finds.has(now, thing) {
+      can_touch(before.game, thing) or can_touch(after.game, thing)
+    }
+  }
 }
 
 spec fn thing_to_move(command: Command) -> Thing? {
@@ -198,8 +233,7 @@ fn Session.note_thing(edit self, thing: Thing) {
 // Makes a spot the last place. If I can get to it, I'm shown what's there, and have found that.
 fn Session.note_spot(edit self, spot: Spot) {
   @recent.note(:spot(spot))
-  if @game.obstacle(spot) is not none { return }
-  for thing in @game.things_in(:at(spot)) { @finds.add(@game.age(), thing) }
+  if @game.obstacle(spot) is none { @finds.add_all(@game.age(), @game.things_in(:at(spot))) }
 }
 
 fn Session.examine(edit self, target: Target) -> Text {
@@ -268,9 +302,9 @@ fn Session.climb(edit self, target: Target) -> Text {
 }
 
 fn Session.locate(edit self, things: [Thing]) -> Text {
-  known = things.filter(thing => @finds.can_place(@game, thing))
+  known = @finds.those_placed(@game, things)
   if known.is_empty() { return "You do not know where that is." }
-  for thing in known { @finds.add(@game.age(), thing) }
+  @finds.add_all(@game.age(), known)
   if known is [only] { @recent.note(:thing(only)) }
   known.map(thing => describe_whereabouts(@game, thing)).join("\n")
 }
