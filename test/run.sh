@@ -26,3 +26,9 @@ grep -q 'It is not hot.' out
 
 { printf 'look at the sun\n'; yes blue | head -n 200000 | tr '\n' ' '; printf 'rug\n'; } | "$PROGRAM" > out
 grep -q 'It is warm on your feet.' out
+
+{ printf "where's "; yes 'the big blue' | head -n 200000 | tr '\n' ' '; printf 'book on the bed\n'; } | "$PROGRAM" > out
+grep -q 'The Fox book is on the big bed.' out
+
+{ yes 'where is' | head -n 200000 | tr '\n' ' '; echo; } | "$PROGRAM" > out
+grep -q 'You do not know where that is.' out
