@@ -66,3 +66,87 @@ These follow README.md or NOTES.md, or could be wanted, but a player could be hu
   see that here.", though there's only one book at three. `take it` says that it's too high.
 - **The keyhole can't be named by way of the post box.** At eight,
   `look at the keyhole in the post box` gets "You can't see that in the post box."
+
+## 2027-01-09, a second look
+
+The same program as above, so those three bugs are still there. This looked at what the prose says
+at each age, at moving myself, and at the last puzzle. Inputs are written as above.
+
+Tried on the built program, with nothing found:
+- Rule 3, in 2,000 pairs of games. After 150 random lines at later ages, an earlier visit gave the
+  same answers as without them, to every look, read, `where is`, `think` and `ask` that I tried.
+- Rule 11, by `look at` with each word of the openings from eight on and of the descriptions of
+  things and places, at every age and after the ending.
+- A real terminal, with Ctrl-D in the middle of a line, a pipe that waits for each answer, and a
+  full disk.
+
+`take THING from PLACE`, for 609 pairs of nouns at each age, found only bug 6. The rest came from
+reading and playing. None stops the story being finished.
+
+### Bugs, worst first
+
+1. **A thing that I hide under the bear is left out in the corner, and is tidied away.**
+   - Input: `read the book; hide the book under the bear; be 8`. The first answer invites it: Fox
+     hid the moon "under the sleeping bear", and "You could hide it for then."
+   - Right answer: "You do not see a place to hide things there.", and nothing moves, as for
+     `hide the book under the step`. NOTES.md gives that wherever I know of no hiding place under
+     something. (The examples fix what `look under the bear` does, but not this.)
+   - It did: "You put the Fox book in the corner." At eight the book is gone, with its clue, until
+     I go back and hide it again. `put … under the trunk` does the same at later ages.
+
+2. **The loose board is denied to be where the game says it is.**
+   - Input: `read the book; put the fish in the cave; be 8; open the box; be 44; read the postcard;
+     think; think; move the trunk; lift the loose board in the corner`. The second `think` says
+     "There is a loose board in the corner".
+   - Right answer: the hollow and the page, as for `lift the loose board`. It's the last puzzle, in
+     the game's own words.
+   - It did: "You can't see that in the corner." So does `look at the loose board in the corner`,
+     and `where is the loose board in the corner` gets "You do not know where that is."
+   - Likewise, `pick up the loose board` gets "You can't move the hollow under the loose board.",
+     though `lift up` and `pull up` open it.
+
+3. **Getting up on the stool picks it up.**
+   - Input: `be 8; get up on the stool`, or `get back on the stool`.
+   - Right answer: "You climb on the stool.", as for `get on the stool`, `get up` and
+     `climb up on the stool`. I asked to move myself, and not a thing.
+   - It did: "You take the stool." At three, `get up on the step` gets "The step is too heavy for
+     you.", which suggests that a toddler can't use it.
+   - Likewise, `get back in the cave` and `get inside the cave` get "You can't move the cave."
+
+4. **Two passages are told as if I were still at a younger age.** SPEC.md has descriptions follow
+   the age, and both are false at the later one.
+   - Input: `put the fish in the cave; be 8; open the box; post the star; be 44; look at the star`.
+     It did: "You got it last winter.", of a star from when I was eight. It does so at fifteen too.
+   - Input: `put the fish in the cave; be 8; open the box; post the note; be 15; read the note;
+     climb; read the green book; be 44; think`. It did: "He has another family, hasn't he? You will
+     never ask him", straight after the opening's "Dad died in March".
+   - Right answer: wording that's true at that age, as the note and the reader have.
+
+5. **The ending has me sit on the bed and read the page, wherever the page and I are.**
+   - Input: the lines of test/walkthrough.sh up to `read the page`, and then
+     `put the trunk in the corner; climb; think; look`.
+   - Right answer: an ending that agrees with the room. README.md says that I'm where the narrator
+     says I am.
+   - It did: "You sit on the end of the bed … and read it again … with your finger under the
+     words", with the page shut under the trunk. Then `look` says "You are up on the stool."
+
+6. **A book is taken "from the boat" when it isn't on the bed.**
+   - Input: `put the book in the cave; be 8; read the blue book; take the book from the boat`.
+   - Right answer: "You can't see that on the bed.", as for `take the book from the bed`. NOTES.md
+     has "boat" as a name for the bed, and says that I only mean a thing that's where I say.
+   - It did: "You take the boat book.", out of the den, so it's no longer hidden.
+
+### For the owner to decide
+
+- **`exit` ends the unsaved game at once, even inside the cave,** where a player may well mean
+  "get out". Neither `help` nor README.md lists it. `leave the cave` gets "You can't move the cave."
+- **`go to` only looks, unless it's a gap.** After `take the book; go in the cave; go to the rug`,
+  `drop the book` puts it in the cave. `go to the floor` leaves me on the stool.
+- **"It" is never the board that I've just looked at.** After `move the trunk` and
+  `look at the loose board`, `lift it` gets "You take the trunk.", as NOTES.md has it.
+- **One stray word gets "You can't see that here." of what's in plain view,** as in
+  `read the paper again`, `drop the book here`, `use the key to open the box` and
+  `look around the room`. `examine the room` gets it too.
+- **What `think` shows can't be looked at.** That goes for "the edge of a loose board", and for the
+  ending's van and roofs. `look at the edge` shows the wardrobe's. Rule 11 may not be meant to cover
+  these.
