@@ -1863,3 +1863,30 @@ fn Session.answer_noting(edit self, line: Str, edit named: Set<(Age, Thing)>) ->
 
   answer
 }
+
+const no_hiding_place = "You do not see a place to hide things there."
+const covered = "The trunk is on top of it."
+
+// Leaves me at forty-four, with a thought to go before I know of the loose board.
+const riddle_read =
+  "read the book; put the fish in the cave; be 8; open the box; be 44; read the postcard"
+
+test "there's no hiding place under the bear, though I can look there" {
+  var session = Session.new()
+  expect session.after("read the book; hide the book under the bear") == no_hiding_place
+  expect session.after("where is the book") == "The Fox book is on the big bed."
+  expect session.after("look under the bear")
+    == "This is where the bear sleeps. In the corner: the sleeping bear."
+  expect session.after("take the book; put it under the sleeping bear") == no_hiding_place
+  expect session.after("hands") == "You have the Fox book."
+  expect session.after("be 8; take the note; put the note under the trunk") == no_hiding_place
+  expect session.after("hands") == "You have the loopy note."
+}
+
+test "once I know of the hollow, that's what is under the trunk" {
+  var session = Session.new()
+  expect session.after("{riddle_read}; put the postcard under the trunk") == no_hiding_place
+  expect session.after("think; put the postcard under the trunk") == covered
+  expect session.after("where is the postcard") == "The postcard is in the toy post box."
+  expect session.after("move the trunk; put the postcard under the trunk") == no_hiding_place
+}
