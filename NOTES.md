@@ -36,6 +36,7 @@
     I haven't earned.
 16. When I'm told where a thing is, that's where it is in this visit.
 17. Asking where something is moves nothing, not even me.
+18. Asking to hide a thing under something never leaves it out in the open.
 
 ## Other rules
 - Any age can be visited at any time. It's as I left it, unless the past has changed, but I arrive
@@ -65,7 +66,8 @@
 - "In" and "on" are alike. A place has one side that holds things, and the answer says which. So "in
   the wardrobe" puts a thing on top of it, and "on the post box" posts it.
 - Where I know of no hiding place under or behind something, I'm told that I don't see one. A right
-  guess and a wrong one get the same answer.
+  guess and a wrong one get the same answer. Looking under the trunk shows the corner, while it's
+  there. To put a thing under it there is to put it in the hollow, once I know of that.
 - Handling a thing doesn't need me to have seen it first, as long as I can get to it.
 - I can't get into a gap while I'm holding a thing that won't go there, but I can still look and
   reach in.

@@ -244,15 +244,29 @@ fn Context.placing(self, words: [Str]) -> Command? {
 
   split = @first_name(words, link).size
   thing = @thing(words[..split], words_after: words.size - split)
-  if words[split..].has("it") { fail Puzzlement.missing_place }
-  match @target(words[split..]) {
-    :spot(spot) => :put(thing, spot)
+  :put(thing, @destination(words[split..]))
+}
+
+// Reads where a thing is to go, such as "in the cave".
+fn Context.destination(self, phrase: [Str]) -> Spot {
+  // What's put under something is never left out in the open.
+  claim if succeeds and phrase.has("under") { result.hides }
+
+  if phrase.has("it") { fail Puzzlement.missing_place }
+  spot: Spot = match @target(phrase) {
+    :spot(spot) => spot
     :thing(other) if @is_at_hand(:thing(other)) => fail Puzzlement.not_a_place(other)
     :thing(_) => fail Puzzlement.no_such_thing
     // The top is the side of the wardrobe that holds things.
-    :detail(:wardrobe_top) => :put(thing, :wardrobe)
+    :detail(:wardrobe_top) => :wardrobe
     :detail(_) => fail Puzzlement.detail_is_no_place
   }
+
+  if spot.hides or not phrase.has("under") { return spot }
+
+  // A look under the trunk shows the corner, but only the hollow there can hide a thing.
+  if spot == :corner and @game.notices(:under_board) { return :under_board }
+  fail Puzzlement.no_hiding_place
 }
 
 // The words before the link. A detail's name has a link of its own, so it can run on to a later
