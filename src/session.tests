@@ -1923,3 +1923,20 @@ test "nor is it left out if I go on to name a place" {
     }
   }
 }
+
+test "a hidden thing is refused as unseen, whatever else is wrong with the line" {
+  var session = Session.new()
+  expect session.after("be 44; put the postcard on the trunk") == not_seen
+  expect session.after("put the diary on the trunk") == not_seen
+  expect session.after("hide the page under the desk") == not_seen
+  expect session.after("use the postcard on it") == not_seen
+  expect session.after("put the postcard on the candles") == not_seen
+  expect session.after("put the stool on the trunk") == "The trunk is not a good place for things."
+  expect session.after("be 15; put the green exercise book in the trunk") == not_seen
+  expect session.after("put the red exercise book in the trunk") == not_seen
+}
+
+test "nor does a last word, or one that I haven't learned, tell a right guess from a wrong one" {
+  expect after("be 44; take the {each("postcard", "diary")} out") == not_seen
+  expect after("be 8; take the {each("brass", "silver")} key") == not_seen
+}
