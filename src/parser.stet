@@ -6,7 +6,7 @@ import ./names { Target, owner_of }
 import ./question { Question }
 import ./recent { Recent, Role }
 import ./room { Spot, Thing }
-import ./rules { asks_fairly, is_in_view, offers_only_what_is_known }
+import ./rules { asks_fairly, is_in_view, is_to_be_seen, offers_only_what_is_known }
 import ./vocabulary { knows_word, plain_form }
 
 pub type Command =
@@ -477,6 +477,7 @@ fn Context.hidden_by(self, side: Str, cover: Target) -> Spot {
 fn Context.named(self, words: [Str], within: Spot?, words_after: Size) -> Target {
   // Whatever is named has been noticed, and each word for it is both known and earned.
   claim if succeeds and result is :spot(spot) { @game.notices(spot) }
+  claim if succeeds and result is :thing(thing) { is_to_be_seen(@game, thing) }
   claim if succeeds and result is :detail(detail) { is_in_view(@game, detail) }
   claim if succeeds {
     every word in words {

@@ -132,6 +132,12 @@ pub spec fn can_touch(game: Game, thing: Thing) -> Bool {
     and not (place is :at(spot) and is_shut(game, spot))
 }
 
+// I can lay a hand on the thing, or it's out in the open.
+pub spec fn is_to_be_seen(game: Game, thing: Thing) -> Bool {
+  can_touch(game, thing)
+    or (game.timeline.place(game.mind.age, thing) is :at(spot) and not spot.hides)
+}
+
 // All that a move needs. If it holds, the move is never refused.
 pub spec fn can_move(game: Game, thing: Thing, to: Place) -> Bool {
   now = game.mind.age

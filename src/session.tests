@@ -1940,3 +1940,89 @@ test "nor does a last word, or one that I haven't learned, tell a right guess fr
   expect after("be 44; take the {each("postcard", "diary")} out") == not_seen
   expect after("be 8; take the {each("brass", "silver")} key") == not_seen
 }
+
+// Each has a ? for a name, and an @ for whatever else it mentions.
+const guessing_lines = [
+  "look at ? @",
+  "look under ? @",
+  "touch ? @",
+  "open ? @",
+  "climb on ? @",
+  "go in ? @",
+  "take ? @",
+  "get down ? @",
+  "put ? @",
+  "drop ? @",
+  "move ? @",
+  "post ? @",
+  "use ? @",
+  "where is ? @",
+  "put the step on ? @",
+  "hide the step under ? @",
+  "take the step from ? @",
+  "use the step on ? @",
+  "open the box with ? @",
+]
+
+const guessing_tails = [
+  "",
+  "out",
+  "down",
+  "in",
+  "from",
+  "under",
+  "on it",
+  "from it",
+  "on the rug",
+  "in the mouth",
+  "out of the mouth",
+  "behind the giant",
+  "off the giant",
+  "under the floor",
+  "under the table",
+  "on the bear",
+  "on the candles",
+  "on the place",
+  "from the place",
+  "on the book",
+  "from the book",
+  "from the boat",
+  "on the windowsill",
+  "with the step",
+  "in xyzzy",
+  "from the mouth to the rug",
+  "on the rug from the giant",
+]
+
+// The things that came in hidden and are still there, unfound and out of my reach.
+fn Session.secrets(self) -> List<Thing> {
+  out_of_sight(@game).filter(thing => thing.home.hides and not @finds.has(@game.age(), thing))
+}
+
+test "any line about a secret thing is answered just as one about a word that means nothing" {
+  set_time_limit(120s)
+  wording = each(guessing_lines)
+  var starts = among_details() + among_books(), leaks = Set<Text>()
+  for age in Age.all {
+    starts.push(Session.new())
+    _ = starts[starts.size - 1].after("be {age.years}")
+  }
+
+  for start in starts {
+    for thing in start.secrets() {
+      for tail in guessing_tails {
+        line = wording.replace("@", tail)
+        var nonsense = copy start
+        expected = nonsense.answer(line.replace("?", "the xyzzy"))
+        for name in Target.thing(thing).names().map(name => name.1) {
+          var guess = copy start
+          if guess.answer(line.replace("?", name)) != expected or guess.game != nonsense.game {
+            leaks.add(line.replace("?", name))
+          }
+        }
+      }
+    }
+  }
+
+  expect leaks.keys() == []
+}
