@@ -37,6 +37,7 @@
 16. When I'm told where a thing is, that's where it is in this visit.
 17. Asking where something is moves nothing, not even me.
 18. Asking to hide a thing under something never leaves it out in the open.
+19. No refusal tells a hidden thing that I haven't earned from one that doesn't exist.
 
 ## Other rules
 - Any age can be visited at any time. It's as I left it, unless the past has changed, but I arrive
@@ -62,7 +63,11 @@
 - A place that's mentioned in another name can have its own words there, but only along with its
   noun. So "the gap behind the tall wardrobe" works, and "the tall gap" doesn't.
 - A name with a word that I haven't learned is refused as that. So at three, "take the postcard"
-  says that I don't know the word yet, where "take the spoon" says that I can't see one.
+  says that I don't know the word yet, where "take the spoon" says that I can't see one. The
+  exception is a hidden thing in this visit that I've never found and can't get to: at eight, "the
+  brass key" gets just what "the silver key" does.
+- Apart from that and `where is`, a thing that's hidden from me or isn't in the room is refused just
+  as a word that means nothing is, whatever else is wrong with the line.
 - "In" and "on" are alike. A place has one side that holds things, and the answer says which. So "in
   the wardrobe" puts a thing on top of it, and "on the post box" posts it.
 - Where I know of no hiding place under or behind something, I'm told that I don't see one. A right

@@ -47,7 +47,7 @@ pub fn Finds.those_placed(self, game: Game, things: [Thing]) -> List<Thing> {
 
 // Whether I may be told where a thing is. One that comes into the room hidden isn't given away, and
 // nor is a spot that I haven't noticed.
-fn Finds.can_place(self, game: Game, thing: Thing) -> Bool {
+pub fn Finds.can_place(self, game: Game, thing: Thing) -> Bool {
   claim result == not is_secret(game, self, thing)
 
   if not game.has_come(thing) { return false }

@@ -1,6 +1,7 @@
 // Turns a typed line into a command. Any verb is accepted at any age, but a thing only answers to
 // words that the character knows, and names that they've earned.
 import ./body { Age }
+import ./finds { Finds }
 import ./game { Game }
 import ./names { Target, owner_of }
 import ./question { Question }
@@ -49,7 +50,12 @@ pub type Puzzlement =
 type Doubt { choices: List<Target>, words_after: Size }
 
 // `question` is what the last line was answered with, if that was "Which one?".
-pub data Context { game: read Game, recent: Recent = Recent(), question: Question? = none }
+pub data Context {
+  game: read Game,
+  recent: Recent = Recent(),
+  finds: Finds = Finds(),
+  question: Question? = none,
+}
 
 const fillers = ["a", "an", "the", "my", "your", "at", "please"]
 const prepositions = ["in", "into", "inside", "on", "onto", "through", "under", "behind"]
@@ -103,9 +109,9 @@ fn command_in(words: [Str], context: Context) -> Command {
     "look" | "l" | "examine" | "x" | "read" | "search" => :examine(context.located(rest))
     "touch" | "feel" | "play" => :examine(context.target(rest))
     "open" | "unlock" => context.opening(rest)
-    "climb" | "stand" => :climb(context.present(rest))
+    "climb" | "stand" => :climb(context.target(rest))
     "go" | "enter" | "crawl" | "squeeze" => :enter(context.target(rest))
-    "get" if rest is ["on" | "onto", ..] => :climb(context.present(rest))
+    "get" if rest is ["on" | "onto", ..] => :climb(context.target(rest))
     "get" if rest is ["in" | "into" | "under" | "behind", ..] => :enter(context.target(rest))
     "take" | "lift" | "move" | "pull" if context.is_loose_board(rest) =>
       :examine(:spot(:under_board))
@@ -311,10 +317,10 @@ fn Context.located(self, phrase: [Str]) -> Target {
 
 fn Context.in_place(self, words: [Str]) -> Target {
   what = @first_name(words, before(before(words, prepositions), sources).size)
-  if not (0 < what.size < words.size) { fail Puzzlement.no_such_thing }
-  :spot(spot) = @target(words[what.size..]) else fail Puzzlement.no_such_thing
-  words_after = words.size - what.size
-  @target(what, within: spot, words_after: words_after) catch Puzzlement.no_such_thing {
+  place = words[what.size..]
+  if what.is_empty() or not has_a_name(place) { fail Puzzlement.no_such_thing }
+  :spot(spot) = @target(place) else fail Puzzlement.no_such_thing
+  @target(what, within: spot, words_after: place.size) catch Puzzlement.no_such_thing {
     fail if @only_fits_details(what) { Puzzlement.no_such_thing } else { :not_there(spot) }
   }
 }
@@ -334,7 +340,7 @@ fn Context.fetched(self, words: [Str]) -> Thing? {
   if @only_fits_details(before(rest, sources)) { return movable(@located(rest)) }
   target = @located(rest) catch Puzzlement(_) { return none }
   if target is :detail(_) { fail Puzzlement.cannot_move_detail }
-  if target is :thing(thing) and thing != :stool and not @is_missing(target) { thing } else { none }
+  if target is :thing(thing) and thing != :stool { thing } else { none }
 }
 
 // The board is part of a spot and not a thing, but people try to lift it.
@@ -346,7 +352,7 @@ fn Context.is_loose_board(self, words: [Str]) -> Bool {
 // Reads "TARGET", or "TARGET with KEY".
 fn Context.opening(self, words: [Str]) -> Command {
   what = before(words, ["with"])
-  if what.size < words.size and @present(words[what.size..]) != :thing(:key) {
+  if what.size < words.size and @target(words[what.size..]) != :thing(:key) {
     fail Puzzlement.unknown_verb
   }
 
@@ -366,8 +372,8 @@ fn Context.using(self, words: [Str]) -> Command {
     fail Puzzlement.missing_place
   }
 
-  used_on: Target? = if tool.size < words.size { @present(words[tool.size..]) } else { none }
-  match @present(tool, words_after: words.size - tool.size) {
+  used_on: Target? = if tool.size < words.size { @target(words[tool.size..]) } else { none }
+  match @target(tool, words_after: words.size - tool.size) {
     :thing(:stool) => :climb(:thing(:stool))
     :thing(:key) if @game.notices(:keyhole) => :open(what_opens(used_on else :spot(:post_box)))
     target => :examine(target)
@@ -423,6 +429,7 @@ const particles = [
 const sides = ["top", "back"]
 
 fn can_be_in_name(word: Str) -> Bool { sides.has(word) or not particles.has(word) }
+fn has_a_name(phrase: [Str]) -> Bool { phrase.any(word => not particles.has(word)) }
 fn name_words(phrase: [Str]) -> List<Str> { phrase.filter(word => can_be_in_name(word)) }
 
 // `words_after` counts the line's words after the phrase, to tell where a short answer would go.
@@ -455,15 +462,7 @@ fn Context.target(self, phrase: [Str], within: Spot? = none, words_after: Size =
   target
 }
 
-// For a command that wouldn't itself refuse a thing that's hidden or absent, and so give it away.
-fn Context.present(self, phrase: [Str], words_after: Size = 0) -> Target {
-  target = @target(phrase, words_after: words_after)
-  if @is_missing(target) { fail Puzzlement.no_such_thing }
-  target
-}
-
 fn Context.hidden_by(self, side: Str, cover: Target) -> Spot {
-  if @is_missing(cover) { fail Puzzlement.no_such_thing }
   match (side, cover) {
     ("under", :spot(:bed)) => :under_bed
     ("under", :spot(:under_board)) => :under_board
@@ -492,13 +491,15 @@ fn Context.named(self, words: [Str], within: Spot?, words_after: Size) -> Target
 
   if words.is_empty() { fail Puzzlement.missing_thing }
   matches = @of_it_if_any(@matching(words, within))
-  if matches.is_empty() { fail Puzzlement.no_such_thing }
+  if matches.all(target => @is_secret(target)) { fail Puzzlement.no_such_thing }
   if not words.all(word => knows_word(@game.age(), word)) { fail Puzzlement.unlearned_word }
 
   // Only what's at hand is offered as a choice, so that the question gives nothing away.
   at_hand = matches.filter(target => @is_at_hand(target))
   match (matches[..], at_hand[..]) {
-    ([only], _) | (_, [only]) => only
+    // A thing that's hidden or absent is refused here, just as a word that means nothing is.
+    ([only], _) if not @is_missing(only) => only
+    (_, [only]) => only
     (_, []) => fail Puzzlement.no_such_thing
     else => fail Doubt { choices: at_hand, words_after }
   }
@@ -554,6 +555,11 @@ fn Context.lies_in(self, thing: Thing, spot: Spot) -> Bool {
 
 fn Context.is_missing(self, target: Target) -> Bool {
   target is :thing(thing) and @game.out_of_touch(thing) == :not_here
+}
+
+// Whether the target is a thing that's in the room, but that I mustn't be told of.
+fn Context.is_secret(self, target: Target) -> Bool {
+  target is :thing(thing) and @game.has_come(thing) and not @finds.can_place(@game, thing)
 }
 
 fn Context.is_at_hand(self, target: Target) -> Bool {

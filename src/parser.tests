@@ -1,6 +1,7 @@
 import ./helpers { follow_hint }
 import ./mind { Idea }
 import ./names { spot_name, thing_name }
+import ./vocabulary { knows_every_word }
 
 fn parse_at(age: Age, line: Str) -> Command {
   var game = Game.new()
@@ -90,11 +91,27 @@ fn game_knowing(age: Age, idea: Idea) -> Game {
   game
 }
 
+// All that a name fits, including any thing that's hidden or absent, and so would be refused.
+fn Context.fitted_by(self, name: Str) -> List<Target> {
+  typed = telling_words(name)
+  @matching(name_words(typed.map(word => word[..])), none)
+}
+
+// Checks what a line with this name means, or that it's refused if the target is hidden or absent.
+fn Context.expect_meaning(self, line: Str, name: Str, target: Target, command: Command) {
+  if @is_missing(target) {
+    expect parse(line, self) fails :no_such_thing
+    expect @fitted_by(name) == [target] and knows_every_word(@game.age(), name)
+  } else {
+    expect parse(line, self) == command
+  }
+}
+
 test "every name that the narrator uses can be typed back" {
   for target in Target.every() {
     for (idea, name) in target.names() {
       game = game_knowing(idea.earliest, idea)
-      expect parse("look at {name}", Context { game }) == :examine(target)
+      Context { game }.expect_meaning("look at {name}", name, target, :examine(target))
     }
   }
 }
@@ -117,6 +134,8 @@ const telling_names: List<(Text, Age, Idea, Thing)> = [
 
 test "a name that gives a clue away means nothing until it's earned" {
   for (name, age, _, _) in telling_names {
+    game = game_knowing(age, :play)
+    expect Context { game }.fitted_by(name) == []
     for line in ["look at {name}", "take {name}", "put {name} on rug", "put it in {name}"] {
       expect parse_at(age, line) fails :no_such_thing
     }
@@ -126,10 +145,11 @@ test "a name that gives a clue away means nothing until it's earned" {
 test "such a name works once it's earned, and still not for a younger self" {
   for (name, age, idea, thing) in telling_names {
     var game = game_knowing(:adult, idea)
-    expect parse("take {name}", Context { game }) == :pick_up(thing)
+    Context { game }.expect_meaning("take {name}", name, :thing(thing), :pick_up(thing))
     game.visit(age)
     if age.is_before(idea.earliest) {
       expect parse("take {name}", Context { game }) fails :no_such_thing
+      expect Context { game }.fitted_by(name) == []
     }
   }
 }
@@ -146,8 +166,9 @@ test "only plain descriptions can be typed before the narrator uses them" {
           continue
         }
 
-        command = parse("look at {name}", Context { game }) catch _ { continue }
-        if command == :examine(target) { early.push("{age.years}: {name}") }
+        if knows_every_word(age, name) and Context { game }.fitted_by(name) == [target] {
+          early.push("{age.years}: {name}")
+        }
       }
     }
   }
@@ -171,8 +192,9 @@ test "a move means the same however it's worded" {
   link = each("in", "into", "in to", "on", "onto", "on to", "on top of", "down on", "to", "back to")
   for thing in Thing.all {
     for spot in Spot.all {
-      line = "{verb} {thing_name(game.mind, thing)} {link} {spot_name(game.mind, spot)}"
-      expect parse(line, context) == :put(thing, spot)
+      name = thing_name(game.mind, thing)
+      line = "{verb} {name} {link} {spot_name(game.mind, spot)}"
+      context.expect_meaning(line, name, :thing(thing), :put(thing, spot))
     }
   }
 }

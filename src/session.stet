@@ -178,7 +178,7 @@ spec fn thing_to_move(command: Command) -> Thing? {
 }
 
 fn Session.understand(self, line: Str) -> Command {
-  parse(line, Context { game: @game, recent: @recent, question: @question })
+  parse(line, Context { game: @game, recent: @recent, finds: @finds, question: @question })
 }
 
 fn Session.answer(edit self, line: Str) -> Text {

@@ -793,8 +793,13 @@ test "each name that can be put for \"it\" means just its own thing or spot" {
         :detail(detail) => start.game.shows(detail)
       }
 
-      if is_known {
-        expect start.understand("look at {target.name(start.game.mind)}") == :examine(target)
+      if not is_known { continue }
+      name = target.name(start.game.mind)
+      if target is :thing(thing) and out_of_sight(start.game).has(thing) {
+        expect start.understand("look at {name}") fails :no_such_thing
+        expect start.understand("where is {name}") == :locate([thing])
+      } else {
+        expect start.understand("look at {name}") == :examine(target)
       }
     }
   }
