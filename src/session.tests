@@ -2031,3 +2031,39 @@ test "any line about a secret thing is answered just as one about a word that me
 
   expect leaks.keys() == []
 }
+
+test "the trunk can be moved from where it is, and only from there" {
+  var session = Session.new()
+  expect session.after("be 44; move the trunk from the rug to the corner")
+    == "You can't see that on the rug."
+  expect session.after("move the trunk out of the corner") == "You put the trunk on the rug."
+  expect session.after("move the trunk from the rug to the corner")
+    == "You put the trunk in the corner."
+  expect session.after("push the trunk from the corner to the rug")
+    == "You put the trunk on the rug."
+  expect session.after("where is the trunk") == "The trunk is on the rug."
+}
+
+test "I can say where a thing is as I open, touch, move or pull it" {
+  var session = Session.new()
+  expect session.after("open the book on the table") == "You can't see that on the table."
+  expect session.after("touch the step on the rug")
+    == "If you climb on it, you are big. It is too heavy for you."
+  expect session.after("open the book on the bed") == after("open the book")
+  expect session.after("move the book from the bed to the table")
+    == "You put the Fox book on the table."
+  expect session.after("move the book on the bed") == "You put the Fox book on the big bed."
+  expect session.after("hide the fish in the cave; be 8; open box; pull the key out of the keyhole")
+    == "You take the fish key."
+  expect session.after("hands") == "You have the fish key."
+}
+
+test "where I say a thing is isn't taken for where it's to go, or for part of a name" {
+  not_in_cave = "You can't see that in the cave."
+  expect after("pull the book out from under the bed") == not_in_cave
+  expect after("move the book to the bed from the cave") == not_in_cave
+  expect after("put the paper on the bed in the cave") == "You can't see that on the big bed."
+  expect after("climb; get down the fox from the table") == "You can't see that on the table."
+  expect after("put the book in the cave; be 8; read the blue book; take the book from the boat")
+    == "You can't see that on the bed."
+}
