@@ -2067,3 +2067,97 @@ test "where I say a thing is isn't taken for where it's to go, or for part of a 
   expect after("put the book in the cave; be 8; read the blue book; take the book from the boat")
     == "You can't see that on the bed."
 }
+
+// Each has a ? for a thing's name, and an @ for where it's said to be.
+const lines_that_say_where = [
+  "look at ? @",
+  "read ? @",
+  "touch ? @",
+  "play with ? @",
+  "open ? @",
+  "open the mouth with ? @",
+  "look under ? @",
+  "climb on ? @",
+  "get on ? @",
+  "go to ? @",
+  "take ? @",
+  "pick up ? @",
+  "get down ? @",
+  "move ? @ to the table",
+  "push ? @ back onto the bed",
+  "pull ? @ into the cave",
+  "post ? @ through the mouth",
+  "put ? @ on the door",
+  "put ? @ on the step",
+  "put ? @ on the candles",
+  "leave ? @ behind the table",
+  "put the step on ? @",
+  "hide the step under ? @",
+  "use ? @ on the door",
+  "use the step on ? @",
+]
+
+// In these, "in" or "on" would say where the thing is to go, or what it's used on.
+const lines_that_say_whence = [
+  "move ? @",
+  "push ? @",
+  "pull out ? @",
+  "drop ? @",
+  "post ? @",
+  "use ? @",
+  "put ? @ down",
+  "put ? @ on the bed",
+  "hide ? @ under the bed",
+  "move ? to the cave @",
+  "put ? in the mouth @",
+]
+
+// The ways to say that a thing is in a spot, such as "on the bed".
+fn ways_to_say_in(mind: mind.Mind, spot: Spot) -> List<Text> {
+  var ways: List<Text> = [at_spot(mind, spot), "in {plainest_name(:spot(spot))}"]
+  if spot == :bed { ways.push("on the boat") }
+  if spot == :under_bed { ways.push("under the bed") }
+  if spot == :behind_wardrobe {
+    ways.extend(["behind the giant", "in the crack behind the giant"])
+  }
+
+  if spot == :keyhole { ways.push("in the keyhole in the post box") }
+  ways
+}
+
+fn Session.expect_place_to_count(self, wording: Str, thing: Thing, spot: Spot, said: Str) {
+  line = wording.replace("?", @name(thing))
+  if places_meant_by(spot).has(@game.place(thing)) {
+    expect_alike(self, line.replace("@", said), self, line.replace("@", ""))
+  } else {
+    var session = copy self
+    refusal = "You can't see that {at_spot(@game.mind, spot)}."
+    expect "{line} {said}: {session.answer(line.replace("@", said))}" == "{line} {said}: {refusal}"
+    expect session == self
+  }
+}
+
+test "saying where a thing is changes nothing if it's there, and is refused if it isn't" {
+  set_time_limit(120s)
+  start = each(among_details() + among_books())
+  mind = start.game.mind
+  for thing in Thing.all.filter(thing => start.game.out_of_touch(thing) != :not_here) {
+    // To get down the stool is to get off it.
+    wordings =
+      lines_that_say_where[..].filter(wording => thing != :stool or wording != "get down ? @")
+
+    // Nothing can be on the door, which is why the lines can use it as a second place.
+    for spot in Spot.all.filter(spot => start.game.notices(spot) and spot != :door_frame) {
+      ways = ways_to_say_in(mind, spot)
+      for wording in wordings {
+        for said in ways { start.expect_place_to_count(wording, thing, spot, said) }
+      }
+
+      name = Target.spot(spot).name(mind)
+      sources = ways.map(way => "from {way}") + ["from {name}", "out of {name}", "off {name}"]
+      for wording in wordings + lines_that_say_whence {
+        for said in sources { start.expect_place_to_count(wording, thing, spot, said) }
+      }
+    }
+  }
+}
