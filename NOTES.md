@@ -38,6 +38,7 @@
 17. Asking where something is moves nothing, not even me.
 18. Asking to hide a thing under something never leaves it out in the open.
 19. No refusal tells a hidden thing that I haven't earned from one that doesn't exist.
+20. Saying where a thing is changes nothing if it's there, and moves nothing if it isn't.
 
 ## Other rules
 - Any age can be visited at any time. It's as I left it, unless the past has changed, but I arrive
@@ -81,8 +82,16 @@
   nothing can come out. A toddler can't use a key.
 - A written clue counts only once I can read all of it. The Fox story can only be had at three.
 - Conclusions are drawn only when I `think`. After the ending, I can go on playing.
-- If I say where a thing is, as in "take the book from the shelf", I only mean one that's there.
-  The keyhole counts as part of the post box.
+- If I say where a thing is, as in "take the book from the shelf", I only mean one that's there,
+  whatever the verb. If none is, I'm told "You can't see that on the shelf." The keyhole counts as
+  part of the post box.
+  - After a verb that can be told where a thing is to go, or after "use", a single place says that,
+    unless it follows "from", "off" or "out of". So "move the book on the table" puts it there.
+  - Of two places, the first is where the thing is, as in "put the book on the bed in the cave". If
+    the first follows "to", "into", "onto" or "through", it isn't. A "from" can also come last.
+  - Two names for one place count as one, as in "the crack behind the giant", and so does a place
+    with the one that it's part of. That doesn't reach across "to", "into", "onto" or "through".
+  - "Hide the book under the bed on the floor" is refused, even if the book is under the bed.
 - "It" is the last thing or the last place of this visit. The last thing is the one that I last
   moved or looked at, that a hint told me to move, look at or climb on, or that was the only one in
   an answer to `where is`. The last place is the one that I last looked at, opened or went into,
@@ -90,7 +99,8 @@
   unless that's the room.
   - As the thing to be moved, read or used, in "where is it", and in any "with it", it's the last
     thing.
-  - As where a thing is to go, and in "use the key on it", it's the last place.
+  - As where a thing is to go, and in "use the key on it", it's the last place. So it is anywhere
+    after the first "in", "on" or the like in such a line, apart from one that follows "from".
   - Anywhere else, it's whichever came later. Turning the key counts as opening the post box, and
     the box is then later than the key.
   - If "it" would be the gap under the bed, "under it" is that same gap. Likewise "behind it", for

@@ -107,17 +107,18 @@ fn command_in(words: [Str], context: Context) -> Command {
   rest = words[1..]
   match verb {
     "look" | "l" | "examine" | "x" | "read" | "search" => :examine(context.located(rest))
-    "touch" | "feel" | "play" => :examine(context.target(rest))
+    "touch" | "feel" | "play" => :examine(context.located(rest))
     "open" | "unlock" => context.opening(rest)
-    "climb" | "stand" => :climb(context.target(rest))
-    "go" | "enter" | "crawl" | "squeeze" => :enter(context.target(rest))
-    "get" if rest is ["on" | "onto", ..] => :climb(context.target(rest))
-    "get" if rest is ["in" | "into" | "under" | "behind", ..] => :enter(context.target(rest))
+    "climb" | "stand" => :climb(context.located(rest))
+    "go" | "enter" | "crawl" | "squeeze" => :enter(context.located(rest))
+    "get" if rest is ["on" | "onto", ..] => :climb(context.located(rest))
+    "get" if rest is ["in" | "into" | "under" | "behind", ..] => :enter(context.located(rest))
     "take" | "lift" | "move" | "pull" if context.is_loose_board(rest) =>
       :examine(:spot(:under_board))
-    "take" | "get" | "pick" | "grab" | "lift" => :pick_up(movable(context.located(rest)))
-    "hide" if rest is ["in" | "under" | "behind", ..] => :enter(context.target(rest))
-    "put" | "hide" | "place" => context.placing(rest) else fail Puzzlement.missing_place
+    "take" | "get" | "pick" | "grab" | "lift" => :pick_up(context.thing(rest))
+    "hide" if rest is ["in" | "under" | "behind", ..] => :enter(context.located(rest))
+    "hide" => context.hiding(rest)
+    "put" | "place" => context.placing(rest, needs_place: true) else fail Puzzlement.missing_place
     "drop" | "leave" => context.placing(rest) else :drop(context.thing(rest))
     "move" | "push" | "pull" => context.placing(rest) else :shift(context.thing(rest))
     "post" => match context.placing(rest) {
@@ -188,9 +189,7 @@ fn roles(words: [Str]) -> List<Role> {
   places = placing_verbs.has(verb) and not moves_me
   handles = places or (handling_verbs.has(verb) and not moves_me)
   object = 1 + (words[1..].find_where(word => not particles.has(word)) else words.size)
-  link = if verb is "use" | "turn" {
-    before(words, prepositions).size
-  } else if places {
+  link = if places or verb is "use" | "turn" {
     destination_link(words) else words.size
   } else {
     words.size
@@ -201,8 +200,15 @@ fn roles(words: [Str]) -> List<Role> {
   })
 }
 
+// The first link that could lead to where a thing is to go. The one in "from under the bed" can't.
 fn destination_link(words: [Str]) -> Size? {
-  words.find_where(word => prepositions.has(word) or word == "to")
+  var follows_from = false
+  for at, word in words {
+    if goals.has(word) or (prepositions.has(word) and not follows_from) { return at }
+    follows_from = word == "from" or (follows_from and not is_name_word(word))
+  }
+
+  none
 }
 
 fn simple_command(words: [Str], age: Age) -> Command? {
@@ -242,24 +248,76 @@ fn before(words: [Str], stops: [Str]) -> [Str] {
   words[..words.find_where(word => stops.has(word)) else words.size]
 }
 
-// Reads "THING in PLACE" or "THING to PLACE", or returns none if no place is given.
-fn Context.placing(self, words: [Str]) -> Command? {
-  link = destination_link(words) else {
-    return if words is [.., "down"] | ["down", ..] { :drop(@thing(words)) } else { none }
+// Reads "THING in PLACE" or "THING to PLACE", or returns none if no place is given. Where the thing
+// is can come after its name, or last, as in "to the table from the bed".
+fn Context.placing(self, words: [Str], needs_place: Bool = false) -> Command? {
+  says_down = words is [.., "down"] | ["down", ..]
+  split = @destination_start(words, needs_place and not says_down) else {
+    return if says_down { :drop(@thing(words)) } else { none }
   }
 
-  split = @first_name(words, link).size
-  thing = @thing(words[..split], words_after: words.size - split)
-  :put(thing, @destination(words[split..]))
+  (what, rest) = (words[..split], words[split..])
+  name = first_part(rest)
+  end = name.size + before(rest[name.size..], sources).size
+
+  // A detail's name can have "from" in it, as "the river from the windowsill" does.
+  if not has_a_name(rest[end..]) or @only_fits_details(without_side(name)) {
+    return :put(@thing(what, rest.size), @destination(rest))
+  }
+
+  thing = movable(@found_in(@place(rest[end..]), what, rest.size))
+  :put(thing, @destination(rest[..end], rest.size - end))
+}
+
+fn Context.hiding(self, words: [Str]) -> Command {
+  command = @placing(words, needs_place: true) else fail Puzzlement.missing_place
+
+  // "Under the bed on the floor" mustn't bring a thing out from under the bed.
+  if command is :put(_, spot) and not spot.hides and before(words, sources).has("under") {
+    fail Puzzlement.no_hiding_place
+  }
+
+  command
+}
+
+// Where a line starts to say where its thing is to go, or what it's used on. Of two places, as in
+// "the book on the bed in the cave", that's the second.
+fn Context.destination_start(self, words: [Str], needs_place: Bool = false) -> Size? {
+  link = try destination_link(words)
+  start = @first_name(words, min(link, first_part(words).size)).size
+  phrase = words[start..]
+  first = first_part(phrase)
+  if first.size == phrase.size or has_a_goal(first) { return max(start, link) }
+
+  end = start + (@place_size(phrase) else return max(start, link))
+  if destination_link(first) is none {
+    // The first place came after a word such as "from", so the thing isn't going there.
+    if destination_link(words[end..]) is not none { return end }
+
+    // "From the keyhole in the box" is one place, unless the verb can't do without another.
+    return if needs_place { words.find_last_where(word => prepositions.has(word)) } else { none }
+  }
+
+  has_second_place = destination_link(first_part(words[end..])) is not none
+  if has_second_place and not @is_about_something_else(phrase) { end } else { max(start, link) }
+}
+
+// Whether a phrase only seems to start with a place of its own. "The marks" are the door frame, but
+// not in "the marks on the wardrobe". In "under the bear on the rug", it's the bear that's on it.
+fn Context.is_about_something_else(self, phrase: [Str]) -> Bool {
+  first = first_part(phrase)
+  (first.has("under") and @spot_meant(first) == :corner) or Target.details().any(target => {
+    @is_named_by(target, name_words(first)) and @is_named_by(target, name_words(phrase))
+  })
 }
 
 // Reads where a thing is to go, such as "in the cave".
-fn Context.destination(self, phrase: [Str]) -> Spot {
+fn Context.destination(self, phrase: [Str], words_after: Size = 0) -> Spot {
   // What's put under something is never left out in the open.
   claim if succeeds and phrase.has("under") { result.hides }
 
   if phrase.has("it") { fail Puzzlement.missing_place }
-  spot: Spot = match @target(phrase) {
+  spot: Spot = match @located(phrase, words_after) {
     :spot(spot) => spot
     :thing(other) if @is_at_hand(:thing(other)) => fail Puzzlement.not_a_place(other)
     :thing(_) => fail Puzzlement.no_such_thing
@@ -294,35 +352,90 @@ fn Context.first_name(self, words: [Str], link: Size) -> [Str] {
   words[..size]
 }
 
+// The links that only say where a thing is, and those that only say where it's to go.
 const sources = ["from", "off", "out"]
+const goals = ["to", "into", "onto", "through"]
 
 fn is_link(word: Str) -> Bool { prepositions.has(word) or sources.has(word) or word == "to" }
+fn has_a_goal(words: [Str]) -> Bool { words.any(word => goals.has(word)) }
+
+// The first name with the links that lead to it, such as "from the bed" in "from the bed to me".
+fn first_part(words: [Str]) -> [Str] {
+  name = words.find_where(word => is_name_word(word)) else return words
+  words[..name + (words[name..].find_where(word => is_link(word)) else words.size - name)]
+}
 
 // Also reads "THING in PLACE" and "THING from PLACE", which only mean a thing that's there.
-fn Context.located(self, phrase: [Str]) -> Target {
+fn Context.located(self, phrase: [Str], words_after: Size = 0) -> Target {
   claim if succeeds and result is :detail(detail) { is_in_view(@game, detail) }
   claim if fails Doubt(doubt) { offers_only_what_is_known(@game, doubt.choices) }
   claim never (fails Puzzlement.ambiguous(_))
 
   words = phrase[phrase.find_where(word => not particles.has(word)) else phrase.size..]
-  target = @target(phrase) catch Puzzlement.no_such_thing { return @in_place(words) }
+  target = @target(phrase, words_after: words_after) catch Puzzlement.no_such_thing {
+    return @in_place(words, words_after)
+  }
 
   // "The fish in the keyhole" is the key, if it's there, and not the fish that's painted over it.
   if target is :detail(_) {
-    @in_place(words) catch Puzzlement(_) { target }
+    @in_place(words, words_after) catch Puzzlement(_) { target }
   } else {
     target
   }
 }
 
-fn Context.in_place(self, words: [Str]) -> Target {
-  what = @first_name(words, before(before(words, prepositions), sources).size)
-  place = words[what.size..]
-  if what.is_empty() or not has_a_name(place) { fail Puzzlement.no_such_thing }
-  :spot(spot) = @target(place) else fail Puzzlement.no_such_thing
-  @target(what, within: spot, words_after: place.size) catch Puzzlement.no_such_thing {
-    fail if @only_fits_details(what) { Puzzlement.no_such_thing } else { :not_there(spot) }
+fn Context.in_place(self, words: [Str], words_after: Size) -> Target {
+  name = without_side(words)
+  place = name[@first_name(name, before(before(name, prepositions), sources).size).size..]
+  if place.size == name.size or not has_a_name(place) { fail Puzzlement.no_such_thing }
+  @found_in(@place(place, words_after), words[..words.size - place.size], place.size + words_after)
+}
+
+// In "under the trunk", "under" leads to the name, and doesn't say where anything is.
+fn without_side(words: [Str]) -> [Str] {
+  if words is ["under" | "behind", ..] { words[1..] } else { words }
+}
+
+fn Context.found_in(self, spot: Spot, what: [Str], words_after: Size) -> Target {
+  @target(what, within: spot, words_after: words_after) catch Puzzlement.no_such_thing {
+    if @only_fits_details(without_side(what)) { fail Puzzlement.no_such_thing }
+    fail Puzzlement.not_there(spot)
   }
+}
+
+// Reads where a thing is said to be.
+fn Context.place(self, phrase: [Str], words_after: Size = 0) -> Spot {
+  target = @target(phrase, words_after: words_after) catch Puzzlement.no_such_thing {
+    if @place_size(phrase) != phrase.size { fail Puzzlement.no_such_thing }
+    name = first_part(phrase)
+    @target(name, words_after: words_after + phrase.size - name.size)
+  }
+
+  if target is :spot(spot) { spot } else { fail Puzzlement.no_such_thing }
+}
+
+// How many of the first words name one spot, or none if they name no spot. A name can go on to say
+// where the spot itself is, as in "the crack behind the giant".
+fn Context.place_size(self, words: [Str]) -> Size? {
+  var size = first_part(words).size
+  spot = try @spot_meant(words[..size])
+  while size < words.size {
+    part = first_part(words[size..])
+    if has_a_goal(part) { break }
+    if has_a_name(part) and not @lies_within(:spot(spot), @spot_meant(part) else break) { break }
+    size += part.size
+  }
+
+  size
+}
+
+// This only helps to divide a line, so a doubt is left to be asked about later.
+fn Context.spot_meant(self, phrase: [Str]) -> Spot? {
+  target = @target(phrase) catch failure {
+    if failure is Doubt(doubt) { try doubt.choices.first() } else { return none }
+  }
+
+  if target is :spot(spot) { spot } else { none }
 }
 
 // Whether or not they answer now.
@@ -337,10 +450,18 @@ fn Context.fetched(self, words: [Str]) -> Thing? {
   ["get", "down" | "out", next, ..] = words else return none
   rest = words[2..]
   if particles.has(next) or Spot.all.any(spot => @answers_to(:spot(spot), rest)) { return none }
-  if @only_fits_details(before(rest, sources)) { return movable(@located(rest)) }
-  target = @located(rest) catch Puzzlement(_) { return none }
-  if target is :detail(_) { fail Puzzlement.cannot_move_detail }
-  if target is :thing(thing) and thing != :stool { thing } else { none }
+  if @only_fits_details(before(rest, sources)) { return @thing(rest) }
+  target = @located(rest) catch Puzzlement(puzzlement) {
+    named = @matching(name_words(first_part(rest)), none)
+    if puzzlement is :not_there(_) and named.any(target => @can_fetch(target)) { fail puzzlement }
+    return none
+  }
+
+  if target is :detail(_) or @can_fetch(target) { movable(target) } else { none }
+}
+
+fn Context.can_fetch(self, target: Target) -> Bool {
+  target is :thing(thing) and thing != :stool and not @is_missing(target)
 }
 
 // The board is part of a spot and not a thing, but people try to lift it.
@@ -352,11 +473,11 @@ fn Context.is_loose_board(self, words: [Str]) -> Bool {
 // Reads "TARGET", or "TARGET with KEY".
 fn Context.opening(self, words: [Str]) -> Command {
   what = before(words, ["with"])
-  if what.size < words.size and @target(words[what.size..]) != :thing(:key) {
+  if what.size < words.size and @located(words[what.size..]) != :thing(:key) {
     fail Puzzlement.unknown_verb
   }
 
-  :open(what_opens(@target(what, words_after: words.size - what.size)))
+  :open(what_opens(@located(what, words.size - what.size)))
 }
 
 // To open the little door is to open the post box.
@@ -366,14 +487,14 @@ fn what_opens(target: Target) -> Target {
 
 // Reads "TOOL", or "TOOL on TARGET".
 fn Context.using(self, words: [Str]) -> Command {
-  tool = @first_name(words, before(words, prepositions).size)
+  tool = words[..@destination_start(words) else words.size]
   if words[tool.size..].has("it") {
-    _ = @target(tool, words_after: words.size - tool.size)
+    _ = @located(tool, words.size - tool.size)
     fail Puzzlement.missing_place
   }
 
-  used_on: Target? = if tool.size < words.size { @target(words[tool.size..]) } else { none }
-  match @target(tool, words_after: words.size - tool.size) {
+  used_on: Target? = if tool.size < words.size { @located(words[tool.size..]) } else { none }
+  match @located(tool, words.size - tool.size) {
     :thing(:stool) => :climb(:thing(:stool))
     :thing(:key) if @game.notices(:keyhole) => :open(what_opens(used_on else :spot(:post_box)))
     target => :examine(target)
@@ -403,12 +524,12 @@ fn Context.things_named(self, phrase: [Str]) -> List<Thing> {
   if not words.all(word => knows_word(@game.age(), word)) { return [] }
   things = Thing.all.filter(thing => @game.has_come(thing) and @is_named_by(:thing(thing), words))
   if link == phrase.size { return things }
-  place = @target(phrase[link..]) catch _ { return [] }
-  things.filter(thing => place is :spot(spot) and @lies_in(thing, spot))
+  spot = @place(phrase[link..]) catch _ { return [] }
+  things.filter(thing => @lies_in(thing, spot))
 }
 
 fn Context.thing(self, words: [Str], words_after: Size = 0) -> Thing {
-  movable(@target(words, words_after: words_after))
+  movable(@located(words, words_after))
 }
 
 fn movable(target: Target) -> Thing {
@@ -429,7 +550,8 @@ const particles = [
 const sides = ["top", "back"]
 
 fn can_be_in_name(word: Str) -> Bool { sides.has(word) or not particles.has(word) }
-fn has_a_name(phrase: [Str]) -> Bool { phrase.any(word => not particles.has(word)) }
+fn is_name_word(word: Str) -> Bool { not particles.has(word) and not is_link(word) }
+fn has_a_name(phrase: [Str]) -> Bool { phrase.any(word => is_name_word(word)) }
 fn name_words(phrase: [Str]) -> List<Str> { phrase.filter(word => can_be_in_name(word)) }
 
 // `words_after` counts the line's words after the phrase, to tell where a short answer would go.
@@ -446,20 +568,24 @@ fn Context.target(self, phrase: [Str], within: Spot? = none, words_after: Size =
   }
 
   if phrase.last_where(word => not particles.has(word)) == "it" { fail Puzzlement.missing_thing }
-  if phrase[first] is "under" | "behind" {
-    cover = @named(name_words(phrase[first + 1..]), none, after_name)
-    return :spot(@hidden_by(phrase[first], cover))
+  words = phrase[first..]
+  name = without_side(words)
+  target =
+    @named(name_words(if name.size < words.size { name } else { phrase }), within, after_name)
+  if @says_where(name, target) { fail Puzzlement.no_such_thing }
+  if name.size < words.size { :spot(@hidden_by(words[0], target)) } else { target }
+}
+
+// Whether the words say where something is, and only happen to fit the target as well.
+fn Context.says_where(self, words: [Str], target: Target) -> Bool {
+  link = words.find_where(word => is_link(word)) else return false
+  match target {
+    // "The book on the boat" isn't the boat book.
+    :thing(_) => Spot.all.any(spot => @answers_to(:spot(spot), name_words(words[link..])))
+    :spot(_) => false
+    // A detail comes before its owner, so "the book in the box" isn't the box in the exercise book.
+    :detail(_) => not @is_named_by(target, name_words(words[..link]))
   }
-
-  target = @named(name_words(phrase), within, after_name)
-
-  // A detail comes before its owner, so "the book in the box" isn't the box in the exercise book.
-  link = first + (phrase[first..].find_where(word => is_link(word)) else phrase.size - first)
-  if target is :detail(_) and not @is_named_by(target, name_words(phrase[..link])) {
-    fail Puzzlement.no_such_thing
-  }
-
-  target
 }
 
 fn Context.hidden_by(self, side: Str, cover: Target) -> Spot {
@@ -540,17 +666,22 @@ fn Context.is_named_by(self, target: Target, words: [Str]) -> Bool {
   words.all(word => nouns.has(word) or describing.has(word) or sides.has(word))
 }
 
-// Whether the target is a thing that can be found in the spot, or a detail of either. With no spot,
-// anything will do.
+// Whether the target is the spot or a part of it, a thing that can be found there, or a detail of
+// the spot or of such a thing. With no spot, anything will do.
 fn Context.lies_within(self, target: Target, within: Spot?) -> Bool {
   spot = within else return true
+  if target is :spot(part) { return counts_as(part, spot) }
   whole: Target? = if target is :detail(detail) { owner_of(detail) } else { target }
-  if target is :detail(_) and whole == :spot(spot) { return true }
-  whole is some(:thing(thing)) and not @is_missing(:thing(thing)) and @lies_in(thing, spot)
+  whole == :spot(spot)
+    or (whole is some(:thing(thing)) and not @is_missing(:thing(thing)) and @lies_in(thing, spot))
 }
 
 fn Context.lies_in(self, thing: Thing, spot: Spot) -> Bool {
-  @game.place(thing) is :at(place) and (place == spot or (place == :keyhole and spot == :post_box))
+  @game.place(thing) is :at(place) and counts_as(place, spot)
+}
+
+fn counts_as(place: Spot, spot: Spot) -> Bool {
+  place == spot or (place == :keyhole and spot == :post_box)
 }
 
 fn Context.is_missing(self, target: Target) -> Bool {

@@ -738,6 +738,9 @@ const lines_with_it = [
   "hide in LATER",
   "hide under LATER",
   "take THING from LATER",
+  "touch the book on LATER",
+  "pull THING out from under LATER",
+  "move THING from LATER to PLACE",
   "get THING out of LATER",
   "read the book on LATER",
   "use THING on PLACE",
@@ -900,6 +903,14 @@ const doubtful_lines: List<(Text, Text)> = [
   ("use the book on ?", "place"),
   ("go up to ?", "place"),
   ("where is ?", "place"),
+  ("move ? from the shelf to the bed", "book"),
+  ("move ? to the bed from the shelf", "book"),
+  ("move the book from ? to the bed", "place"),
+  ("move the book on ? to the bed", "place"),
+  ("move the red book to ? from the shelf", "place"),
+  ("move the book to the bed from ?", "place"),
+  ("open the book on ? with the key", "place"),
+  ("use the book from ? on the desk", "place"),
 ]
 
 test "a short answer does just what the line with the full name does" {
@@ -1344,7 +1355,7 @@ test "a thing in a place isn't taken for a detail that has the same words" {
   start = "{three}; {eight}; {fifteen}; {forty_four}"
   expect after("{start}; look at the box in the book").starts_with("Whoever left the one empty")
   expect after("{start}; take the book from the box") == "You can't see that in the toy post box."
-  expect after("{start}; open the book in the box") == not_seen
+  expect after("{start}; open the book in the box") == "You can't see that in the toy post box."
 }
 
 const unlearned = "You do not know that word yet."
@@ -2091,11 +2102,12 @@ const lines_that_say_where = [
   "put ? @ on the step",
   "put ? @ on the candles",
   "leave ? @ behind the table",
-  "put the step on ? @",
-  "hide the step under ? @",
   "use ? @ on the door",
   "use the step on ? @",
 ]
+
+// In these, "from" would say where the step is.
+const lines_with_a_second_thing = ["put the step on ? @", "hide the step under ? @"]
 
 // In these, "in" or "on" would say where the thing is to go, or what it's used on.
 const lines_that_say_whence = [
@@ -2149,7 +2161,7 @@ test "saying where a thing is changes nothing if it's there, and is refused if i
     // Nothing can be on the door, which is why the lines can use it as a second place.
     for spot in Spot.all.filter(spot => start.game.notices(spot) and spot != :door_frame) {
       ways = ways_to_say_in(mind, spot)
-      for wording in wordings {
+      for wording in wordings + lines_with_a_second_thing {
         for said in ways { start.expect_place_to_count(wording, thing, spot, said) }
       }
 
@@ -2160,4 +2172,30 @@ test "saying where a thing is changes nothing if it's there, and is refused if i
       }
     }
   }
+}
+
+test "of two places, the first is where the thing is, unless they're one place" {
+  in_the_cave = "You put the Fox book in the cave. It will be safe there."
+  expect after("put the book on the bed in the cave") == in_the_cave
+  expect after("put the book in the cave under the bed") == in_the_cave
+  expect after("hide the book in the cave; put the book under the bed on the table")
+    == "You put the Fox book on the table."
+  expect after("hide the book in the cave; pull the book out of the cave under the bed")
+    == "You take the Fox book."
+  expect after("put the paper in the crack behind the giant").ends_with("It will be safe there.")
+  expect after("be 8; put the note in the slot in the box").ends_with("It will be safe there.")
+  expect after("be 15; put the stool on the marks on the wardrobe") == not_a_place
+  expect after("hide the book under the bear in the corner") == no_hiding_place
+  expect after("hide the book in the corner under the bear") == no_hiding_place
+}
+
+test "I can say where the key is as I use it" {
+  line = each(
+    "use the key from the cave",
+    "use the key in the cave on the box",
+    "open the box with the key from under the bed",
+    "put the key from the den in the keyhole in the box",
+  )
+  expect after("put the fish in the cave; be 8; {line}") == swings_open
+  expect after("{holding_the_key}; {line}") == "You can't see that in your den under the bed."
 }
