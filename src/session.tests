@@ -2199,3 +2199,19 @@ test "I can say where the key is as I use it" {
   expect after("put the fish in the cave; be 8; {line}") == swings_open
   expect after("{holding_the_key}; {line}") == "You can't see that in your den under the bed."
 }
+
+test "the loose board is in the corner, once I've worked it out" {
+  hollow = after("{riddle_read}; think; move the trunk; lift the loose board")
+  expect hollow.ends_with("In the hollow under the loose board: the folded page.")
+
+  var session = Session.new()
+  expect session.after("{riddle_read}; lift the loose board in the corner")
+    == "You can't see that in the corner."
+  expect session.after("pick up the loose board") == not_seen
+  expect session.after("think; lift the loose board in the corner") == covered
+  expect session.after("move the trunk; where is the loose board in the corner") == right_here
+  expect session.after("lift the loose board on the rug") == "You can't see that on the rug."
+  expect session.after("lift the loose board in the corner") == hollow
+  expect session.after("look at the loose board in the corner") == hollow
+  expect session.after("pick up the loose board") == hollow
+}
