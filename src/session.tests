@@ -2215,3 +2215,39 @@ test "the loose board is in the corner, once I've worked it out" {
   expect session.after("look at the loose board in the corner") == hollow
   expect session.after("pick up the loose board") == hollow
 }
+
+const board_names = ["the loose board", "the floorboard", "the hollow under the loose board"]
+
+test "any line can say that the board is in the corner, and gives nothing away by it" {
+  set_time_limit(120s)
+  name = each(board_names)
+  lines = lines_with_it[..].map(line => line.replace("LATER", "?").replace("PLACE", "?"))
+  for start in among_details() {
+    for wording in lines {
+      // The board is named once, as the line's thing if it has no other part for it.
+      line = if wording.contains("?") {
+        wording.replace("THING", "the stool")
+      } else {
+        wording.replace("THING", "?")
+      }
+
+      other = if start.game.notices(:under_board) { name } else { "the xyzzy in the corner" }
+      expect_alike(
+        start,
+        line.replace("?", "{name} in the corner"),
+        start,
+        line.replace("?", other),
+      )
+    }
+  }
+}
+
+test "every way to take the board lifts it" {
+  verb = each("take", "get", "grab", "pick up", "pick", "lift up", "pull up", "pull out", "move")
+  tail = each("", "up", "in the corner", "from the corner", "out of the corner")
+  for start in among_details().filter(start => start.game.notices(:under_board)) {
+    for name in board_names {
+      expect_alike(start, "{verb} {name} {tail}", start, "lift the board")
+    }
+  }
+}
