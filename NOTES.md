@@ -92,6 +92,8 @@
   - Two names for one place count as one, as in "the crack behind the giant", and so does a place
     with the one that it's part of. That doesn't reach across "to", "into", "onto" or "through".
   - "Hide the book under the bed on the floor" is refused, even if the book is under the bed.
+- The loose board and its hollow are in the corner, but a thing in the hollow isn't. Taking the
+  board, in any words, or moving or pulling it, is looking in the hollow.
 - "It" is the last thing or the last place of this visit. The last thing is the one that I last
   moved or looked at, that a hint told me to move, look at or climb on, or that was the only one in
   an answer to `where is`. The last place is the one that I last looked at, opened or went into,

@@ -113,7 +113,7 @@ fn command_in(words: [Str], context: Context) -> Command {
     "go" | "enter" | "crawl" | "squeeze" => :enter(context.located(rest))
     "get" if rest is ["on" | "onto", ..] => :climb(context.located(rest))
     "get" if rest is ["in" | "into" | "under" | "behind", ..] => :enter(context.located(rest))
-    "take" | "lift" | "move" | "pull" if context.is_loose_board(rest) =>
+    "take" | "get" | "pick" | "grab" | "lift" | "move" | "pull" if context.is_loose_board(rest) =>
       :examine(:spot(:under_board))
     "take" | "get" | "pick" | "grab" | "lift" => :pick_up(context.thing(rest))
     "hide" if rest is ["in" | "under" | "behind", ..] => :enter(context.located(rest))
@@ -467,7 +467,8 @@ fn Context.can_fetch(self, target: Target) -> Bool {
 // The board is part of a spot and not a thing, but people try to lift it.
 fn Context.is_loose_board(self, words: [Str]) -> Bool {
   not words.any(word => sides.has(word))
-    and @answers_to(:spot(:under_board), words.filter(word => word != "up"))
+    and @answers_to(:spot(:under_board), name_words(first_part(words)))
+    and ((@located(words) == :spot(:under_board)) catch _ { false })
 }
 
 // Reads "TARGET", or "TARGET with KEY".
@@ -670,7 +671,10 @@ fn Context.is_named_by(self, target: Target, words: [Str]) -> Bool {
 // the spot or of such a thing. With no spot, anything will do.
 fn Context.lies_within(self, target: Target, within: Spot?) -> Bool {
   spot = within else return true
-  if target is :spot(part) { return counts_as(part, spot) }
+  if target is :spot(part) {
+    return counts_as(part, spot) or (part == :under_board and spot == :corner)
+  }
+
   whole: Target? = if target is :detail(detail) { owner_of(detail) } else { target }
   whole == :spot(spot)
     or (whole is some(:thing(thing)) and not @is_missing(:thing(thing)) and @lies_in(thing, spot))

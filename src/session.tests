@@ -2221,7 +2221,12 @@ const board_names = ["the loose board", "the floorboard", "the hollow under the 
 test "any line can say that the board is in the corner, and gives nothing away by it" {
   set_time_limit(120s)
   name = each(board_names)
-  lines = lines_with_it[..].map(line => line.replace("LATER", "?").replace("PLACE", "?"))
+  nonsense = name.replace("board", "xyzzy").replace("hollow", "xyzzy")
+
+  // After "hide", the corner would be where the board is to go.
+  lines = lines_with_it[..]
+    .filter(line => line != "hide THING")
+    .map(line => line.replace("LATER", "?").replace("PLACE", "?"))
   for start in among_details() {
     for wording in lines {
       // The board is named once, as the line's thing if it has no other part for it.
@@ -2231,7 +2236,7 @@ test "any line can say that the board is in the corner, and gives nothing away b
         wording.replace("THING", "?")
       }
 
-      other = if start.game.notices(:under_board) { name } else { "the xyzzy in the corner" }
+      other = if start.game.notices(:under_board) { name } else { "{nonsense} in the corner" }
       expect_alike(
         start,
         line.replace("?", "{name} in the corner"),
