@@ -2256,3 +2256,18 @@ test "every way to take the board lifts it" {
     }
   }
 }
+
+test "getting up on the stool, or back into the cave, moves me and not the thing" {
+  on_the_stool = "You climb on the stool. Now you can reach more."
+  var session = Session.new()
+  expect session.after("get up on the step") == "You climb on the step. Now you can reach more."
+  expect session.after("get back down") == "You are on the rug."
+  expect session.after("get inside the cave") == after("get in the cave")
+  expect session.after("get back out") == "You are on the rug."
+  expect session.after("get back in the cave") == after("get in the cave")
+  expect session.after("get out; get back the book") == "You take the Fox book."
+  expect session.after("be 8; get up onto the stool") == on_the_stool
+  expect session.after("get down; get back on the stool") == on_the_stool
+  expect session.after("get down; get back up on the stool") == on_the_stool
+  expect session.after("hands") == "Your hands are empty."
+}
