@@ -2271,3 +2271,33 @@ test "getting up on the stool, or back into the cave, moves me and not the thing
   expect session.after("get down; get back up on the stool") == on_the_stool
   expect session.after("hands") == "Your hands are empty."
 }
+
+test "\"get\" with a direction moves me, however it's worded" {
+  set_time_limit(120s)
+  lead = each("get", "get back", "get up", "get back up")
+  (direction, plain) = each(
+    ("on", "climb on"),
+    ("onto", "climb on"),
+    ("on top of", "climb on"),
+    ("in", "go in"),
+    ("into", "go in"),
+    ("inside", "go in"),
+    ("through", "go in"),
+    ("under", "go under"),
+    ("behind", "go behind"),
+    ("off", "climb off"),
+    ("out of", "go out of"),
+    ("down from", "climb down from"),
+    ("down", "get down"),
+    ("out", "get out"),
+  )
+  for story in along_the_story() {
+    for look in ["look at the step", "look at the step; look at the bed"] {
+      var start = copy story
+      _ = start.after(look)
+      for name in plainest_names() + ["it", ""] {
+        expect_alike(start, "{lead} {direction} {name}", start, "{plain} {name}")
+      }
+    }
+  }
+}
