@@ -77,6 +77,8 @@
 - Handling a thing doesn't need me to have seen it first, as long as I can get to it.
 - I can't get into a gap while I'm holding a thing that won't go there, but I can still look and
   reach in.
+- "Get" with a direction moves me, as in "get inside the cave", but "get down" and "get out" fetch a
+  thing other than the stool. "Back" and "up" before the direction change nothing.
 - Only the stool makes me taller, and only while it's on the rug.
 - The post box is open while its key is in the keyhole. While it's locked, flat things can go in and
   nothing can come out. A toddler can't use a key.

@@ -112,7 +112,7 @@ fn command_in(words: [Str], context: Context) -> Command {
     "climb" | "stand" => :climb(context.located(rest))
     "go" | "enter" | "crawl" | "squeeze" => :enter(context.located(rest))
     "get" if rest is ["on" | "onto", ..] => :climb(context.located(rest))
-    "get" if rest is ["in" | "into" | "under" | "behind", ..] => :enter(context.located(rest))
+    "get" if rest is [next, ..] and prepositions.has(next) => :enter(context.located(rest))
     "take" | "get" | "pick" | "grab" | "lift" | "move" | "pull" if context.is_loose_board(rest) =>
       :examine(:spot(:under_board))
     "take" | "get" | "pick" | "grab" | "lift" => :pick_up(context.thing(rest))
@@ -148,9 +148,16 @@ fn telling_words(text: Str) -> List<Text> {
         or (words is ["where"] and typed.lower_ascii().contains("where's")) {
       words = ["where is"]
     }
+
+    // "Back" and "up" add nothing to "get" before a direction, as in "get back up on the stool".
+    if words is ["get", "back" | "up", next] and is_direction(next) { _ = words.remove(1) }
   }
 
   words
+}
+
+fn is_direction(word: Str) -> Bool {
+  prepositions.has(word) or word is "up" | "down" | "out" | "off"
 }
 
 fn Context.words_for(self, target: Target) -> List<Text> { telling_words(target.name(@game.mind)) }
