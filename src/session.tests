@@ -2301,3 +2301,8 @@ test "\"get\" with a direction moves me, however it's worded" {
     }
   }
 }
+
+test "\"where's\" can have a curly apostrophe" {
+  expect after("where’s the step") == "The step is on the rug."
+  expect after("take the book; Where’s the book?") == "You have the Fox book."
+}
