@@ -2306,3 +2306,14 @@ test "\"where's\" can have a curly apostrophe" {
   expect after("where’s the step") == "The step is on the rug."
   expect after("take the book; Where’s the book?") == "You have the Fox book."
 }
+
+test "a curly apostrophe does what a straight one does, in any word" {
+  lead = each("where's", "WHERE'S", "take", "look at", "put the step on")
+  names = Target.every().flat_map(target => target.names().map(name => name.1))
+  for start in among_details() {
+    for name in names + ["the child's desk", "the teacher's note", "Dad's pocket", "'the bed'"] {
+      line = "{lead} {name}"
+      expect_alike(start, line.replace("'", "’"), start, line)
+    }
+  }
+}
