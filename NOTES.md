@@ -152,4 +152,5 @@
     hasn't come yet, a place that I haven't noticed, and a detail that doesn't answer now.
   - With no name, the answer is "Say what, too." "Where" without "is" is no command.
 - An age may gain words, so long as every writing reads at each age as it does now.
+- A curly apostrophe is read as a straight one.
 - An empty line means `look`, and the end of the input ends the game.

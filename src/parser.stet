@@ -134,7 +134,7 @@ fn command_in(words: [Str], context: Context) -> Command {
 
 fn telling_words(text: Str) -> List<Text> {
   var words = List<Text>(), follows_filler = false
-  for typed in text.words() {
+  for typed in text.replace("’", "'").words() {
     word = plain_form(typed)
     if word.is_empty() { continue }
 
