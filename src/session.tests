@@ -2317,3 +2317,11 @@ test "a curly apostrophe does what a straight one does, in any word" {
     }
   }
 }
+
+test "I can look at the toast that Mummy is making" {
+  var session = Session.new()
+  expect session.after("look at mummy").contains("making toast")
+  expect session.after("look at the toast")
+    == "It is a long way down, but it smells nice. It is for you."
+  expect session.after("take the toast") == cannot_move
+}
