@@ -92,3 +92,21 @@ test "a close look mentions no thing or detail that mightn't answer" {
 
   expect unsure == ["book_pages: a reader", "dovetails: his handwriting", "first_word: the words"]
 }
+
+// Later close looks are mostly memories, which needn't answer. If a word is added to this list,
+// make sure that it isn't something to see.
+test "whatever a close look speaks of at three or eight has a noun" {
+  nouns = Set.of((Target.every() + Target.details()).flat_map(target => target.nouns(Mind.new())))
+  var unnamed = Set<Text>()
+  for mind in minds().filter(mind => mind.age.is_before(:teenager)) {
+    for detail in Detail.all.filter(detail => mind.knows(detail.since)) {
+      words = plain_words(close_look(mind, detail))
+      for at, word in words {
+        if at > 0 and determiners.has(words[at - 1]) and not nouns.has(word) { unnamed.add(word) }
+      }
+    }
+  }
+
+  expect unnamed.keys().sorted().join(" ")
+    == "bit inside kind last left little long lot other part red rest room same start strong tiny"
+}
