@@ -118,7 +118,7 @@
 - "Sea" is another name for the rug, "boat" for the bed, and "form" for the exercise book.
 - A detail is anything to see or touch that a description mentions, and that isn't a thing or a
   place. Its owner is what's described, or the room for the openings and `look`. Dad, Mum and my own
-  body are details of the room at every age. What's real but somewhere else, such as the radio, is a
+  body are details of the room at every age. What's real but somewhere else, such as the radio or the toast, is a
   detail. What a description says isn't there, or only compares with, is not, and nor is what a
   writing or the Fox story tells of.
   - Looking at, touching, reading, opening, using or going to one gives a close look: one to three

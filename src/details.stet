@@ -103,9 +103,10 @@ pub table Detail    | owner: Owner            | since: Idea  | label: Str       
   bottom            | :spot(:under_board)     | :loose_board | "the bottom of"            | "bottom"
   dad               | :room                   | :play        | "Daddy in"                 | "daddy dad"
   mum               | :room                   | :play        | "Mummy in"                 | "mummy mum"
+  toast             | :room                   | :play        | "the toast in"             | "toast"
   sun               | :room                   | :play        | "the sun in"               | "sun"                        | "floor rug"
   body              | :room                   | :play        | "the feet in"              | "feet knees chin head hands hand finger thumb eyes"
-  rain              | :room                   | :school      | "the rain in"              | "rain"
+  rain              | :room                   | :school      | "the rain in"              | "rain drop"
   shirt             | :room                   | :doubt       | "the clean shirt in"       | "shirt"                      | "dad"
   radio             | :room                   | :doubt       | "the radio in"             | "radio"
   house             | :room                   | :hindsight   | "the house around"         | "house"

@@ -55,9 +55,9 @@ test "a detail answers from just when its owner's description first mentions it"
     first != minds().find_where(mind => mind.knows(detail.since))
   })
 
-  // The postcard is only "ruled", and the candles' close look mentions the tiny sun. Dad "marks"
+  // The postcard is only "ruled", and close looks mention the tiny sun and the toast. Dad "marks"
   // the door frame before any marks are low or high. Mum and my body are always there.
-  expect odd == [:ruled_lines, :tiny_sun, :low_marks, :high_marks, :mum, :body]
+  expect odd == [:ruled_lines, :tiny_sun, :low_marks, :high_marks, :mum, :toast, :body]
 }
 
 const determiners = ["a", "an", "the", "his", "her", "its", "your", "every", "each"]

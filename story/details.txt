@@ -542,6 +542,12 @@ school: She is downstairs, and she says you are not to be under her feet. When y
   she finds something to wash.
 play: She is a long way down, making toast. If you call, she will come.
 
+[detail toast]
+hindsight: Nobody has made any here since March. You still expect to smell it in the mornings.
+doubt: You make your own now, and it is never as good. You would not tell Mum that.
+school: You had it ages ago. Mum says there is no more until morning.
+play: It is a long way down, but it smells nice. It is for you.
+
 [detail sun]
 hindsight: It is low now, and has almost left the room. You had meant to be finished before it went.
 doubt: It has gone off the floor for today. Everyone else is out in it.
