@@ -92,7 +92,7 @@
   - Of two places, the first is where the thing is, as in "put the book on the bed in the cave". If
     the first follows "to", "into", "onto" or "through", it isn't. A "from" can also come last.
   - Two names for one place count as one, as in "the crack behind the giant", and so does a place
-    with the one that it's part of. That doesn't reach across "to", "into", "onto" or "through".
+    with the one that it's part of. That doesn't reach across "to", "into" or "onto".
   - "Hide the book under the bed on the floor" is refused, even if the book is under the bed.
 - The loose board and its hollow are in the corner, but a thing in the hollow isn't. Taking the
   board, in any words, or moving or pulling it, is looking in the hollow.

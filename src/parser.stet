@@ -428,7 +428,9 @@ fn Context.place_size(self, words: [Str]) -> Size? {
   spot = try @spot_meant(words[..size])
   while size < words.size {
     part = first_part(words[size..])
-    if has_a_goal(part) { break }
+
+    // "In the box through the slot" is one place, but "on the bed to the bed" is two.
+    if has_a_goal(part) and not part.has("through") { break }
     if has_a_name(part) and not @lies_within(:spot(spot), @spot_meant(part) else break) { break }
     size += part.size
   }

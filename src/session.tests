@@ -2097,7 +2097,7 @@ const lines_that_say_where = [
   "move ? @ to the table",
   "push ? @ back onto the bed",
   "pull ? @ into the cave",
-  "post ? @ through the mouth",
+  "post ? @ through the door",
   "put ? @ on the door",
   "put ? @ on the step",
   "put ? @ on the candles",
@@ -2119,6 +2119,7 @@ const lines_that_say_whence = [
   "use ? @",
   "put ? @ down",
   "put ? @ on the bed",
+  "post ? @ through the mouth",
   "hide ? @ under the bed",
   "move ? to the cave @",
   "put ? in the mouth @",
@@ -2184,6 +2185,7 @@ test "of two places, the first is where the thing is, unless they're one place" 
     == "You take the Fox book."
   expect after("put the paper in the crack behind the giant").ends_with("It will be safe there.")
   expect after("be 8; put the note in the slot in the box").ends_with("It will be safe there.")
+  expect after("be 8; put the note in the box through the slot").ends_with("It will be safe there.")
   expect after("be 15; put the stool on the marks on the wardrobe") == not_a_place
   expect after("hide the book under the bear in the corner") == no_hiding_place
   expect after("hide the book in the corner under the bear") == no_hiding_place
