@@ -7,7 +7,7 @@ import ./names { Target, owner_of }
 import ./question { Question }
 import ./recent { Recent, Role }
 import ./room { Spot, Thing }
-import ./rules { asks_fairly, is_in_view, is_to_be_seen, offers_only_what_is_known }
+import ./rules { asks_fairly, is_in, is_in_view, is_to_be_seen, offers_only_what_is_known }
 import ./vocabulary { knows_word, plain_form }
 
 pub type Command =
@@ -404,6 +404,8 @@ fn without_side(words: [Str]) -> [Str] {
 }
 
 fn Context.found_in(self, spot: Spot, what: [Str], words_after: Size) -> Target {
+  claim if succeeds and result is :thing(thing) { is_in(@game, thing, spot) }
+
   @target(what, within: spot, words_after: words_after) catch Puzzlement.no_such_thing {
     if @only_fits_details(without_side(what)) { fail Puzzlement.no_such_thing }
     fail Puzzlement.not_there(spot)
@@ -566,6 +568,10 @@ fn name_words(phrase: [Str]) -> List<Str> { phrase.filter(word => can_be_in_name
 
 // `words_after` counts the line's words after the phrase, to tell where a short answer would go.
 fn Context.target(self, phrase: [Str], within: Spot? = none, words_after: Size = 0) -> Target {
+  claim if succeeds and result is :thing(thing) and within is some(spot) {
+    is_in(@game, thing, spot)
+  }
+
   claim if succeeds and result is :detail(detail) { is_in_view(@game, detail) }
   claim if fails Doubt(doubt) { offers_only_what_is_known(@game, doubt.choices) }
   claim never (fails Puzzlement.ambiguous(_))
@@ -623,6 +629,10 @@ fn Context.named(self, words: [Str], within: Spot?, words_after: Size) -> Target
     }
   }
 
+  claim if succeeds and result is :thing(thing) and within is some(spot) {
+    is_in(@game, thing, spot)
+  }
+
   claim if fails Doubt(doubt) { offers_only_what_is_known(@game, doubt.choices) }
 
   if words.is_empty() { fail Puzzlement.missing_thing }
@@ -644,6 +654,9 @@ fn Context.named(self, words: [Str], within: Spot?, words_after: Size) -> Target
 // A name only means a detail if it fits no spot, and no thing that's at hand.
 fn Context.matching(self, words: [Str], within: Spot?) -> List<Target> {
   claim every target in result { @answers_to(target, words) }
+  claim every target in result {
+    if target is :thing(thing) and within is some(spot) { is_in(@game, thing, spot) }
+  }
 
   matches =
     Target.every().filter(target => @answers_to(target, words) and @lies_within(target, within))

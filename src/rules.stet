@@ -138,6 +138,12 @@ pub spec fn is_to_be_seen(game: Game, thing: Thing) -> Bool {
     or (game.timeline.place(game.mind.age, thing) is :at(spot) and not spot.hides)
 }
 
+// The thing is in this spot in this visit. The keyhole is part of the post box.
+pub spec fn is_in(game: Game, thing: Thing, spot: Spot) -> Bool {
+  place = game.timeline.place(game.mind.age, thing)
+  place == :at(spot) or (spot == :post_box and place == :at(:keyhole))
+}
+
 // All that a move needs. If it holds, the move is never refused.
 pub spec fn can_move(game: Game, thing: Thing, to: Place) -> Bool {
   now = game.mind.age
