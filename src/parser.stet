@@ -157,7 +157,7 @@ fn telling_words(text: Str) -> List<Text> {
 }
 
 fn is_direction(word: Str) -> Bool {
-  prepositions.has(word) or word is "up" | "down" | "out" | "off"
+  prepositions.has(word) or word is "back" | "up" | "down" | "out" | "off"
 }
 
 fn Context.words_for(self, target: Target) -> List<Text> { telling_words(target.name(@game.mind)) }

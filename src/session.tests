@@ -2276,7 +2276,7 @@ test "getting up on the stool, or back into the cave, moves me and not the thing
 
 test "\"get\" with a direction moves me, however it's worded" {
   set_time_limit(120s)
-  lead = each("get", "get back", "get up", "get back up")
+  lead = each("get", "get back", "get up", "get back up", "get up back")
   (direction, plain) = each(
     ("on", "climb on"),
     ("onto", "climb on"),

@@ -32,3 +32,15 @@ grep -q 'The Fox book is on the big bed.' out
 
 { yes 'where is' | head -n 200000 | tr '\n' ' '; echo; } | "$PROGRAM" > out
 grep -q 'You do not know where that is.' out
+
+{ printf 'move the book '; yes 'from the bed' | head -n 200000 | tr '\n' ' '; printf 'to the table\n'; } | "$PROGRAM" > out
+grep -q 'You put the Fox book on the table.' out
+
+{ printf 'pull the fish out of the crack '; yes 'behind the giant' | head -n 200000 | tr '\n' ' '; echo; } | "$PROGRAM" > out
+grep -q 'You take the shiny fish.' out
+
+{ printf 'hide the book '; yes 'under the bear in the corner' | head -n 200000 | tr '\n' ' '; echo; } | "$PROGRAM" > out
+grep -q 'You do not see a place to hide things there.' out
+
+{ printf 'get '; yes 'back up' | head -n 200000 | tr '\n' ' '; printf 'on the step\n'; } | "$PROGRAM" > out
+grep -q 'You climb on the step.' out
