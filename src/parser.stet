@@ -258,6 +258,10 @@ fn before(words: [Str], stops: [Str]) -> [Str] {
 // Reads "THING in PLACE" or "THING to PLACE", or returns none if no place is given. Where the thing
 // is can come after its name, or last, as in "to the table from the bed".
 fn Context.placing(self, words: [Str], needs_place: Bool = false) -> Command? {
+  claim if succeeds { result is none or result is some(:put(_, _) | :drop(_)) }
+  claim if fails Doubt(doubt) { offers_only_what_is_known(@game, doubt.choices) }
+  claim never (fails Puzzlement.ambiguous(_))
+
   says_down = words is [.., "down"] | ["down", ..]
   split = @destination_start(words, needs_place and not says_down) else {
     return if says_down { :drop(@thing(words)) } else { none }
@@ -322,6 +326,8 @@ fn Context.is_about_something_else(self, phrase: [Str]) -> Bool {
 fn Context.destination(self, phrase: [Str], words_after: Size = 0) -> Spot {
   // What's put under something is never left out in the open.
   claim if succeeds and phrase.has("under") { result.hides }
+  claim if fails Doubt(doubt) { offers_only_what_is_known(@game, doubt.choices) }
+  claim never (fails Puzzlement.ambiguous(_))
 
   if phrase.has("it") { fail Puzzlement.missing_place }
   spot: Spot = match @located(phrase, words_after) {
@@ -405,6 +411,9 @@ fn without_side(words: [Str]) -> [Str] {
 
 fn Context.found_in(self, spot: Spot, what: [Str], words_after: Size) -> Target {
   claim if succeeds and result is :thing(thing) { is_in(@game, thing, spot) }
+  claim if succeeds and result is :detail(detail) { is_in_view(@game, detail) }
+  claim if fails Doubt(doubt) { offers_only_what_is_known(@game, doubt.choices) }
+  claim never (fails Puzzlement.ambiguous(_))
 
   @target(what, within: spot, words_after: words_after) catch Puzzlement.no_such_thing {
     if @only_fits_details(without_side(what)) { fail Puzzlement.no_such_thing }
@@ -414,6 +423,9 @@ fn Context.found_in(self, spot: Spot, what: [Str], words_after: Size) -> Target 
 
 // Reads where a thing is said to be.
 fn Context.place(self, phrase: [Str], words_after: Size = 0) -> Spot {
+  claim if fails Doubt(doubt) { offers_only_what_is_known(@game, doubt.choices) }
+  claim never (fails Puzzlement.ambiguous(_))
+
   target = @target(phrase, words_after: words_after) catch Puzzlement.no_such_thing {
     if @place_size(phrase) != phrase.size { fail Puzzlement.no_such_thing }
     name = first_part(phrase)
@@ -458,6 +470,9 @@ fn Context.only_fits_details(self, phrase: [Str]) -> Bool {
 
 // Reads "get down THING" or "get out THING". With anything else, it's the character who moves.
 fn Context.fetched(self, words: [Str]) -> Thing? {
+  claim if fails Doubt(doubt) { offers_only_what_is_known(@game, doubt.choices) }
+  claim never (fails Puzzlement.ambiguous(_))
+
   ["get", "down" | "out", next, ..] = words else return none
   rest = words[2..]
   if particles.has(next) or Spot.all.any(spot => @answers_to(:spot(spot), rest)) { return none }
