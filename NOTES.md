@@ -1,14 +1,11 @@
 # Notes
 
 ## Open questions about the spec
-- **Should `where is` tell of a hidden thing that I've never found?** The ticket makes no exception,
-  but rule 15 forbids it, and the rule is kept. So the key, the exercise book, the postcard and the
-  last page get "You do not know where that is." until I've found them or can get to them. At eight
-  `the fish` gets that too, if I never found the key.
-- **What if a description's word for a thing already makes a detail's name?** Here the detail keeps
-  it, and the thing doesn't get the word. So "the ash bed", "the pear wood fox", "the cedar hollow"
-  and "the joined up note" are close looks. "The folded paper" is the last page's sheet, so the
-  letter doesn't answer to "folded".
+- **Does rule 19 cover a thing that hasn't come yet, or a hidden thing's details?** Here it covers
+  the things that are hidden in this visit, and two older rules are kept for the rest. So at three,
+  "take the postcard" says that I don't know the word yet, unlike "take the spoon". And a detail
+  that doesn't answer gets "You can't see that here." even in "get out the moon" or "take the
+  harbour from the box", where a word that means nothing gets another answer.
 
 ## Rules that must always hold
 1. The narrator never uses a word or an idea that I haven't learned at that age.
@@ -61,6 +58,8 @@
   it's like, as in "the big blue book". They work as the words of its names do, at any age that
   knows them, and the narrator's names don't change. "The teacher's note" tells of a conclusion, so
   it has to be earned. "Heavy" and "locked" work even once they've stopped being so.
+- If such a word already makes a detail's name, the detail keeps it. So "the ash bed" is a close
+  look, and the letter doesn't answer to "folded", as "the folded paper" is the last page's sheet.
 - A place that's mentioned in another name can have its own words there, but only along with its
   noun. So "the gap behind the tall wardrobe" works, and "the tall gap" doesn't.
 - A name with a word that I haven't learned is refused as that. So at three, "take the postcard"
@@ -85,8 +84,8 @@
 - A written clue counts only once I can read all of it. The Fox story can only be had at three.
 - Conclusions are drawn only when I `think`. After the ending, I can go on playing.
 - If I say where a thing is, as in "take the book from the shelf", I only mean one that's there,
-  whatever the verb. If none is, I'm told "You can't see that on the shelf." The keyhole counts as
-  part of the post box.
+  whatever the verb. If none is, I'm told "You can't see that on the shelf.", apart from in
+  `where is`. The keyhole counts as part of the post box.
   - After a verb that can be told where a thing is to go, or after "use", a single place says that,
     unless it follows "from", "off" or "out of". So "move the book on the table" puts it there.
   - Of two places, the first is where the thing is, as in "put the book on the bed in the cave". If
@@ -118,9 +117,9 @@
 - "Sea" is another name for the rug, "boat" for the bed, and "form" for the exercise book.
 - A detail is anything to see or touch that a description mentions, and that isn't a thing or a
   place. Its owner is what's described, or the room for the openings and `look`. Dad, Mum and my own
-  body are details of the room at every age. What's real but somewhere else, such as the radio or the toast, is a
-  detail. What a description says isn't there, or only compares with, is not, and nor is what a
-  writing or the Fox story tells of.
+  body are details of the room at every age. What's real but somewhere else, such as the radio or
+  the toast, is a detail. What a description says isn't there, or only compares with, is not, and
+  nor is what a writing or the Fox story tells of.
   - Looking at, touching, reading, opening, using or going to one gives a close look: one to three
     sentences in the voice of my age, which mention nothing new to see unless that answers too. It
     changes with the truth about Dad, where that changes its meaning.
