@@ -28,3 +28,25 @@ test "there are no arguments but --help" with scenarios {
     expect run_command("extra").exit_code == 2
   })
 }
+
+// Each has the lines that are typed, after a ">", and their answers. They give away the story.
+const transcripts = embed "../transcripts/"
+
+fn typed_in(transcript: Str) -> Text {
+  transcript.lines().filter_map(line => line.strip_prefix(">")).map(line => "{line}\n").join("")
+}
+
+// The game doesn't repeat what's typed, and puts an empty line before and after each answer.
+fn printed_in(transcript: Str) -> Text {
+  transcript.lines().map(line => if line.starts_with(">") { "" } else { line }).join("\n") + "\n\n"
+}
+
+test "each transcript plays exactly as it's written" with scenarios {
+  (name, bytes) = transcripts[each(0..transcripts.size)]
+  transcript = bytes.utf8() else panic("a transcript isn't UTF-8")
+  with_game(() => {
+    greeting = run_command("", input: "").stdout
+    result = run_command("", input: typed_in(transcript))
+    expect (name, result.exit_code, result.stdout) == (name, 0, greeting + printed_in(transcript))
+  })
+}
