@@ -76,7 +76,9 @@ fn answers_with(owner: Owner, mind: Mind, noun: Str) -> Bool {
 
 // If a line is added to this list, make sure that it doesn't speak of something to see here.
 test "a close look mentions no thing or detail that mightn't answer" {
-  nouns = Set.of((Target.every() + Target.details()).flat_map(target => target.nouns(Mind.new())))
+  nouns = Set.of(
+    (Target.things_and_spots() + Target.details()).flat_map(target => target.nouns(Mind.new()))
+  )
   var unsure = List<Text>()
   for mind in minds() {
     for detail in Detail.all.filter(detail => mind.knows(detail.since)) {
@@ -96,7 +98,9 @@ test "a close look mentions no thing or detail that mightn't answer" {
 // Later close looks are mostly memories, which needn't answer. If a word is added to this list,
 // make sure that it isn't something to see.
 test "whatever a close look speaks of at three or eight has a noun" {
-  nouns = Set.of((Target.every() + Target.details()).flat_map(target => target.nouns(Mind.new())))
+  nouns = Set.of(
+    (Target.things_and_spots() + Target.details()).flat_map(target => target.nouns(Mind.new()))
+  )
   var unnamed = Set<Text>()
   for mind in minds().filter(mind => mind.age.is_before(:teenager)) {
     for detail in Detail.all.filter(detail => mind.knows(detail.since)) {

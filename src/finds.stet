@@ -36,18 +36,17 @@ pub fn Finds.add_all(edit self, age: Age, things: [Thing]) {
   for thing in things { @add(age, thing) }
 }
 
-// Those of these things that I may be told the place of.
-pub fn Finds.those_placed(self, game: Game, things: [Thing]) -> List<Thing> {
+pub fn Finds.locatable(self, game: Game, things: [Thing]) -> List<Thing> {
   claim every thing: Thing {
     result.has(thing) == (things.has(thing) and not is_secret(game, self, thing))
   }
 
-  things.filter(thing => @can_place(game, thing))
+  things.filter(thing => @can_locate(game, thing))
 }
 
 // Whether I may be told where a thing is. One that comes into the room hidden isn't given away, and
 // nor is a spot that I haven't noticed.
-pub fn Finds.can_place(self, game: Game, thing: Thing) -> Bool {
+pub fn Finds.can_locate(self, game: Game, thing: Thing) -> Bool {
   claim result == not is_secret(game, self, thing)
 
   if not game.has_come(thing) { return false }

@@ -6,8 +6,7 @@ import ./vocabulary { plain_words }
 
 pub type Target = thing(Thing) | spot(Spot) | detail(Detail)
 
-// Every thing and spot, but not their details.
-pub fn Target.every() -> List<Target> {
+pub fn Target.things_and_spots() -> List<Target> {
   Thing.all.map(thing => Target.thing(thing)) + Spot.all.map(spot => Target.spot(spot))
 }
 

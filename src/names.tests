@@ -2,7 +2,7 @@ import ./body { Age }
 import ./helpers { early_words }
 
 test "no name has a word that comes too early" {
-  expect early_words(Target.every().flat_map(target => copy target.names())) == []
+  expect early_words(Target.things_and_spots().flat_map(target => copy target.names())) == []
 }
 
 test "a cave becomes the space under a bed, and squiggles become a letter" {
@@ -31,7 +31,7 @@ test "no detail's name has a word that comes too early" {
 }
 
 test "details are offered with things first, then spots, then the room" {
-  owners = Target.every()
+  owners = Target.things_and_spots()
   expect Detail.all
     .map(detail => owners.find_where(owner => owner_of(detail) == owner) else owners.size)
     .is_sorted()
@@ -52,8 +52,8 @@ test "no description's word takes a name or a short answer away from something e
   mind.become(:adult)
   for idea in Idea.all { mind.learn(idea) }
 
-  targets = Target.every() + Target.details()
-  every_noun = Target.every().flat_map(target => target.nouns(mind))
+  targets = Target.things_and_spots() + Target.details()
+  every_noun = Target.things_and_spots().flat_map(target => target.nouns(mind))
   var taken = List<Text>()
   for taker in targets {
     usual = usual_words(mind, taker)

@@ -12,7 +12,7 @@ pub fn describe_room(game: Game) -> Text {
   landmarks =
     Spot.all.filter(spot => stands_out(game, spot)).map(spot => spot_name(game.mind, spot))
   var lines: List<Text> = ["{remark(game.mind, :room)} You can see {listed(landmarks)}.", ""]
-  for spot in Spot.all.filter(spot => is_in_view(game, spot)) {
+  for spot in Spot.all.filter(spot => shows_at_a_glance(game, spot)) {
     if contents(game, spot) is some(line) { lines.push(line) }
   }
 
@@ -32,7 +32,7 @@ fn stands_out(game: Game, spot: Spot) -> Bool {
 }
 
 // Whether a glance around the room shows what's in this spot.
-fn is_in_view(game: Game, spot: Spot) -> Bool {
+fn shows_at_a_glance(game: Game, spot: Spot) -> Bool {
   if game.stance == :inside(spot) { return true }
   if spot.hides { return spot == :keyhole and game.notices(spot) }
   game.body().can_see_onto(game.footing(), spot.height)

@@ -34,16 +34,16 @@ pub type Command =
 pub type Puzzlement =
   | unknown_verb
   | missing_thing
-  | missing_place
+  | missing_destination
   | unlearned_word
   | no_such_thing
   | not_there(Spot)
   | ambiguous(Question)
   | cannot_move(Spot)
-  | not_a_place(Thing)
+  | thing_is_no_spot(Thing)
   | cannot_move_detail
-  | detail_is_no_place
-  | no_hiding_place
+  | detail_is_no_spot
+  | no_hiding_spot
   | no_such_age
 
 // A noun that fits several choices, and how many words of the line come after it.
@@ -118,7 +118,8 @@ fn command_in(words: [Str], context: Context) -> Command {
     "take" | "get" | "pick" | "grab" | "lift" => :pick_up(context.thing(rest))
     "hide" if rest is ["in" | "under" | "behind", ..] => :enter(context.located(rest))
     "hide" => context.hiding(rest)
-    "put" | "place" => context.placing(rest, needs_place: true) else fail Puzzlement.missing_place
+    "put" | "place" =>
+      context.placing(rest, needs_place: true) else fail Puzzlement.missing_destination
     "drop" | "leave" => context.placing(rest) else :drop(context.thing(rest))
     "move" | "push" | "pull" => context.placing(rest) else :shift(context.thing(rest))
     "post" => match context.placing(rest) {
@@ -276,16 +277,16 @@ fn Context.placing(self, words: [Str], needs_place: Bool = false) -> Command? {
     return :put(@thing(what, rest.size), @destination(rest))
   }
 
-  thing = movable(@found_in(@place(rest[end..]), what, rest.size))
+  thing = movable(@found_in(@spot_named(rest[end..]), what, rest.size))
   :put(thing, @destination(rest[..end], rest.size - end))
 }
 
 fn Context.hiding(self, words: [Str]) -> Command {
-  command = @placing(words, needs_place: true) else fail Puzzlement.missing_place
+  command = @placing(words, needs_place: true) else fail Puzzlement.missing_destination
 
   // "Under the bed on the floor" mustn't bring a thing out from under the bed.
   if command is :put(_, spot) and not spot.hides and before(words, sources).has("under") {
-    fail Puzzlement.no_hiding_place
+    fail Puzzlement.no_hiding_spot
   }
 
   command
@@ -329,21 +330,21 @@ fn Context.destination(self, phrase: [Str], words_after: Size = 0) -> Spot {
   claim if fails Doubt(doubt) { offers_only_what_is_known(@game, doubt.choices) }
   claim never (fails Puzzlement.ambiguous(_))
 
-  if phrase.has("it") { fail Puzzlement.missing_place }
+  if phrase.has("it") { fail Puzzlement.missing_destination }
   spot: Spot = match @located(phrase, words_after) {
     :spot(spot) => spot
-    :thing(other) if @is_at_hand(:thing(other)) => fail Puzzlement.not_a_place(other)
+    :thing(other) if @is_at_hand(:thing(other)) => fail Puzzlement.thing_is_no_spot(other)
     :thing(_) => fail Puzzlement.no_such_thing
     // The top is the side of the wardrobe that holds things.
     :detail(:wardrobe_top) => :wardrobe
-    :detail(_) => fail Puzzlement.detail_is_no_place
+    :detail(_) => fail Puzzlement.detail_is_no_spot
   }
 
   if spot.hides or not phrase.has("under") { return spot }
 
   // A look under the trunk shows the corner, but only the hollow there can hide a thing.
   if spot == :corner and @game.notices(:under_board) { return :under_board }
-  fail Puzzlement.no_hiding_place
+  fail Puzzlement.no_hiding_spot
 }
 
 // The words before the link. A detail's name has a link of its own, so it can run on to a later
@@ -401,7 +402,11 @@ fn Context.in_place(self, words: [Str], words_after: Size) -> Target {
   name = without_side(words)
   place = name[@first_name(name, before(before(name, prepositions), sources).size).size..]
   if place.size == name.size or not has_a_name(place) { fail Puzzlement.no_such_thing }
-  @found_in(@place(place, words_after), words[..words.size - place.size], place.size + words_after)
+  @found_in(
+    @spot_named(place, words_after),
+    words[..words.size - place.size],
+    place.size + words_after,
+  )
 }
 
 // In "under the trunk", "under" leads to the name, and doesn't say where anything is.
@@ -422,7 +427,7 @@ fn Context.found_in(self, spot: Spot, what: [Str], words_after: Size) -> Target 
 }
 
 // Reads where a thing is said to be.
-fn Context.place(self, phrase: [Str], words_after: Size = 0) -> Spot {
+fn Context.spot_named(self, phrase: [Str], words_after: Size = 0) -> Spot {
   claim if fails Doubt(doubt) { offers_only_what_is_known(@game, doubt.choices) }
   claim never (fails Puzzlement.ambiguous(_))
 
@@ -465,7 +470,7 @@ fn Context.spot_meant(self, phrase: [Str]) -> Spot? {
 fn Context.only_fits_details(self, phrase: [Str]) -> Bool {
   words = name_words(phrase)
   Target.details().any(target => @is_named_by(target, words))
-    and not Target.every().any(target => @is_named_by(target, words))
+    and not Target.things_and_spots().any(target => @is_named_by(target, words))
 }
 
 // Reads "get down THING" or "get out THING". With anything else, it's the character who moves.
@@ -517,7 +522,7 @@ fn Context.using(self, words: [Str]) -> Command {
   tool = words[..@destination_start(words) else words.size]
   if words[tool.size..].has("it") {
     _ = @located(tool, words.size - tool.size)
-    fail Puzzlement.missing_place
+    fail Puzzlement.missing_destination
   }
 
   used_on: Target? = if tool.size < words.size { @located(words[tool.size..]) } else { none }
@@ -551,7 +556,7 @@ fn Context.things_named(self, phrase: [Str]) -> List<Thing> {
   if not words.all(word => knows_word(@game.age(), word)) { return [] }
   things = Thing.all.filter(thing => @game.has_come(thing) and @is_named_by(:thing(thing), words))
   if link == phrase.size { return things }
-  spot = @place(phrase[link..]) catch _ { return [] }
+  spot = @spot_named(phrase[link..]) catch _ { return [] }
   things.filter(thing => @lies_in(thing, spot))
 }
 
@@ -626,7 +631,7 @@ fn Context.hidden_by(self, side: Str, cover: Target) -> Spot {
     ("under", :spot(:corner | :rug)) if @game.notices(:under_board) => :under_board
     ("under", :thing(:trunk)) if @game.place(:trunk) == :at(:corner) => :corner
     ("behind", :spot(:wardrobe)) => :behind_wardrobe
-    else => fail Puzzlement.no_hiding_place
+    else => fail Puzzlement.no_hiding_spot
   }
 }
 
@@ -652,7 +657,7 @@ fn Context.named(self, words: [Str], within: Spot?, words_after: Size) -> Target
 
   if words.is_empty() { fail Puzzlement.missing_thing }
   matches = @of_it_if_any(@matching(words, within))
-  if matches.all(target => @is_secret(target)) { fail Puzzlement.no_such_thing }
+  if matches.all(target => @is_hidden_in_this_visit(target)) { fail Puzzlement.no_such_thing }
   if not words.all(word => knows_word(@game.age(), word)) { fail Puzzlement.unlearned_word }
 
   // Only what's at hand is offered as a choice, so that the question gives nothing away.
@@ -673,8 +678,8 @@ fn Context.matching(self, words: [Str], within: Spot?) -> List<Target> {
     if target is :thing(thing) and within is some(spot) { is_in(@game, thing, spot) }
   }
 
-  matches =
-    Target.every().filter(target => @answers_to(target, words) and @lies_within(target, within))
+  matches = Target.things_and_spots()
+    .filter(target => @answers_to(target, words) and @lies_within(target, within))
   if matches.any(target => @is_at_hand(target)) { return matches }
   details =
     Target.details().filter(target => @answers_to(target, words) and @lies_within(target, within))
@@ -729,9 +734,9 @@ fn Context.is_missing(self, target: Target) -> Bool {
   target is :thing(thing) and @game.out_of_touch(thing) == :not_here
 }
 
-// Whether the target is a thing that's in the room, but that I mustn't be told of.
-fn Context.is_secret(self, target: Target) -> Bool {
-  target is :thing(thing) and @game.has_come(thing) and not @finds.can_place(@game, thing)
+// Whether the target is a thing that has come by now, but that I mustn't be told of.
+fn Context.is_hidden_in_this_visit(self, target: Target) -> Bool {
+  target is :thing(thing) and @game.has_come(thing) and not @finds.can_locate(@game, thing)
 }
 
 fn Context.is_at_hand(self, target: Target) -> Bool {

@@ -76,10 +76,10 @@ test "I can say where the thing is that I'm looking at, if it's there" {
 
 test "half a command is asked about" {
   expect parse_at(:toddler, "take") fails :missing_thing
-  expect parse_at(:toddler, "hide book") fails :missing_place
+  expect parse_at(:toddler, "hide book") fails :missing_destination
   expect parse_at(:toddler, "take bed") fails :cannot_move(:bed)
-  expect parse_at(:toddler, "put book on step") fails :not_a_place(:stool)
-  expect parse_at(:toddler, "look under table") fails :no_hiding_place
+  expect parse_at(:toddler, "put book on step") fails :thing_is_no_spot(:stool)
+  expect parse_at(:toddler, "look under table") fails :no_hiding_spot
   expect parse_at(:toddler, "xyzzy") fails :unknown_verb
 }
 
@@ -108,7 +108,7 @@ fn Context.expect_meaning(self, line: Str, name: Str, target: Target, command: C
 }
 
 test "every name that the narrator uses can be typed back" {
-  for target in Target.every() {
+  for target in Target.things_and_spots() {
     for (idea, name) in target.names() {
       game = game_knowing(idea.earliest, idea)
       Context { game }.expect_meaning("look at {name}", name, target, :examine(target))
@@ -157,7 +157,7 @@ test "such a name works once it's earned, and still not for a younger self" {
 // If a name is added to this list, make sure that it gives nothing away.
 test "only plain descriptions can be typed before the narrator uses them" {
   var early = List<Text>()
-  for target in Target.every() {
+  for target in Target.things_and_spots() {
     for (idea, name) in target.names() {
       for age in Age.all {
         var game = Game.new()

@@ -4,15 +4,15 @@ import ./room { Spot, Thing }
 
 pub type Recent {
   pub readonly thing: Thing? = none,
-  pub readonly place: Spot? = none,
+  pub readonly spot: Spot? = none,
   pub readonly latest: Target? = none,
 }
   // Whichever came later is one of the two.
   claim match @latest {
     some(:thing(thing)) => @thing == thing
-    some(:spot(spot)) => @place == spot
+    some(:spot(spot)) => @spot == spot
     some(:detail(_)) => false
-    none => @thing is none and @place is none
+    none => @thing is none and @spot is none
   }
 
 pub fn Recent.new() -> Recent { Recent {} }
@@ -22,7 +22,7 @@ pub fn Recent.note(edit self, target: Target) {
   noted: Target? = if target is :detail(detail) { owner_of(detail) } else { target }
   match noted {
     some(:thing(thing)) => @thing = thing
-    some(:spot(spot)) => @place = spot
+    some(:spot(spot)) => @spot = spot
     else => return
   }
 
@@ -36,7 +36,7 @@ pub type Role = handled | destination | other
 // `previous` is the word before "it".
 pub fn Recent.meaning(self, role: Role, previous: Str) -> Target? {
   if role == :handled or previous == "with" { return :thing(try @thing) }
-  target: Target = if role == :destination { :spot(try @place) } else { try @latest }
+  target: Target = if role == :destination { :spot(try @spot) } else { try @latest }
   match (previous, target) {
     // A gap is named by what hides it, so these two lead back to the same gap.
     ("under", :spot(:under_bed)) => :spot(:bed)

@@ -30,7 +30,7 @@ pub fn to_puzzlement(mind: Mind, puzzlement: Puzzlement) -> Text {
   match puzzlement {
     :unknown_verb => "You do not know how to do that. You can say \"help\"."
     :missing_thing => "Say what, too."
-    :missing_place => "Say where, too."
+    :missing_destination => "Say where, too."
     :unlearned_word => "You do not know that word yet."
     :no_such_thing => not_seen
     :not_there(spot) => "You can't see that {at_spot(mind, spot)}."
@@ -39,10 +39,11 @@ pub fn to_puzzlement(mind: Mind, puzzlement: Puzzlement) -> Text {
       "Which one: {listed(names.map(name => name[..]), "or")}?"
     }
     :cannot_move(spot) => "You can't move {spot_name(mind, spot)}."
-    :not_a_place(thing) => "{capitalized(thing_name(mind, thing))} is not a good place for things."
+    :thing_is_no_spot(thing) =>
+      "{capitalized(thing_name(mind, thing))} is not a good place for things."
     :cannot_move_detail => "You can't move that."
-    :detail_is_no_place => "That is not a good place for things."
-    :no_hiding_place => "You do not see a place to hide things there."
+    :detail_is_no_spot => "That is not a good place for things."
+    :no_hiding_spot => "You do not see a place to hide things there."
     :no_such_age => "The room does not know you that big, or that little."
   }
 }

@@ -61,8 +61,8 @@ test "each clue and conclusion can be told as soon as it can be known" {
 test "only these sections name both a thing and a spot" {
   pairings = sections.keys().filter(name => section(name).any(phrase => {
     text = phrase.1.lower_ascii()
-    named =
-      Target.every().filter(target => target.names().any(it => text.contains(it.1.lower_ascii())))
+    named = Target.things_and_spots()
+      .filter(target => target.names().any(it => text.contains(it.1.lower_ascii())))
     named.any(target => target is :thing(_)) and named.any(target => target is :spot(_))
   }))
 

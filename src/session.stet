@@ -105,7 +105,7 @@ pub fn Session.respond(edit self, line: Str) -> Speech {
   claim if (old self).understand(line) returns :examine(target) | :enter(target) | :open(target)
       and target is :detail(detail) {
     is_in_view(old @game, detail) and @game == old @game and match detail.owner {
-      :thing(thing) => @recent.latest == :thing(thing) and @recent.place == (old @recent).place
+      :thing(thing) => @recent.latest == :thing(thing) and @recent.spot == (old @recent).spot
       :spot(spot) => @recent.latest == :spot(spot) and @recent.thing == (old @recent).thing
       :room => @recent == old @recent
     }
@@ -302,7 +302,7 @@ fn Session.climb(edit self, target: Target) -> Text {
 }
 
 fn Session.locate(edit self, things: [Thing]) -> Text {
-  known = @finds.those_placed(@game, things)
+  known = @finds.locatable(@game, things)
   if known.is_empty() { return "You do not know where that is." }
   @finds.add_all(@game.age(), known)
   if known is [only] { @recent.note(:thing(only)) }

@@ -103,7 +103,9 @@ fn plainest_name(target: Target) -> Text {
   target.names()[target.names().size - 1].1
 }
 
-fn plainest_names() -> List<Text> { Target.every().map(target => plainest_name(target)) }
+fn plainest_names() -> List<Text> {
+  Target.things_and_spots().map(target => plainest_name(target))
+}
 
 // Lines that try each verb on each thing and spot, and each thing in each spot.
 fn every_line() -> List<Text> {
@@ -789,7 +791,7 @@ test "a line with \"it\" does just what the line with the full name does" {
 
 test "each name that can be put for \"it\" means just its own thing or spot" {
   for start in along_the_story() {
-    for target in Target.every() {
+    for target in Target.things_and_spots() {
       is_known = match target {
         :thing(thing) => start.game.place(thing) != :elsewhere
         :spot(spot) => start.game.notices(spot)
@@ -873,7 +875,7 @@ fn among_books() -> List<Session> {
 // Every word of every name, however late it's earned, and every noun.
 fn naming_words() -> List<Text> {
   var words = Set.of<Text>(["manual", "reader", "window", "sill", "hollow", "xyzzy"])
-  for target in Target.every() {
+  for target in Target.things_and_spots() {
     for (_, name) in target.names() { words.extend(plain_words(name)) }
   }
 
@@ -1218,7 +1220,8 @@ test "a close look into a gap doesn't take me in" {
 
 test "no name of a thing or a spot ever means a detail" {
   for start in among_details() {
-    for name in Target.every().flat_map(target => target.names().map(phrase => phrase.1)) {
+    for name in Target.things_and_spots()
+        .flat_map(target => target.names().map(phrase => phrase.1)) {
       command = start.understand("look at {name}") catch _ { continue }
       expect command is not :examine(:detail(_))
     }
@@ -1438,7 +1441,7 @@ test "whatever the narrator calls a thing or a spot, I can call it that" {
   set_time_limit(120s)
   var refused = Set<Text>()
   for start in among_details() + among_books() {
-    for target in Target.every().filter(target => start.can_describe(target)) {
+    for target in Target.things_and_spots().filter(target => start.can_describe(target)) {
       var session = copy start
       name = target.name(start.game.mind)
       answer = session.answer("look at {name}")
@@ -1831,9 +1834,9 @@ fn Session.expect_fair_whereabouts(self, named: Set<(Age, Thing)>) {
     var asked = copy self
     answer = asked.answer("where is {plainest_name(:thing(thing))}")
     was_named = Age.all.any(then => then.years <= age.years and named.has((then, thing)))
-    is_secret = thing.home.hides and not was_named and game.out_of_touch(thing) is not none
+    is_unfound = thing.home.hides and not was_named and game.out_of_touch(thing) is not none
     expect asked.game == game and unknown_words(age, answer) == []
-    if age.years < thing.arrives.years or is_secret {
+    if age.years < thing.arrives.years or is_unfound {
       expect (answer == no_idea or answer == unlearned) and asked == self
     } else {
       expect answer.lower_ascii() == true_whereabouts(game, thing) and asked.recent.thing == thing
@@ -2011,7 +2014,7 @@ const guessing_tails = [
 ]
 
 // The things that came in hidden and are still there, unfound and out of my reach.
-fn Session.secrets(self) -> List<Thing> {
+fn Session.unfound_things(self) -> List<Thing> {
   out_of_sight(@game).filter(thing => thing.home.hides and not @finds.has(@game.age(), thing))
 }
 
@@ -2025,7 +2028,7 @@ test "any line about a secret thing is answered just as one about a word that me
   }
 
   for start in starts {
-    for thing in start.secrets() {
+    for thing in start.unfound_things() {
       for tail in guessing_tails {
         line = wording.replace("@", tail)
         var nonsense = copy start
@@ -2311,7 +2314,7 @@ test "\"where's\" can have a curly apostrophe" {
 
 test "a curly apostrophe does what a straight one does, in any word" {
   lead = each("where's", "WHERE'S", "take", "look at", "put the step on")
-  names = Target.every().flat_map(target => target.names().map(name => name.1))
+  names = Target.things_and_spots().flat_map(target => target.names().map(name => name.1))
   for start in among_details() {
     for name in names + ["the child's desk", "the teacher's note", "Dad's pocket", "'the bed'"] {
       line = "{lead} {name}"

@@ -2,6 +2,7 @@
 import ./body { Age }
 import ./room { Spot, Thing }
 
+// Wherever a thing can be. What the notes call a place, such as the shelf, is a `Spot`.
 // `elsewhere` is outside the room: either it hasn't come yet, or it has been tidied away.
 pub type Place = at(Spot) | held | elsewhere
 
