@@ -95,7 +95,7 @@ table landmark(target: Target) -> Spot? {
 }
 
 spec fn is_earned_word(mind: Mind, target: Target, word: Str) -> Bool {
-  (target == :spot(:under_bed) and word == "boat") or any phrase in target.wordings() {
+  any phrase in target.wordings() {
     is_earned(mind, phrase.0) and plain_words(phrase.1).has(word)
   }
 }
@@ -108,12 +108,7 @@ fn own_words(detail: Detail) -> List<Text> {
 fn Target.earned_words(self, mind: Mind) -> List<Text> {
   claim every word in result { is_earned_word(mind, self, word) }
 
-  words = @wordings()
-    .filter(phrase => is_earned(mind, phrase.0))
-    .flat_map(phrase => plain_words(phrase.1))
-
-  // The bed's other name works in "the den under the boat" too.
-  if self == :spot(:under_bed) { words + ["boat"] } else { words }
+  @wordings().filter(phrase => is_earned(mind, phrase.0)).flat_map(phrase => plain_words(phrase.1))
 }
 
 // A name that tells of a clue or a conclusion has to be earned. One that only comes with age gives
@@ -196,7 +191,7 @@ table thing_qualities(thing: Thing) -> [Phrase] {
 table spot_qualities(spot: Spot) -> [Phrase] {
   :rug             => [(:play, "blue rag worn")]
   :bed             => [(:play, "dovetailed")]
-  :under_bed       => [(:play, "dark warm")]
+  :under_bed       => [(:play, "dark warm boat")]  // as in "the den under the boat"
   :desk            => [(:play, "child's")]
   :windowsill      => []
   :shelf           => [(:play, "perfectly level")]
