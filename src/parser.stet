@@ -4,11 +4,15 @@ import ./body { Age }
 import ./finds { Finds }
 import ./game { Game }
 import ./names { Target, owner_of }
+import ./parser/words {
+  can_be_in_name, is_cover, is_goal, is_link, is_little, is_little_noun, is_particle,
+  is_preposition, is_source, name_words, telling_words,
+}
 import ./question { Question }
 import ./recent { Recent, Role }
 import ./room { Spot, Thing }
 import ./rules { asks_fairly, is_in, is_in_view, is_to_be_seen, offers_only_what_is_known }
-import ./vocabulary { knows_word, plain_form }
+import ./vocabulary { knows_word }
 
 pub type Command =
   | look
@@ -56,9 +60,6 @@ pub data Context {
   finds: Finds = Finds(),
   question: Question? = none,
 }
-
-const fillers = ["a", "an", "the", "my", "your", "at", "please"]
-const prepositions = ["in", "into", "inside", "on", "onto", "through", "under", "behind"]
 
 pub fn parse(line: Str, context: Context) -> Command {
   claim if fails :ambiguous(question) and asks_fairly(context.game, context.question) {
@@ -112,7 +113,7 @@ fn command_in(words: [Str], context: Context) -> Command {
     "climb" | "stand" => :climb(context.located(rest))
     "go" | "enter" | "crawl" | "squeeze" => :enter(context.located(rest))
     "get" if rest is ["on" | "onto", ..] => :climb(context.located(rest))
-    "get" if rest is [next, ..] and prepositions.has(next) => :enter(context.located(rest))
+    "get" if rest is [next, ..] and is_preposition(next) => :enter(context.located(rest))
     "take" | "get" | "pick" | "grab" | "lift" | "move" | "pull" if context.is_loose_board(rest) =>
       :examine(:spot(:under_board))
     "take" | "get" | "pick" | "grab" | "lift" => :pick_up(context.thing(rest))
@@ -131,34 +132,6 @@ fn command_in(words: [Str], context: Context) -> Command {
     "be" | "age" | "visit" => fail Puzzlement.no_such_age
     else => fail Puzzlement.unknown_verb
   }
-}
-
-fn telling_words(text: Str) -> List<Text> {
-  var words = List<Text>(), follows_filler = false
-  for typed in text.replace("’", "'").words() {
-    word = plain_form(typed)
-    if word.is_empty() { continue }
-
-    // "The" is kept here, to tell "look at the back" from "go back".
-    if follows_filler and sides.has(word) { words.push("the") }
-    follows_filler = fillers.has(word)
-    if not follows_filler { words.push(word) }
-
-    // "Where is" and "where's" count as one word, the verb.
-    if words is ["where", "is"]
-        or (words is ["where"] and typed.lower_ascii().contains("where's")) {
-      words = ["where is"]
-    }
-
-    // "Back" and "up" add nothing to "get" before a direction, as in "get back up on the stool".
-    if words is ["get", "back" | "up", next] and is_direction(next) { _ = words.remove(1) }
-  }
-
-  words
-}
-
-fn is_direction(word: Str) -> Bool {
-  prepositions.has(word) or word is "back" | "up" | "down" | "out" | "off"
 }
 
 fn Context.words_for(self, target: Target) -> List<Text> { telling_words(target.name(@game.mind)) }
@@ -193,10 +166,10 @@ const handling_verbs = ["take", "get", "pick", "grab", "lift", "read", "use", "t
 // The part that "it" would play in place of each word.
 fn roles(words: [Str]) -> List<Role> {
   [verb, ..] = words else return []
-  moves_me = words is ["get" | "hide", next, ..] and prepositions.has(next)
+  moves_me = words is ["get" | "hide", next, ..] and is_preposition(next)
   places = placing_verbs.has(verb) and not moves_me
   handles = places or (handling_verbs.has(verb) and not moves_me)
-  object = 1 + (words[1..].find_where(word => not particles.has(word)) else words.size)
+  object = 1 + (words[1..].find_where(word => not is_particle(word)) else words.size)
   link = if places or verb is "use" | "turn" {
     destination_link(words) else words.size
   } else {
@@ -212,8 +185,8 @@ fn roles(words: [Str]) -> List<Role> {
 fn destination_link(words: [Str]) -> Size? {
   var follows_from = false
   for at, word in words {
-    if goals.has(word) or (prepositions.has(word) and not follows_from) { return at }
-    follows_from = word == "from" or (follows_from and not is_name_word(word))
+    if is_goal(word) or (is_preposition(word) and not follows_from) { return at }
+    follows_from = word == "from" or (follows_from and is_little(word))
   }
 
   none
@@ -252,8 +225,10 @@ fn age_named(words: [Str]) -> Age? {
   }
 }
 
-fn before(words: [Str], stops: [Str]) -> [Str] {
-  words[..words.find_where(word => stops.has(word)) else words.size]
+fn before(words: [Str], is_stop: fn(Str) -> Bool) -> [Str] {
+  from words
+
+  words[..words.find_where(word => is_stop(word)) else words.size]
 }
 
 // Reads "THING in PLACE" or "THING to PLACE", or returns none if no place is given. Where the thing
@@ -270,10 +245,10 @@ fn Context.placing(self, words: [Str], needs_place: Bool = false) -> Command? {
 
   (what, rest) = (words[..split], words[split..])
   name = first_part(rest)
-  end = name.size + before(rest[name.size..], sources).size
+  end = name.size + before(rest[name.size..], is_source).size
 
   // A detail's name can have "from" in it, as "the river from the windowsill" does.
-  if not has_a_name(rest[end..]) or @only_fits_details(without_side(name)) {
+  if not has_a_name(rest[end..]) or @only_fits_details(without_cover(name)) {
     return :put(@thing(what, rest.size), @destination(rest))
   }
 
@@ -285,7 +260,7 @@ fn Context.hiding(self, words: [Str]) -> Command {
   command = @placing(words, needs_place: true) else fail Puzzlement.missing_destination
 
   // "Under the bed on the floor" mustn't bring a thing out from under the bed.
-  if command is :put(_, spot) and not spot.hides and before(words, sources).has("under") {
+  if command is :put(_, spot) and not spot.hides and before(words, is_source).has("under") {
     fail Puzzlement.no_hiding_spot
   }
 
@@ -307,7 +282,7 @@ fn Context.destination_start(self, words: [Str], needs_place: Bool = false) -> S
     if destination_link(words[end..]) is not none { return end }
 
     // "From the keyhole in the box" is one place, unless the verb can't do without another.
-    return if needs_place { words.find_last_where(word => prepositions.has(word)) } else { none }
+    return if needs_place { words.find_last_where(word => is_preposition(word)) } else { none }
   }
 
   has_second_place = destination_link(first_part(words[end..])) is not none
@@ -359,23 +334,18 @@ fn Context.first_name(self, words: [Str], link: Size) -> [Str] {
   for target in Target.details().filter(target => @is_named_by(target, start)) {
     known =
       target.describing_words(@game.mind, words) + target.nouns(@game.mind).map(noun => "{noun}")
-    other = words.find_where(word => not (known.has(word) or particles.has(word))) else return words
+    other = words.find_where(word => not (known.has(word) or is_particle(word))) else return words
     size = max(size, words[..=other].find_last_where(word => is_link(word)) else link)
   }
 
   words[..size]
 }
 
-// The links that only say where a thing is, and those that only say where it's to go.
-const sources = ["from", "off", "out"]
-const goals = ["to", "into", "onto", "through"]
-
-fn is_link(word: Str) -> Bool { prepositions.has(word) or sources.has(word) or word == "to" }
-fn has_a_goal(words: [Str]) -> Bool { words.any(word => goals.has(word)) }
+fn has_a_goal(words: [Str]) -> Bool { words.any(word => is_goal(word)) }
 
 // The first name with the links that lead to it, such as "from the bed" in "from the bed to me".
 fn first_part(words: [Str]) -> [Str] {
-  name = words.find_where(word => is_name_word(word)) else return words
+  name = words.find_where(word => not is_little(word)) else return words
   words[..name + (words[name..].find_where(word => is_link(word)) else words.size - name)]
 }
 
@@ -385,7 +355,7 @@ fn Context.located(self, phrase: [Str], words_after: Size = 0) -> Target {
   claim if fails Doubt(doubt) { offers_only_what_is_known(@game, doubt.choices) }
   claim never (fails Puzzlement.ambiguous(_))
 
-  words = phrase[phrase.find_where(word => not particles.has(word)) else phrase.size..]
+  words = phrase[phrase.find_where(word => not is_particle(word)) else phrase.size..]
   target = @target(phrase, words_after: words_after) catch Puzzlement.no_such_thing {
     return @in_place(words, words_after)
   }
@@ -399,8 +369,10 @@ fn Context.located(self, phrase: [Str], words_after: Size = 0) -> Target {
 }
 
 fn Context.in_place(self, words: [Str], words_after: Size) -> Target {
-  name = without_side(words)
-  place = name[@first_name(name, before(before(name, prepositions), sources).size).size..]
+  name = without_cover(words)
+  place = name[
+    @first_name(name, before(name, word => is_preposition(word) or is_source(word)).size).size..
+  ]
   if place.size == name.size or not has_a_name(place) { fail Puzzlement.no_such_thing }
   @found_in(
     @spot_named(place, words_after),
@@ -410,8 +382,8 @@ fn Context.in_place(self, words: [Str], words_after: Size) -> Target {
 }
 
 // In "under the trunk", "under" leads to the name, and doesn't say where anything is.
-fn without_side(words: [Str]) -> [Str] {
-  if words is ["under" | "behind", ..] { words[1..] } else { words }
+fn without_cover(words: [Str]) -> [Str] {
+  if words is [first, ..] and is_cover(first) { words[1..] } else { words }
 }
 
 fn Context.found_in(self, spot: Spot, what: [Str], words_after: Size) -> Target {
@@ -421,7 +393,7 @@ fn Context.found_in(self, spot: Spot, what: [Str], words_after: Size) -> Target 
   claim never (fails Puzzlement.ambiguous(_))
 
   @target(what, within: spot, words_after: words_after) catch Puzzlement.no_such_thing {
-    if @only_fits_details(without_side(what)) { fail Puzzlement.no_such_thing }
+    if @only_fits_details(without_cover(what)) { fail Puzzlement.no_such_thing }
     fail Puzzlement.not_there(spot)
   }
 }
@@ -480,8 +452,8 @@ fn Context.fetched(self, words: [Str]) -> Thing? {
 
   ["get", "down" | "out", next, ..] = words else return none
   rest = words[2..]
-  if particles.has(next) or Spot.all.any(spot => @answers_to(:spot(spot), rest)) { return none }
-  if @only_fits_details(before(rest, sources)) { return @thing(rest) }
+  if is_particle(next) or Spot.all.any(spot => @answers_to(:spot(spot), rest)) { return none }
+  if @only_fits_details(before(rest, is_source)) { return @thing(rest) }
   target = @located(rest) catch Puzzlement(puzzlement) {
     named = @matching(name_words(first_part(rest)), none)
     if puzzlement is :not_there(_) and named.any(target => @can_fetch(target)) { fail puzzlement }
@@ -497,14 +469,14 @@ fn Context.can_fetch(self, target: Target) -> Bool {
 
 // The board is part of a spot and not a thing, but people try to lift it.
 fn Context.is_loose_board(self, words: [Str]) -> Bool {
-  not words.any(word => sides.has(word))
+  not words.any(word => is_little_noun(word))
     and @answers_to(:spot(:under_board), name_words(first_part(words)))
     and ((@located(words) == :spot(:under_board)) catch _ { false })
 }
 
 // Reads "TARGET", or "TARGET with KEY".
 fn Context.opening(self, words: [Str]) -> Command {
-  what = before(words, ["with"])
+  what = before(words, word => word == "with")
   if what.size < words.size and @located(words[what.size..]) != :thing(:key) {
     fail Puzzlement.unknown_verb
   }
@@ -572,19 +544,7 @@ fn movable(target: Target) -> Thing {
   }
 }
 
-// These only say how the verb meets its object, as in "pick up" and "look inside".
-const particles = [
-  "in", "into", "inside", "on", "onto", "through", "up", "down", "top", "of", "back", "out", "with",
-  "from", "off", "to", "the",
-]
-
-// These particles can also be the nouns of details.
-const sides = ["top", "back"]
-
-fn can_be_in_name(word: Str) -> Bool { sides.has(word) or not particles.has(word) }
-fn is_name_word(word: Str) -> Bool { not particles.has(word) and not is_link(word) }
-fn has_a_name(phrase: [Str]) -> Bool { phrase.any(word => is_name_word(word)) }
-fn name_words(phrase: [Str]) -> List<Str> { phrase.filter(word => can_be_in_name(word)) }
+fn has_a_name(phrase: [Str]) -> Bool { phrase.any(word => not is_little(word)) }
 
 // `words_after` counts the line's words after the phrase, to tell where a short answer would go.
 fn Context.target(self, phrase: [Str], within: Spot? = none, words_after: Size = 0) -> Target {
@@ -598,14 +558,14 @@ fn Context.target(self, phrase: [Str], within: Spot? = none, words_after: Size =
 
   last = phrase.find_last_where(word => can_be_in_name(word)) else fail Puzzlement.missing_thing
   after_name = words_after + phrase.size - 1 - last
-  first = phrase.find_where(word => not particles.has(word)) else {
+  first = phrase.find_where(word => not is_particle(word)) else {
     if not phrase.has("the") { fail Puzzlement.missing_thing }
     return @named(name_words(phrase), within, after_name)
   }
 
-  if phrase.last_where(word => not particles.has(word)) == "it" { fail Puzzlement.missing_thing }
+  if phrase.last_where(word => not is_particle(word)) == "it" { fail Puzzlement.missing_thing }
   words = phrase[first..]
-  name = without_side(words)
+  name = without_cover(words)
   target =
     @named(name_words(if name.size < words.size { name } else { phrase }), within, after_name)
   if @says_where(name, target) { fail Puzzlement.no_such_thing }
@@ -624,8 +584,8 @@ fn Context.says_where(self, words: [Str], target: Target) -> Bool {
   }
 }
 
-fn Context.hidden_by(self, side: Str, cover: Target) -> Spot {
-  match (side, cover) {
+fn Context.hidden_by(self, cover: Str, target: Target) -> Spot {
+  match (cover, target) {
     ("under", :spot(:bed)) => :under_bed
     ("under", :spot(:under_board)) => :under_board
     ("under", :spot(:corner | :rug)) if @game.notices(:under_board) => :under_board
@@ -645,7 +605,7 @@ fn Context.named(self, words: [Str], within: Spot?, words_after: Size) -> Target
       knows_word(@game.age(), word)
         and (result.nouns(@game.mind).has(word)
           or result.describing_words(@game.mind, words).has(word)
-          or sides.has(word))
+          or word is "top" | "back")
     }
   }
 
@@ -706,7 +666,7 @@ fn Context.is_named_by(self, target: Target, words: [Str]) -> Bool {
   if not words.any(word => nouns.has(word)) { return false }
   if words.size == 1 { return true }
   describing = target.describing_words(@game.mind, words)
-  words.all(word => nouns.has(word) or describing.has(word) or sides.has(word))
+  words.all(word => nouns.has(word) or describing.has(word) or is_little_noun(word))
 }
 
 // Whether the target is the spot or a part of it, a thing that can be found there, or a detail of
