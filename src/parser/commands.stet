@@ -20,28 +20,28 @@ fn command_in(words: [Str], context: Context) -> Command {
   [verb, ..] = words else fail Puzzlement.unknown_verb
   rest = words[1..]
   match verb {
-    "look" | "l" | "examine" | "x" | "read" | "search" => :examine(context.located(rest))
-    "touch" | "feel" | "play" => :examine(context.located(rest))
-    "open" | "unlock" => context.opening(rest)
-    "climb" | "stand" => :climb(context.located(rest))
-    "go" | "enter" | "crawl" | "squeeze" => :enter(context.located(rest))
-    "get" if rest is ["on" | "onto", ..] => :climb(context.located(rest))
-    "get" if rest is [next, ..] and is_preposition(next) => :enter(context.located(rest))
+    "look" | "l" | "examine" | "x" | "read" | "search" => :examine(context.read_target(rest))
+    "touch" | "feel" | "play" => :examine(context.read_target(rest))
+    "open" | "unlock" => context.open_command(rest)
+    "climb" | "stand" => :climb(context.read_target(rest))
+    "go" | "enter" | "crawl" | "squeeze" => :enter(context.read_target(rest))
+    "get" if rest is ["on" | "onto", ..] => :climb(context.read_target(rest))
+    "get" if rest is [next, ..] and is_preposition(next) => :enter(context.read_target(rest))
     "take" | "get" | "pick" | "grab" | "lift" | "move" | "pull" if context.is_loose_board(rest) =>
       :examine(:spot(:under_board))
-    "take" | "get" | "pick" | "grab" | "lift" => :pick_up(context.thing(rest))
-    "hide" if rest is ["in" | "under" | "behind", ..] => :enter(context.located(rest))
-    "hide" => context.hiding(rest)
+    "take" | "get" | "pick" | "grab" | "lift" => :pick_up(context.read_thing(rest))
+    "hide" if rest is ["in" | "under" | "behind", ..] => :enter(context.read_target(rest))
+    "hide" => context.hide_command(rest)
     "put" | "place" =>
-      context.placing(rest, needs_place: true) else fail Puzzlement.missing_destination
-    "drop" | "leave" => context.placing(rest) else :drop(context.thing(rest))
-    "move" | "push" | "pull" => context.placing(rest) else :shift(context.thing(rest))
-    "post" => match context.placing(rest) {
+      context.put_command(rest, needs_place: true) else fail Puzzlement.missing_destination
+    "drop" | "leave" => context.put_command(rest) else :drop(context.read_thing(rest))
+    "move" | "push" | "pull" => context.put_command(rest) else :shift(context.read_thing(rest))
+    "post" => match context.put_command(rest) {
       some(:put(thing, spot)) => :put(thing, spot)
-      else => :put(context.thing(rest), :post_box)
+      else => :put(context.read_thing(rest), :post_box)
     }
-    "use" | "turn" => context.using(rest)
-    "where is" => context.locating(rest)
+    "use" | "turn" => context.use_command(rest)
+    "where is" => context.where_is_command(rest)
     "be" | "age" | "visit" => fail Puzzlement.no_such_age
     else => fail Puzzlement.unknown_verb
   }
@@ -82,14 +82,14 @@ fn age_named(words: [Str]) -> Age? {
 
 // Reads "THING in PLACE" or "THING to PLACE", or returns none if no place is given. Where the thing
 // is can come after its name, or last, as in "to the table from the bed".
-fn Context.placing(self, words: [Str], needs_place: Bool = false) -> Command? {
+fn Context.put_command(self, words: [Str], needs_place: Bool = false) -> Command? {
   claim if succeeds { result is none or result is some(:put(_, _) | :drop(_)) }
   claim if fails Doubt(doubt) { offers_only_what_is_known(@game, doubt.choices) }
   claim never (fails Puzzlement.ambiguous(_))
 
   says_down = words is [.., "down"] | ["down", ..]
   split = @destination_start(words, needs_place and not says_down) else {
-    return if says_down { :drop(@thing(words)) } else { none }
+    return if says_down { :drop(@read_thing(words)) } else { none }
   }
 
   (what, rest) = (words[..split], words[split..])
@@ -98,15 +98,15 @@ fn Context.placing(self, words: [Str], needs_place: Bool = false) -> Command? {
 
   // A detail's name can have "from" in it, as "the river from the windowsill" does.
   if not has_a_name(rest[end..]) or @only_fits_details(without_cover(name)) {
-    return :put(@thing(what, rest.size), @destination(rest))
+    return :put(@read_thing(what, rest.size), @read_destination(rest))
   }
 
-  thing = movable(@found_in(@spot_named(rest[end..]), what, rest.size))
-  :put(thing, @destination(rest[..end], rest.size - end))
+  thing = movable(@read_name_in(@read_whereabouts(rest[end..]), what, rest.size))
+  :put(thing, @read_destination(rest[..end], rest.size - end))
 }
 
-fn Context.hiding(self, words: [Str]) -> Command {
-  command = @placing(words, needs_place: true) else fail Puzzlement.missing_destination
+fn Context.hide_command(self, words: [Str]) -> Command {
+  command = @put_command(words, needs_place: true) else fail Puzzlement.missing_destination
 
   // "Under the bed on the floor" mustn't bring a thing out from under the bed.
   if command is :put(_, spot) and not spot.hides and before(words, is_source).has("under") {
@@ -124,8 +124,8 @@ fn Context.fetched(self, words: [Str]) -> Thing? {
   ["get", "down" | "out", next, ..] = words else return none
   rest = words[2..]
   if is_particle(next) or Spot.all.any(spot => @answers_to(:spot(spot), rest)) { return none }
-  if @only_fits_details(before(rest, is_source)) { return @thing(rest) }
-  target = @located(rest) catch Puzzlement(puzzlement) {
+  if @only_fits_details(before(rest, is_source)) { return @read_thing(rest) }
+  target = @read_target(rest) catch Puzzlement(puzzlement) {
     named = @matching(name_words(first_part(rest)), none)
     if puzzlement is :not_there(_) and named.any(target => @can_fetch(target)) { fail puzzlement }
     return none
@@ -142,17 +142,17 @@ fn Context.can_fetch(self, target: Target) -> Bool {
 fn Context.is_loose_board(self, words: [Str]) -> Bool {
   not words.any(word => is_little_noun(word))
     and @answers_to(:spot(:under_board), name_words(first_part(words)))
-    and ((@located(words) == :spot(:under_board)) catch _ { false })
+    and ((@read_target(words) == :spot(:under_board)) catch _ { false })
 }
 
 // Reads "TARGET", or "TARGET with KEY".
-fn Context.opening(self, words: [Str]) -> Command {
+fn Context.open_command(self, words: [Str]) -> Command {
   what = before(words, word => word == "with")
-  if what.size < words.size and @located(words[what.size..]) != :thing(:key) {
+  if what.size < words.size and @read_target(words[what.size..]) != :thing(:key) {
     fail Puzzlement.unknown_verb
   }
 
-  :open(what_opens(@located(what, words.size - what.size)))
+  :open(what_opens(@read_target(what, words.size - what.size)))
 }
 
 // To open the little door is to open the post box.
@@ -161,15 +161,15 @@ fn what_opens(target: Target) -> Target {
 }
 
 // Reads "TOOL", or "TOOL on TARGET".
-fn Context.using(self, words: [Str]) -> Command {
+fn Context.use_command(self, words: [Str]) -> Command {
   tool = words[..@destination_start(words) else words.size]
   if words[tool.size..].has("it") {
-    _ = @located(tool, words.size - tool.size)
+    _ = @read_target(tool, words.size - tool.size)
     fail Puzzlement.missing_destination
   }
 
-  used_on: Target? = if tool.size < words.size { @located(words[tool.size..]) } else { none }
-  match @located(tool, words.size - tool.size) {
+  used_on: Target? = if tool.size < words.size { @read_target(words[tool.size..]) } else { none }
+  match @read_target(tool, words.size - tool.size) {
     :thing(:stool) => :climb(:thing(:stool))
     :thing(:key) if @game.notices(:keyhole) => :open(what_opens(used_on else :spot(:post_box)))
     target => :examine(target)
@@ -177,10 +177,10 @@ fn Context.using(self, words: [Str]) -> Command {
 }
 
 // Reads the name after "where is". If it fits no thing, it means what it would after "look at".
-fn Context.locating(self, phrase: [Str]) -> Command {
+fn Context.where_is_command(self, phrase: [Str]) -> Command {
   things = @things_named(phrase)
   if not things.is_empty() { return :locate(things) }
-  target = @located(phrase) catch Puzzlement(puzzlement) {
+  target = @read_target(phrase) catch Puzzlement(puzzlement) {
     if puzzlement is :missing_thing | :unlearned_word { fail puzzlement }
     return :locate([])
   }
@@ -199,6 +199,6 @@ fn Context.things_named(self, phrase: [Str]) -> List<Thing> {
   if not words.all(word => knows_word(@game.age(), word)) { return [] }
   things = Thing.all.filter(thing => @game.has_come(thing) and @is_named_by(:thing(thing), words))
   if link == phrase.size { return things }
-  spot = @spot_named(phrase[link..]) catch _ { return [] }
+  spot = @read_whereabouts(phrase[link..]) catch _ { return [] }
   things.filter(thing => @lies_in(thing, spot))
 }

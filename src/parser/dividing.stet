@@ -100,7 +100,7 @@ fn Context.place_size(self, words: [Str]) -> Size? {
 
 // This only helps to divide a line, so a doubt is left to be asked about later.
 fn Context.spot_meant(self, phrase: [Str]) -> Spot? {
-  target = @target(phrase) catch failure {
+  target = @read_name(phrase) catch failure {
     if failure is Doubt(doubt) { try doubt.choices.first() } else { return none }
   }
 

@@ -1,7 +1,7 @@
 // Looks up the words of one name among all that the character can name.
 part of parser
 
-fn Context.named(self, words: [Str], within: Spot?, words_after: Size) -> Target {
+fn Context.look_up(self, words: [Str], within: Spot?, words_after: Size) -> Target {
   // Whatever is named has been noticed, and each word for it is both known and earned.
   claim if succeeds and result is :spot(spot) { @game.notices(spot) }
   claim if succeeds and result is :thing(thing) { is_to_be_seen(@game, thing) }
