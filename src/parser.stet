@@ -6,6 +6,7 @@ import ./body { Age }
 import ./finds { Finds }
 import ./game { Game }
 import ./names { Target, owner_of }
+import ./parser/span { Span }
 import ./parser/words {
   can_be_in_name, is_cover, is_goal, is_link, is_little, is_little_noun, is_particle,
   is_preposition, is_source, name_words, telling_words,
@@ -37,6 +38,7 @@ pub type Command =
   | help
   | quit
 
+// Why a line is no command. One that only leaves a name in doubt fails with a Question instead.
 pub type Puzzlement =
   | unknown_verb
   | missing_thing
@@ -44,16 +46,12 @@ pub type Puzzlement =
   | unlearned_word
   | no_such_thing
   | not_there(Spot)
-  | ambiguous(Question)
   | cannot_move(Spot)
   | thing_is_no_spot(Thing)
   | cannot_move_detail
   | detail_is_no_spot
   | no_hiding_spot
   | no_such_age
-
-// A noun that fits several choices, and how many words of the line come after it.
-type Doubt { choices: List<Target>, words_after: Size }
 
 // `question` is what the last line was answered with, if that was "Which one?".
 pub data Context {
@@ -64,7 +62,7 @@ pub data Context {
 }
 
 pub fn parse(line: Str, context: Context) -> Command {
-  claim if fails :ambiguous(question) and asks_fairly(context.game, context.question) {
+  claim if fails Question(question) and asks_fairly(context.game, context.question) {
     asks_fairly(context.game, question)
   }
 
@@ -74,14 +72,8 @@ pub fn parse(line: Str, context: Context) -> Command {
   typed = telling_words(line)
   said = typed.map(word => word[..])
   words = context.finished_by(said) else context.spell_out_it(said)
-  command_in(words.map(word => word[..]), context) catch Doubt(doubt) {
-    end = words.size - doubt.words_after
-    fail Puzzlement.ambiguous(Question {
-      before: words[..end - 1],
-      choices: doubt.choices,
-      after: words[end..],
-    })
-  }
+  in_full = words.map(word => word[..])
+  command_in(Span(in_full), context)
 }
 
 spec fn looks_only_at_what_is_in_view(game: Game, command: Command) -> Bool {
@@ -96,6 +88,6 @@ fn Context.words_for(self, target: Target) -> List<Text> { telling_words(target.
 fn Context.finished_by(self, reply: [Str]) -> List<Text>? {
   question = try @question
   choices = question.choices_fitting(@game.mind, reply)
-  if choices.size > 1 { fail Puzzlement.ambiguous(Question { ..question, choices }) }
+  if choices.size > 1 { fail Question { ..question, choices } }
   question.before + @words_for(try choices.first()) + question.after
 }

@@ -63,7 +63,7 @@ test "a shared noun means the one at hand" {
   expect parse_at(:toddler, "read book") == :examine(:thing(:blue_book))
   expect parse_at(:child, "read book") fails :no_such_thing
   question = Question { before: ["look"], choices: [:spot(:windowsill), :spot(:shelf)], after: [] }
-  expect parse_at(:toddler, "look at place") fails Puzzlement.ambiguous(asked) and asked == question
+  expect parse_at(:toddler, "look at place") fails Question(asked) and asked == question
 }
 
 test "I can say where the thing is that I'm looking at, if it's there" {

@@ -6,6 +6,7 @@ import ./mind { Mind }
 import ./names { at_spot, spot_name, thing_name }
 import ./narrator { capitalized, explain, listed }
 import ./parser { Puzzlement }
+import ./question { Question }
 
 const not_seen = "You can't see that here."
 
@@ -34,10 +35,6 @@ pub fn to_puzzlement(mind: Mind, puzzlement: Puzzlement) -> Text {
     :unlearned_word => "You do not know that word yet."
     :no_such_thing => not_seen
     :not_there(spot) => "You can't see that {at_spot(mind, spot)}."
-    :ambiguous(question) => {
-      names = question.choices.map(target => target.name(mind))
-      "Which one: {listed(names.map(name => name[..]), "or")}?"
-    }
     :cannot_move(spot) => "You can't move {spot_name(mind, spot)}."
     :thing_is_no_spot(thing) =>
       "{capitalized(thing_name(mind, thing))} is not a good place for things."
@@ -46,6 +43,11 @@ pub fn to_puzzlement(mind: Mind, puzzlement: Puzzlement) -> Text {
     :no_hiding_spot => "You do not see a place to hide things there."
     :no_such_age => "The room does not know you that big, or that little."
   }
+}
+
+pub fn which_one(mind: Mind, question: Question) -> Text {
+  names = question.choices.map(target => target.name(mind))
+  "Which one: {listed(names.map(name => name[..]), "or")}?"
 }
 
 // A player has to be able to type back what a hint suggests, with "it" for the step's thing.

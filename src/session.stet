@@ -147,7 +147,7 @@ pub fn Session.respond(edit self, line: Str) -> Speech {
   claim if @game.age() != (old @game).age() { @recent.latest is none }
 
   // A question waits for one line only, and asking it changes nothing else.
-  claim if (old self).understand(line) fails :ambiguous(question) {
+  claim if (old self).understand(line) fails Question(question) {
     self == Session { ..old self, question }
   } else {
     @question is none
@@ -182,9 +182,12 @@ fn Session.understand(self, line: Str) -> Command {
 }
 
 fn Session.answer(edit self, line: Str) -> Text {
-  command = @understand(line) catch puzzlement {
-    @question = if puzzlement is :ambiguous(question) { question } else { none }
-    return replies.to_puzzlement(@game.mind, puzzlement)
+  command = @understand(line) catch failure {
+    @question = if failure is Question(question) { question } else { none }
+    return match failure {
+      Question(question) => replies.which_one(@game.mind, question)
+      Puzzlement(puzzlement) => replies.to_puzzlement(@game.mind, puzzlement)
+    }
   }
 
   @question = none

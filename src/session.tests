@@ -1236,7 +1236,7 @@ test "each noun for a detail leads to it, once its owner is \"it\"" {
       session.recent = Recent()
       session.recent.note(:detail(detail))
       for noun in detail.nouns.words().filter(noun => knows_word(mind.age, noun)) {
-        command = session.understand("look at the {noun}") catch :ambiguous(question) {
+        command = session.understand("look at the {noun}") catch Question(question) {
           expect detail.owner == :room and question.choices.last() == :detail(detail)
           continue
         }
@@ -1331,8 +1331,8 @@ test "I can look at whatever a description mentions, in its own words" {
   phrases = mentioned_at(age).lines().flat_map(line => line.split(';').list())
   unanswered = phrases.filter(phrase => {
     not starts.any(start => {
-      (start.understand("look at {phrase}") is :examine(:detail(_))) catch puzzlement {
-        puzzlement is :ambiguous(question) and question.choices.all(choice => choice is :detail(_))
+      (start.understand("look at {phrase}") is :examine(:detail(_))) catch failure {
+        failure is Question(question) and question.choices.all(choice => choice is :detail(_))
       }
     })
   })

@@ -1,39 +1,37 @@
 // Chooses the command that a line stands for.
 part of parser
 
-fn command_in(words: [Str], context: Context) -> Command {
+fn command_in(line: Span, context: Context) -> Command {
   claim if succeeds { looks_only_at_what_is_in_view(context.game, result) }
   claim if succeeds { result != :open(:detail(:little_door)) }
-  claim if fails Doubt(doubt) { offers_only_what_is_known(context.game, doubt.choices) }
+  claim if fails Question(asked) { offers_only_what_is_known(context.game, asked.choices) }
 
-  claim if succeeds and words is ["where is", ..] {
+  claim if succeeds and line.words is ["where is", ..] {
     result is :locate(_) | :locate_spot | :examine(:detail(_))
   }
 
-  // A doubt is only ever reported as a Doubt, which `parse` turns into the question.
-  claim never (fails Puzzlement.ambiguous(_))
-
+  words = line.words
   if age_named(words) is some(age) { return :visit(age) }
-  if context.fetched(words) is some(thing) { return :pick_up(thing) }
+  if context.fetched(line) is some(thing) { return :pick_up(thing) }
   if simple_command(words, context.game.age()) is some(command) { return command }
 
   [verb, ..] = words else fail Puzzlement.unknown_verb
-  rest = words[1..]
+  rest = line.skip(1)
   match verb {
     "look" | "l" | "examine" | "x" | "read" | "search" => :examine(context.read_target(rest))
     "touch" | "feel" | "play" => :examine(context.read_target(rest))
     "open" | "unlock" => context.open_command(rest)
     "climb" | "stand" => :climb(context.read_target(rest))
     "go" | "enter" | "crawl" | "squeeze" => :enter(context.read_target(rest))
-    "get" if rest is ["on" | "onto", ..] => :climb(context.read_target(rest))
-    "get" if rest is [next, ..] and is_preposition(next) => :enter(context.read_target(rest))
+    "get" if rest.words is ["on" | "onto", ..] => :climb(context.read_target(rest))
+    "get" if rest.words is [next, ..] and is_preposition(next) => :enter(context.read_target(rest))
     "take" | "get" | "pick" | "grab" | "lift" | "move" | "pull" if context.is_loose_board(rest) =>
       :examine(:spot(:under_board))
     "take" | "get" | "pick" | "grab" | "lift" => :pick_up(context.read_thing(rest))
-    "hide" if rest is ["in" | "under" | "behind", ..] => :enter(context.read_target(rest))
+    "hide" if rest.words is ["in" | "under" | "behind", ..] => :enter(context.read_target(rest))
     "hide" => context.hide_command(rest)
     "put" | "place" =>
-      context.put_command(rest, needs_place: true) else fail Puzzlement.missing_destination
+      context.put_command(rest, needs_spot: true) else fail Puzzlement.missing_destination
     "drop" | "leave" => context.put_command(rest) else :drop(context.read_thing(rest))
     "move" | "push" | "pull" => context.put_command(rest) else :shift(context.read_thing(rest))
     "post" => match context.put_command(rest) {
@@ -82,34 +80,33 @@ fn age_named(words: [Str]) -> Age? {
 
 // Reads "THING in PLACE" or "THING to PLACE", or returns none if no place is given. Where the thing
 // is can come after its name, or last, as in "to the table from the bed".
-fn Context.put_command(self, words: [Str], needs_place: Bool = false) -> Command? {
+fn Context.put_command(self, span: Span, needs_spot: Bool = false) -> Command? {
   claim if succeeds { result is none or result is some(:put(_, _) | :drop(_)) }
-  claim if fails Doubt(doubt) { offers_only_what_is_known(@game, doubt.choices) }
-  claim never (fails Puzzlement.ambiguous(_))
+  claim if fails Question(asked) { offers_only_what_is_known(@game, asked.choices) }
 
-  says_down = words is [.., "down"] | ["down", ..]
-  split = @destination_start(words, needs_place and not says_down) else {
-    return if says_down { :drop(@read_thing(words)) } else { none }
+  says_down = span.words is [.., "down"] | ["down", ..]
+  rest = @destination_in(span, needs_spot and not says_down) else {
+    return if says_down { :drop(@read_thing(span)) } else { none }
   }
 
-  (what, rest) = (words[..split], words[split..])
+  what = span.before(rest)
   name = first_part(rest)
-  end = name.size + before(rest[name.size..], is_source).size
+  source = rest.after(name).from_first(is_source)
 
   // A detail's name can have "from" in it, as "the river from the windowsill" does.
-  if not has_a_name(rest[end..]) or @only_fits_details(without_cover(name)) {
-    return :put(@read_thing(what, rest.size), @read_destination(rest))
+  if not has_a_name(source) or @only_fits_details(without_cover(name).words) {
+    return :put(@read_thing(what), @read_destination(rest))
   }
 
-  thing = movable(@read_name_in(@read_whereabouts(rest[end..]), what, rest.size))
-  :put(thing, @read_destination(rest[..end], rest.size - end))
+  thing = movable(@read_name_in(@read_whereabouts(source), what))
+  :put(thing, @read_destination(rest.before(source)))
 }
 
-fn Context.hide_command(self, words: [Str]) -> Command {
-  command = @put_command(words, needs_place: true) else fail Puzzlement.missing_destination
+fn Context.hide_command(self, span: Span) -> Command {
+  command = @put_command(span, needs_spot: true) else fail Puzzlement.missing_destination
 
   // "Under the bed on the floor" mustn't bring a thing out from under the bed.
-  if command is :put(_, spot) and not spot.hides and before(words, is_source).has("under") {
+  if command is :put(_, spot) and not spot.hides and span.up_to(is_source).has("under") {
     fail Puzzlement.no_hiding_spot
   }
 
@@ -117,16 +114,15 @@ fn Context.hide_command(self, words: [Str]) -> Command {
 }
 
 // Reads "get down THING" or "get out THING". With anything else, it's the character who moves.
-fn Context.fetched(self, words: [Str]) -> Thing? {
-  claim if fails Doubt(doubt) { offers_only_what_is_known(@game, doubt.choices) }
-  claim never (fails Puzzlement.ambiguous(_))
+fn Context.fetched(self, span: Span) -> Thing? {
+  claim if fails Question(asked) { offers_only_what_is_known(@game, asked.choices) }
 
-  ["get", "down" | "out", next, ..] = words else return none
-  rest = words[2..]
-  if is_particle(next) or Spot.all.any(spot => @answers_to(:spot(spot), rest)) { return none }
-  if @only_fits_details(before(rest, is_source)) { return @read_thing(rest) }
+  ["get", "down" | "out", next, ..] = span.words else return none
+  rest = span.skip(2)
+  if is_particle(next) or Spot.all.any(spot => @answers_to(:spot(spot), rest.words)) { return none }
+  if @only_fits_details(rest.up_to(is_source).words) { return @read_thing(rest) }
   target = @read_target(rest) catch Puzzlement(puzzlement) {
-    named = @matching(name_words(first_part(rest)), none)
+    named = @matching(name_words(first_part(rest).words), none)
     if puzzlement is :not_there(_) and named.any(target => @can_fetch(target)) { fail puzzlement }
     return none
   }
@@ -139,20 +135,17 @@ fn Context.can_fetch(self, target: Target) -> Bool {
 }
 
 // The board is part of a spot and not a thing, but people try to lift it.
-fn Context.is_loose_board(self, words: [Str]) -> Bool {
-  not words.any(word => is_little_noun(word))
-    and @answers_to(:spot(:under_board), name_words(first_part(words)))
-    and ((@read_target(words) == :spot(:under_board)) catch _ { false })
+fn Context.is_loose_board(self, span: Span) -> Bool {
+  not span.words.any(word => is_little_noun(word))
+    and @answers_to(:spot(:under_board), name_words(first_part(span).words))
+    and ((@read_target(span) == :spot(:under_board)) catch _ { false })
 }
 
 // Reads "TARGET", or "TARGET with KEY".
-fn Context.open_command(self, words: [Str]) -> Command {
-  what = before(words, word => word == "with")
-  if what.size < words.size and @read_target(words[what.size..]) != :thing(:key) {
-    fail Puzzlement.unknown_verb
-  }
-
-  :open(what_opens(@read_target(what, words.size - what.size)))
+fn Context.open_command(self, span: Span) -> Command {
+  tool = span.from_first(word => word == "with")
+  if tool.size() > 0 and @read_target(tool) != :thing(:key) { fail Puzzlement.unknown_verb }
+  :open(what_opens(@read_target(span.before(tool))))
 }
 
 // To open the little door is to open the post box.
@@ -161,15 +154,16 @@ fn what_opens(target: Target) -> Target {
 }
 
 // Reads "TOOL", or "TOOL on TARGET".
-fn Context.use_command(self, words: [Str]) -> Command {
-  tool = words[..@destination_start(words) else words.size]
-  if words[tool.size..].has("it") {
-    _ = @read_target(tool, words.size - tool.size)
+fn Context.use_command(self, span: Span) -> Command {
+  tool = if @destination_in(span) is some(destination) { span.before(destination) } else { span }
+  rest = span.after(tool)
+  if rest.has("it") {
+    _ = @read_target(tool)
     fail Puzzlement.missing_destination
   }
 
-  used_on: Target? = if tool.size < words.size { @read_target(words[tool.size..]) } else { none }
-  match @read_target(tool, words.size - tool.size) {
+  used_on: Target? = if rest.size() > 0 { @read_target(rest) } else { none }
+  match @read_target(tool) {
     :thing(:stool) => :climb(:thing(:stool))
     :thing(:key) if @game.notices(:keyhole) => :open(what_opens(used_on else :spot(:post_box)))
     target => :examine(target)
@@ -177,10 +171,10 @@ fn Context.use_command(self, words: [Str]) -> Command {
 }
 
 // Reads the name after "where is". If it fits no thing, it means what it would after "look at".
-fn Context.where_is_command(self, phrase: [Str]) -> Command {
-  things = @things_named(phrase)
+fn Context.where_is_command(self, span: Span) -> Command {
+  things = @things_named(span)
   if not things.is_empty() { return :locate(things) }
-  target = @read_target(phrase) catch Puzzlement(puzzlement) {
+  target = @read_target(span) catch Puzzlement(puzzlement) {
     if puzzlement is :missing_thing | :unlearned_word { fail puzzlement }
     return :locate([])
   }
@@ -193,12 +187,12 @@ fn Context.where_is_command(self, phrase: [Str]) -> Command {
 }
 
 // All that "THING" or "THING in PLACE" fits, of those that have come by now, in reach or not.
-fn Context.things_named(self, phrase: [Str]) -> List<Thing> {
-  link = phrase.find_where(word => is_link(word)) else phrase.size
-  words = name_words(phrase[..link])
+fn Context.things_named(self, span: Span) -> List<Thing> {
+  whereabouts = span.from_first(is_link)
+  words = name_words(span.before(whereabouts).words)
   if not words.all(word => knows_word(@game.age(), word)) { return [] }
   things = Thing.all.filter(thing => @game.has_come(thing) and @is_named_by(:thing(thing), words))
-  if link == phrase.size { return things }
-  spot = @read_whereabouts(phrase[link..]) catch _ { return [] }
+  if whereabouts.size() == 0 { return things }
+  spot = @read_whereabouts(whereabouts) catch _ { return [] }
   things.filter(thing => @lies_in(thing, spot))
 }

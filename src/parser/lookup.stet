@@ -1,25 +1,26 @@
 // Looks up the words of one name among all that the character can name.
 part of parser
 
-fn Context.look_up(self, words: [Str], within: Spot?, words_after: Size) -> Target {
+// The one target that the words name, or else the several that they leave in doubt.
+fn Context.look_up(self, words: [Str], within: Spot?) -> List<Target> {
   // Whatever is named has been noticed, and each word for it is both known and earned.
-  claim if succeeds and result is :spot(spot) { @game.notices(spot) }
-  claim if succeeds and result is :thing(thing) { is_to_be_seen(@game, thing) }
-  claim if succeeds and result is :detail(detail) { is_in_view(@game, detail) }
-  claim if succeeds {
+  claim if succeeds and result is [:spot(spot)] { @game.notices(spot) }
+  claim if succeeds and result is [:thing(thing)] { is_to_be_seen(@game, thing) }
+  claim if succeeds and result is [:detail(detail)] { is_in_view(@game, detail) }
+  claim if succeeds and result is [target] {
     every word in words {
       knows_word(@game.age(), word)
-        and (result.nouns(@game.mind).has(word)
-          or result.describing_words(@game.mind, words).has(word)
+        and (target.nouns(@game.mind).has(word)
+          or target.describing_words(@game.mind, words).has(word)
           or word is "top" | "back")
     }
   }
 
-  claim if succeeds and result is :thing(thing) and within is some(spot) {
+  claim if succeeds and result is [:thing(thing)] and within is some(spot) {
     is_in(@game, thing, spot)
   }
 
-  claim if fails Doubt(doubt) { offers_only_what_is_known(@game, doubt.choices) }
+  claim if succeeds and result.size != 1 { offers_only_what_is_known(@game, result) }
 
   if words.is_empty() { fail Puzzlement.missing_thing }
   matches = @of_it_if_any(@matching(words, within))
@@ -28,13 +29,10 @@ fn Context.look_up(self, words: [Str], within: Spot?, words_after: Size) -> Targ
 
   // Only what's at hand is offered as a choice, so that the question gives nothing away.
   at_hand = matches.filter(target => @is_at_hand(target))
-  match (matches[..], at_hand[..]) {
-    // A thing that's hidden or absent is refused here, just as a word that means nothing is.
-    ([only], _) if not @is_missing(only) => only
-    (_, [only]) => only
-    (_, []) => fail Puzzlement.no_such_thing
-    else => fail Doubt { choices: at_hand, words_after }
-  }
+  if at_hand.size > 0 { return at_hand }
+
+  // A thing that's hidden or absent is refused here, just as a word that means nothing is.
+  if matches is [only] and not @is_missing(only) { matches } else { fail Puzzlement.no_such_thing }
 }
 
 // A name only means a detail if it fits no spot, and no thing that's at hand.
@@ -76,8 +74,8 @@ fn Context.is_named_by(self, target: Target, words: [Str]) -> Bool {
 }
 
 // Whether or not they answer now.
-fn Context.only_fits_details(self, phrase: [Str]) -> Bool {
-  words = name_words(phrase)
+fn Context.only_fits_details(self, name: [Str]) -> Bool {
+  words = name_words(name)
   Target.details().any(target => @is_named_by(target, words))
     and not Target.things_and_spots().any(target => @is_named_by(target, words))
 }
@@ -96,11 +94,11 @@ fn Context.lies_within(self, target: Target, within: Spot?) -> Bool {
 }
 
 fn Context.lies_in(self, thing: Thing, spot: Spot) -> Bool {
-  @game.place(thing) is :at(place) and counts_as(place, spot)
+  @game.place(thing) is :at(there) and counts_as(there, spot)
 }
 
-fn counts_as(place: Spot, spot: Spot) -> Bool {
-  place == spot or (place == :keyhole and spot == :post_box)
+fn counts_as(part: Spot, spot: Spot) -> Bool {
+  part == spot or (part == :keyhole and spot == :post_box)
 }
 
 fn Context.is_missing(self, target: Target) -> Bool {
