@@ -78,28 +78,23 @@ fn age_named(words: [Str]) -> Age? {
   }
 }
 
-// Reads "THING in PLACE" or "THING to PLACE", or returns none if no place is given. Where the thing
-// is can come after its name, or last, as in "to the table from the bed".
+// Reads "THING in SPOT", "THING to SPOT" or "THING down". With anything else, it returns none.
 fn Context.put_command(self, span: Span, needs_spot: Bool = false) -> Command? {
   claim if succeeds { result is none or result is some(:put(_, _) | :drop(_)) }
   claim if fails Question(asked) { offers_only_what_is_known(@game, asked.choices) }
 
   says_down = span.words is [.., "down"] | ["down", ..]
-  rest = @destination_in(span, needs_spot and not says_down) else {
+  move = @divide_move(span, needs_spot and not says_down) else {
     return if says_down { :drop(@read_thing(span)) } else { none }
   }
 
-  what = span.before(rest)
-  name = first_part(rest)
-  source = rest.after(name).from_first(is_source)
-
-  // A detail's name can have "from" in it, as "the river from the windowsill" does.
-  if not has_a_name(source) or @only_fits_details(without_cover(name).words) {
-    return :put(@read_thing(what), @read_destination(rest))
+  thing = if move.whereabouts is some(whereabouts) {
+    movable(@read_name_in(@read_whereabouts(whereabouts), move.thing))
+  } else {
+    @read_thing(move.thing)
   }
 
-  thing = movable(@read_name_in(@read_whereabouts(source), what))
-  :put(thing, @read_destination(rest.before(source)))
+  :put(thing, @read_destination(move.destination))
 }
 
 fn Context.hide_command(self, span: Span) -> Command {
@@ -186,10 +181,10 @@ fn Context.where_is_command(self, span: Span) -> Command {
   }
 }
 
-// All that "THING" or "THING in PLACE" fits, of those that have come by now, in reach or not.
+// All that "THING" or "THING in SPOT" fits, of those that have come by now, in reach or not.
 fn Context.things_named(self, span: Span) -> List<Thing> {
-  whereabouts = span.from_first(is_link)
-  words = name_words(span.before(whereabouts).words)
+  Division { name, whereabouts } = divide_at_link(span)
+  words = name_words(name.words)
   if not words.all(word => knows_word(@game.age(), word)) { return [] }
   things = Thing.all.filter(thing => @game.has_come(thing) and @is_named_by(:thing(thing), words))
   if whereabouts.size() == 0 { return things }

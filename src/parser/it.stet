@@ -28,7 +28,7 @@ fn roles(words: [Str]) -> List<Role> {
   handles = places or (handling_verbs.has(verb) and not moves_me)
   object = 1 + (words[1..].find_where(word => not is_particle(word)) else words.size)
   link = if places or verb is "use" | "turn" {
-    destination_link(words) else words.size
+    words.size - (from_destination_link(Span(words))?.size() else 0)
   } else {
     words.size
   }

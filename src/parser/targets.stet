@@ -54,11 +54,8 @@ fn Context.read_target(self, span: Span) -> Target {
 
 // Reads "NAME in SPOT" or "NAME from SPOT", which only means one that's there.
 fn Context.read_name_and_whereabouts(self, span: Span) -> Target {
-  words = span.from_first(word => not is_particle(word))
-  name = without_cover(words)
-  place = name.after(@first_name(name, name.up_to(word => is_preposition(word) or is_source(word))))
-  if place.size() == name.size() or not has_a_name(place) { fail Puzzlement.no_such_thing }
-  @read_name_in(@read_whereabouts(place), words.before(place))
+  division = @divide_at_whereabouts(span) else fail Puzzlement.no_such_thing
+  @read_name_in(@read_whereabouts(division.whereabouts), division.name)
 }
 
 // Reads where a thing is said to be, such as "from the crack behind the giant".
@@ -66,7 +63,7 @@ fn Context.read_whereabouts(self, span: Span) -> Spot {
   claim if fails Question(asked) { offers_only_what_is_known(@game, asked.choices) }
 
   target = @read_name(span) catch Puzzlement.no_such_thing {
-    if @first_spot(span)?.size() != span.size() { fail Puzzlement.no_such_thing }
+    if @whole_spot(span)?.size() != span.size() { fail Puzzlement.no_such_thing }
     @read_name(first_part(span))
   }
 
@@ -80,7 +77,7 @@ fn Context.read_name_in(self, spot: Spot, span: Span) -> Target {
   claim if fails Question(asked) { offers_only_what_is_known(@game, asked.choices) }
 
   @read_name(span, within: spot) catch Puzzlement.no_such_thing {
-    if @only_fits_details(without_cover(span).words) { fail Puzzlement.no_such_thing }
+    if @is_a_detail(span) { fail Puzzlement.no_such_thing }
     fail Puzzlement.not_there(spot)
   }
 }
@@ -100,7 +97,7 @@ fn Context.read_name(self, span: Span, within: Spot? = none) -> Target {
 
 // The one target that the span names, or else the several that it leaves in doubt.
 fn Context.meanings_of(self, span: Span, within: Spot? = none) -> List<Target> {
-  object = span.from_first(word => not is_particle(word))
+  object = without_particles(span)
   if object.size() == 0 {
     // "The back" is a name, though it's all particles.
     if not span.has("the") { fail Puzzlement.missing_thing }
@@ -112,7 +109,7 @@ fn Context.meanings_of(self, span: Span, within: Spot? = none) -> List<Target> {
   is_covered = name.size() < object.size()
   choices = @look_up(name_words(if is_covered { name.words } else { span.words }), within)
   [target] = choices else return choices
-  if @says_where(name.words, target) { fail Puzzlement.no_such_thing }
+  if @fits_by_chance(name, target) { fail Puzzlement.no_such_thing }
   if is_covered { [:spot(@hidden_by(object.words[0], target))] } else { choices }
 }
 
