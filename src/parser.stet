@@ -7,6 +7,7 @@ import ./finds { Finds }
 import ./game { Game }
 import ./names { Target, owner_of }
 import ./parser/span { Span }
+import ./parser/verbs { Sentence, Verb, sentence_in }
 import ./parser/words {
   can_be_in_name, is_cover, is_goal, is_link, is_little, is_little_noun, is_particle,
   is_preposition, is_source, name_words, telling_words,
@@ -71,7 +72,7 @@ pub fn parse(line: Str, context: Context) -> Command {
 
   typed = telling_words(line)
   said = typed.map(word => word[..])
-  words = context.finished_by(said) else context.spell_out_it(said)
+  words = context.finished_by(said) else context.spell_out_it(Span(said))
   in_full = words.map(word => word[..])
   command_in(Span(in_full), context)
 }

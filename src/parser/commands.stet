@@ -10,65 +10,48 @@ fn command_in(line: Span, context: Context) -> Command {
     result is :locate(_) | :locate_spot | :examine(:detail(_))
   }
 
-  words = line.words
-  if age_named(words) is some(age) { return :visit(age) }
-  if context.fetched(line) is some(thing) { return :pick_up(thing) }
-  if simple_command(words, context.game.age()) is some(command) { return command }
-
-  [verb, ..] = words else fail Puzzlement.unknown_verb
-  rest = line.skip(1)
-  match verb {
-    "look" | "l" | "examine" | "x" | "read" | "search" => :examine(context.read_target(rest))
-    "touch" | "feel" | "play" => :examine(context.read_target(rest))
-    "open" | "unlock" => context.open_command(rest)
-    "climb" | "stand" => :climb(context.read_target(rest))
-    "go" | "enter" | "crawl" | "squeeze" => :enter(context.read_target(rest))
-    "get" if rest.words is ["on" | "onto", ..] => :climb(context.read_target(rest))
-    "get" if rest.words is [next, ..] and is_preposition(next) => :enter(context.read_target(rest))
-    "take" | "get" | "pick" | "grab" | "lift" | "move" | "pull" if context.is_loose_board(rest) =>
-      :examine(:spot(:under_board))
-    "take" | "get" | "pick" | "grab" | "lift" => :pick_up(context.read_thing(rest))
-    "hide" if rest.words is ["in" | "under" | "behind", ..] => :enter(context.read_target(rest))
-    "hide" => context.hide_command(rest)
-    "put" | "place" =>
-      context.put_command(rest, needs_spot: true) else fail Puzzlement.missing_destination
-    "drop" | "leave" => context.put_command(rest) else :drop(context.read_thing(rest))
-    "move" | "push" | "pull" => context.put_command(rest) else :shift(context.read_thing(rest))
-    "post" => match context.put_command(rest) {
-      some(:put(thing, spot)) => :put(thing, spot)
-      else => :put(context.read_thing(rest), :post_box)
-    }
-    "use" | "turn" => context.use_command(rest)
-    "where is" => context.where_is_command(rest)
-    "be" | "age" | "visit" => fail Puzzlement.no_such_age
-    else => fail Puzzlement.unknown_verb
+  if age_named(line.words) is some(age) { return :visit(age) }
+  Sentence { verb, object } = sentence_in(line)
+  if verb.lifts_the_board and context.is_loose_board(object) {
+    return :examine(:spot(:under_board))
   }
-}
 
-fn simple_command(words: [Str], age: Age) -> Command? {
-  match words {
-    [] | ["look" | "l"] | ["look", "around" | "room"] => :look
-    ["climb" | "up"] | ["climb" | "go" | "get", "up"] => :climb(:thing(:stool))
-    ["down" | "out"] | ["get" | "go" | "climb" | "crawl", "down" | "out" | "off", ..] => :get_down
-    ["hands" | "inventory" | "i"] => :inventory
-    ["bigger" | "older" | "grow"] | ["be" | "get" | "grow", "bigger" | "older" | "up"] => {
-      :visit(age.older() else fail Puzzlement.no_such_age)
+  match verb {
+    :examine | :study => :examine(context.read_target(object))
+    :open => context.open_command(object)
+    :climb => :climb(context.read_target(object))
+    :enter => :enter(context.read_target(object))
+    :pick_up => :pick_up(context.read_thing(object))
+    :fetch => if context.fetched(object) is some(thing) { :pick_up(thing) } else { :get_down }
+    :put => context.put_command(object, needs_spot: true) else fail Puzzlement.missing_destination
+    :hide | :hide_on => context.hide_command(object)
+    :drop => context.put_command(object) else :drop(context.read_thing(object))
+    :push | :pull => context.put_command(object) else :shift(context.read_thing(object))
+    :post => match context.put_command(object) {
+      some(:put(thing, spot)) => :put(thing, spot)
+      else => :put(context.read_thing(object), :post_box)
     }
-    ["smaller" | "younger"] | ["be" | "get" | "grow", "smaller" | "younger"] => {
-      :visit(age.younger() else fail Puzzlement.no_such_age)
-    }
-    ["think" | "remember", ..] => :think
-    ["hint" | "stuck"] => :hint
-    ["ask" | "call" | "talk" | "shout", ..] => :ask
-    ["measure", ..] | ["look" | "examine" | "x", "me" | "myself"] => :examine(:spot(:door_frame))
-    ["help"] => :help
-    ["quit" | "exit" | "bye"] => :quit
-    else => none
+    :use => context.use_command(object)
+    :where_is => context.where_is_command(object)
+    :be => fail Puzzlement.no_such_age
+    :think => :think
+    :ask => :ask
+    :measure => :examine(:spot(:door_frame))
+    :look_around => :look
+    :climb_stool => :climb(:thing(:stool))
+    :get_down => :get_down
+    :grow_older => :visit(context.game.age().older() else fail Puzzlement.no_such_age)
+    :grow_younger => :visit(context.game.age().younger() else fail Puzzlement.no_such_age)
+    :inventory => :inventory
+    :hint => :hint
+    :help => :help
+    :quit => :quit
+    :unknown => fail Puzzlement.unknown_verb
   }
 }
 
 fn age_named(words: [Str]) -> Age? {
-  name = if words is ["be" | "age" | "visit", ..] { words[1..] } else { words }
+  name = if words is [first, ..] and Verb.be.words.has(first) { words[1..] } else { words }
   match name {
     ["3" | "three" | "toddler"] => :toddler
     ["8" | "eight" | "child" | "schoolchild"] => :child
@@ -108,16 +91,18 @@ fn Context.hide_command(self, span: Span) -> Command {
   command
 }
 
-// Reads "get down THING" or "get out THING". With anything else, it's the character who moves.
+// Reads the thing after "get down" or "get out". With anything else, it's the character who moves.
 fn Context.fetched(self, span: Span) -> Thing? {
   claim if fails Question(asked) { offers_only_what_is_known(@game, asked.choices) }
 
-  ["get", "down" | "out", next, ..] = span.words else return none
-  rest = span.skip(2)
-  if is_particle(next) or Spot.all.any(spot => @answers_to(:spot(spot), rest.words)) { return none }
-  if @only_fits_details(rest.up_to(is_source).words) { return @read_thing(rest) }
-  target = @read_target(rest) catch Puzzlement(puzzlement) {
-    named = @matching(name_words(first_part(rest).words), none)
+  [first, ..] = span.words else return none
+  if is_particle(first) or Spot.all.any(spot => @answers_to(:spot(spot), span.words)) {
+    return none
+  }
+
+  if @only_fits_details(span.up_to(is_source).words) { return @read_thing(span) }
+  target = @read_target(span) catch Puzzlement(puzzlement) {
+    named = @matching(name_words(first_part(span).words), none)
     if puzzlement is :not_there(_) and named.any(target => @can_fetch(target)) { fail puzzlement }
     return none
   }
@@ -129,7 +114,6 @@ fn Context.can_fetch(self, target: Target) -> Bool {
   target is :thing(thing) and thing != :stool and not @is_missing(target)
 }
 
-// The board is part of a spot and not a thing, but people try to lift it.
 fn Context.is_loose_board(self, span: Span) -> Bool {
   not span.words.any(word => is_little_noun(word))
     and @answers_to(:spot(:under_board), name_words(first_part(span).words))

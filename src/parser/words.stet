@@ -64,9 +64,6 @@ pub fn telling_words(text: Str) -> List<Text> {
         or (words is ["where"] and typed.lower_ascii().contains("where's")) {
       words = ["where is"]
     }
-
-    // "Back" and "up" add nothing to "get" before a direction, as in "get back up on the stool".
-    if words is ["get", "back" | "up", next] and is_direction(next) { _ = words.remove(1) }
   }
 
   words
