@@ -50,20 +50,19 @@ pub fn Session.greeting(self) -> Speech {
   Speech(@game.age(), "{@scene(is_first: true)}\n\n{@say(:welcome)}")
 }
 
+// The claims follow the rules in NOTES.md. Rule 5 is claimed of Timeline and
+// `describe_whereabouts`, and steps toward rules 8, 12 and 13 in the parser. Rules 7, 10 and 11 are
+// only tested.
 pub fn Session.respond(edit self, line: Str) -> Speech {
+  // ---- Rule 1: Words ----
+
+  // Speech keeps to the words of its listener.
   claim result.listener == @game.age()
-  claim keeps_the_past(old @game, @game)
-  claim keeps_the_future(old @game, @game)
+
+  // ---- Rules 2 and 3: Measurements, and shut places ----
+
   claim obeys_the_measurements(old @game, @game)
   claim respects_what_is_shut(old @game, @game)
-  claim earns_what_is_learned(old @game, @game)
-
-  // A line moves only the thing that it's understood to be about, if any.
-  claim if (old self).understand(line) returns command {
-    moves_only(thing_to_move(command), old @game, @game)
-  } else {
-    @game == old @game
-  }
 
   // A move that's asked for is made if the rules allow it, and otherwise nothing changes.
   claim if (old self).understand(line) returns :put(thing, spot) {
@@ -80,6 +79,46 @@ pub fn Session.respond(edit self, line: Str) -> Speech {
       and can_move(old @game, :key, :at(:keyhole)) {
     @game.is_box_open()
   }
+
+  // ---- Rule 4: Time ----
+
+  claim keeps_the_past(old @game, @game)
+  claim keeps_the_future(old @game, @game)
+
+  // A line moves only the thing that it's understood to be about, if any.
+  claim if (old self).understand(line) returns command {
+    moves_only(thing_to_move(command), old @game, @game)
+  } else {
+    @game == old @game
+  }
+
+  // ---- Rule 6: Clues ----
+
+  claim earns_what_is_learned(old @game, @game)
+
+  // ---- Rules 8 and 9: Secrets, and looking and asking ----
+
+  // A close look is only of a detail that's in view. It moves nothing, not even me, and teaches
+  // nothing.
+  claim if (old self).understand(line) returns :examine(target) | :enter(target) | :open(target)
+      and target is :detail(detail) {
+    is_in_view(old @game, detail) and @game == old @game
+  }
+
+  // Asking where a thing or a place is moves nothing, not even me, and teaches nothing.
+  claim if (old self).understand(line) returns :locate(_) | :locate_spot { @game == old @game }
+
+  // A question waits for one line only, and asking it changes nothing else.
+  claim if (old self).understand(line) fails Question(question) {
+    self == Session { ..old self, question }
+  } else {
+    @question is none
+  }
+
+  // A question only offers what I know of.
+  claim if asks_fairly(old @game, old @question) { asks_fairly(@game, @question) }
+
+  // ---- What "it" stands for ----
 
   // A thing that has just been moved is the last thing.
   claim every thing: Thing {
@@ -100,19 +139,36 @@ pub fn Session.respond(edit self, line: Str) -> Speech {
     @recent.latest == :spot(spot)
   }
 
-  // A close look is only of a detail that's in view. It moves nothing, not even me, and teaches
-  // nothing. "It" becomes the owner, unless that's the room.
+  // Once the key has turned, the box is later than the key.
+  claim if @game.age() == (old @game).age()
+      and @game.is_box_open()
+      and not (old @game).is_box_open() {
+    @recent.latest == :spot(:post_box)
+  }
+
+  // After a close look, "it" is the detail's owner, unless that's the room.
   claim if (old self).understand(line) returns :examine(target) | :enter(target) | :open(target)
       and target is :detail(detail) {
-    is_in_view(old @game, detail) and @game == old @game and match detail.owner {
+    match detail.owner {
       :thing(thing) => @recent.latest == :thing(thing) and @recent.spot == (old @recent).spot
       :spot(spot) => @recent.latest == :spot(spot) and @recent.thing == (old @recent).thing
       :room => @recent == old @recent
     }
   }
 
-  // Asking where a thing or a place is moves nothing, not even me, and teaches nothing.
-  claim if (old self).understand(line) returns :locate(_) | :locate_spot { @game == old @game }
+  // "It" never carries over to another visit.
+  claim if @game.age() != (old @game).age() { @recent.latest is none }
+
+  // ---- What I've found, and so can ask after with `where is` ----
+
+  // A thing that I move is found, from this age on.
+  claim every age: Age, thing: Thing {
+    now = (old @game).age()
+    if @game.timeline.place(now, thing) != (old @game).timeline.place(now, thing)
+        and now.years <= age.years {
+      @finds.has(age, thing)
+    }
+  }
 
   // No find is forgotten, and none changes an earlier visit.
   claim every age: Age, thing: Thing {
@@ -126,34 +182,6 @@ pub fn Session.respond(edit self, line: Str) -> Speech {
   claim if (old self).understand(line) returns :examine(:spot(_)) | :enter(:spot(_)) {
     earns_what_is_found(old self, self)
   }
-
-  // A thing that I move is found, from this age on.
-  claim every age: Age, thing: Thing {
-    now = (old @game).age()
-    if @game.timeline.place(now, thing) != (old @game).timeline.place(now, thing)
-        and now.years <= age.years {
-      @finds.has(age, thing)
-    }
-  }
-
-  // Once the key has turned, the box is later than the key.
-  claim if @game.age() == (old @game).age()
-      and @game.is_box_open()
-      and not (old @game).is_box_open() {
-    @recent.latest == :spot(:post_box)
-  }
-
-  // "It" never carries over to another visit.
-  claim if @game.age() != (old @game).age() { @recent.latest is none }
-
-  // A question waits for one line only, and asking it changes nothing else.
-  claim if (old self).understand(line) fails Question(question) {
-    self == Session { ..old self, question }
-  } else {
-    @question is none
-  }
-
-  claim if asks_fairly(old @game, old @question) { asks_fairly(@game, @question) }
 
   text = @answer(line)
   Speech(@game.age(), text)
