@@ -10,7 +10,7 @@ import ./parser/span { Span }
 import ./parser/verbs { Sentence, Verb, sentence_in }
 import ./parser/words {
   can_be_in_name, is_cover, is_goal, is_link, is_little, is_little_noun, is_particle,
-  is_preposition, is_source, name_words, telling_words,
+  is_preposition, is_source, name_words, plain_line, telling_words,
 }
 import ./question { Question }
 import ./recent { Recent, Role }
@@ -70,11 +70,11 @@ pub fn parse(line: Str, context: Context) -> Command {
   claim if succeeds { looks_only_at_what_is_in_view(context.game, result) }
   claim if succeeds { result != :open(:detail(:little_door)) }
 
-  typed = telling_words(line)
-  said = typed.map(word => word[..])
-  words = context.finished_by(said) else context.spell_out_it(Span(said))
-  in_full = words.map(word => word[..])
-  command_in(Span(in_full), context)
+  plain = plain_line(line)
+  said = telling_words(plain)
+  rewritten = context.finished_by(said) else context.spell_out_it(Span(said))
+  words = if rewritten is some(in_full) { in_full.map(word => word[..]) } else { said }
+  command_in(Span(words), context)
 }
 
 spec fn looks_only_at_what_is_in_view(game: Game, command: Command) -> Bool {
@@ -83,7 +83,10 @@ spec fn looks_only_at_what_is_in_view(game: Game, command: Command) -> Bool {
   }
 }
 
-fn Context.words_for(self, target: Target) -> List<Text> { telling_words(target.name(@game.mind)) }
+fn Context.words_for(self, target: Target) -> List<Text> {
+  name = plain_line(target.name(@game.mind))
+  telling_words(name).map(word => "{word}")
+}
 
 // The waiting command with the chosen name in it, or none if this line is no answer.
 fn Context.finished_by(self, reply: [Str]) -> List<Text>? {

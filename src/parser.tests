@@ -93,8 +93,8 @@ fn game_knowing(age: Age, idea: Idea) -> Game {
 
 // All that a name fits, including any thing that's hidden or absent, and so would be refused.
 fn Context.fitted_by(self, name: Str) -> List<Target> {
-  typed = telling_words(name)
-  @matching(name_words(typed.map(word => word[..])), none)
+  line = plain_line(name)
+  @matching(name_words(telling_words(line)), none)
 }
 
 // Checks what a line with this name means, or that it's refused if the target is hidden or absent.

@@ -28,9 +28,12 @@ const punctuation = ascii_set(".,;:!?\"'()*-")
 
 // A word as the lists spell it: in lower case, without the punctuation around it or a final 's.
 pub fn plain_form(word: Str) -> Text {
-  lower = word.trim_chars(punctuation).lower_ascii()
-  copy lower.trim_suffix("'s")
+  lower = word.lower_ascii()
+  copy bare_form(lower)
 }
+
+// The same, for a word that's already in lower case.
+pub fn bare_form(word: Str) -> Str { word.trim_chars(punctuation).trim_suffix("'s") }
 
 pub fn plain_words(text: Str) -> List<Text> { text.words().map(word => plain_form(word)) }
 

@@ -2,8 +2,9 @@
 part of parser
 
 // The line can then only do what it would with that name. An "it" with nothing to stand for is left
-// as it is.
-fn Context.spell_out_it(self, line: Span) -> List<Text> {
+// as it is. Returns none if there's no "it".
+fn Context.spell_out_it(self, line: Span) -> List<Text>? {
+  if not line.has("it") { return none }
   words = line.words
   var in_full = List<Text>()
   for at, role in roles_in(line) {

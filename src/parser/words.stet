@@ -1,5 +1,5 @@
 // Cleans up the words of a typed line, and says what each little word in it can do.
-import ../vocabulary { plain_form }
+import ../vocabulary { bare_form }
 
 // A link joins a name to the one before it.
 type Link =
@@ -47,11 +47,13 @@ pub fn name_words(words: [Str]) -> List<Str> { words.filter(word => can_be_in_na
 
 const fillers = ["a", "an", "the", "my", "your", "at", "please"]
 
-// The words of a line in their plain forms, without the fillers.
-pub fn telling_words(text: Str) -> List<Text> {
-  var words = List<Text>(), follows_filler = false
-  for typed in text.replace("’", "'").words() {
-    word = plain_form(typed)
+pub fn plain_line(line: Str) -> Text { line.replace("’", "'").lower_ascii() }
+
+// The words of a `plain_line`, without punctuation or fillers.
+pub fn telling_words(line: Str) -> List<Str> {
+  var words = List<Str>(), follows_filler = false
+  for typed in line.words() {
+    word = bare_form(typed)
     if word.is_empty() { continue }
 
     // "The" is kept here, to tell "look at the back" from "go back".
@@ -60,8 +62,7 @@ pub fn telling_words(text: Str) -> List<Text> {
     if not follows_filler { words.push(word) }
 
     // "Where is" and "where's" count as one word, the verb.
-    if words is ["where", "is"]
-        or (words is ["where"] and typed.lower_ascii().contains("where's")) {
+    if words is ["where", "is"] or (words is ["where"] and typed.contains("where's")) {
       words = ["where is"]
     }
   }
@@ -69,12 +70,16 @@ pub fn telling_words(text: Str) -> List<Text> {
   words
 }
 
-test telling_words {
-  "  Look at the BED, please!" => ["look", "bed"]
-  "look at the back"           => ["look", "the", "back"]
-  "go back"                    => ["go", "back"]
-  "Where’s my book?"           => ["where is", "book"]
-  "where is it"                => ["where is", "it"]
+test "a line is cut down to the words that tell" {
+  (typed, told) = each(
+    ("  Look at the BED, please!", "look/bed"),
+    ("look at the back", "look/the/back"),
+    ("go back", "go/back"),
+    ("Where’s my book?", "where is/book"),
+    ("where is it", "where is/it"),
+  )
+  line = plain_line(typed)
+  expect telling_words(line).join("/") == told
 }
 
 test "the prepositions are the links that lead in, on, under or behind" {
