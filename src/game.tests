@@ -1,10 +1,4 @@
-import ./helpers { follow_hint }
-
-fn game_at(age: Age) -> Game {
-  var game = Game.new()
-  game.visit(age)
-  game
-}
+import ./helpers { follow_hint, game_at }
 
 fn ages_that_get_to(spot: Spot, on_stool: Bool = false) -> List<Age> {
   Age.all.filter(age => {

@@ -27,6 +27,12 @@ pub fn unknown_words(age: Age, text: Str) -> List<Text> {
     .map(word => "{age}:{plain_form(word)}")
 }
 
+pub fn game_at(age: Age) -> Game {
+  var game = Game.new()
+  game.visit(age)
+  game
+}
+
 // Takes the hint, and fails if the game refuses it. Returns false if there's no hint left.
 pub fn follow_hint(edit game: Game) -> Bool {
   step = next_step(game) else return false

@@ -1,11 +1,5 @@
 import ./body { Age }
-import ./helpers { unknown_words }
-
-fn game_at(age: Age) -> Game {
-  var game = Game.new()
-  game.visit(age)
-  game
-}
+import ./helpers { game_at, unknown_words }
 
 test "a glance shows only what's below the eyes" {
   var game = Game.new()

@@ -1,11 +1,10 @@
-import ./helpers { follow_hint }
+import ./helpers { follow_hint, game_at }
 import ./mind { Idea }
 import ./names { spot_name, thing_name }
 import ./vocabulary { knows_every_word }
 
 fn parse_at(age: Age, line: Str) -> Command {
-  var game = Game.new()
-  game.visit(age)
+  game = game_at(age)
   var recent = Recent()
   recent.note(:thing(:fox))
   parse(line, Context { game, recent })
@@ -160,8 +159,7 @@ test "only plain descriptions can be typed before the narrator uses them" {
   for target in Target.things_and_spots() {
     for (idea, name) in target.names() {
       for age in Age.all {
-        var game = Game.new()
-        game.visit(age)
+        game = game_at(age)
         if game.mind.knows(idea) or (target is :thing(thing) and age.is_before(thing.arrives)) {
           continue
         }

@@ -5,6 +5,22 @@ import ./script { spot_view, thing_view }
 import ./timeline { Place }
 import ./vocabulary { knows_word, plain_words }
 
+// The answers that many tests expect.
+const not_seen = "You can't see that here."
+const unlearned = "You do not know that word yet."
+const not_understood = "You do not know how to do that. You can say \"help\"."
+const say_what = "Say what, too."
+const say_where = "Say where, too."
+const cannot_move = "You can't move that."
+const not_a_place = "That is not a good place for things."
+const no_hiding_place = "You do not see a place to hide things there."
+const covered = "The trunk is on top of it."
+const sill_too_high = "You can't reach what is on the sunny place. It is too high."
+const no_idea = "You do not know where that is."
+const right_here = "That is right here."
+const nothing_to_find = "There is nothing more to find."
+const swings_open = "The key turns, and the little door of the post box swings open. There is nothing in the post box."
+
 // Plays lines that are separated by semicolons, and returns the last answer on one line.
 fn Session.after(edit self, lines: Str) -> Text {
   var answer = ""
@@ -53,16 +69,15 @@ test "the key opens the post box" {
 
 test "refusals give the measurement that's in the way" {
   expect after("take step") == "The step is too heavy for you."
-  expect after("take fox") == "You can't reach what is on the sunny place. It is too high."
+  expect after("take fox") == sill_too_high
   expect after("be 15; put stool under bed") == "You are too big to get in the space under the bed."
   expect after("put book in crack") == "The Fox book will not go in the crack."
 }
 
 test "the stool helps until I get down, or leave for another age" {
-  too_high = "You can't reach what is on the sunny place. It is too high."
   expect after("climb; take fox") == "You take Little Fox."
-  expect after("climb; get down; take fox") == too_high
-  expect after("climb; bigger; smaller; take fox") == too_high
+  expect after("climb; get down; take fox") == sill_too_high
+  expect after("climb; bigger; smaller; take fox") == sill_too_high
 }
 
 test "to climb on a stool that I'm holding, I put it down" {
@@ -70,7 +85,7 @@ test "to climb on a stool that I'm holding, I put it down" {
 }
 
 test "\"it\" doesn't carry over to another visit" {
-  expect after("look at step; bigger; take it") == "Say what, too."
+  expect after("look at step; bigger; take it") == say_what
 }
 
 test "a glance shows the key in the keyhole" {
@@ -141,25 +156,31 @@ test "reading a thing can change its name" {
   expect after("hide book in cave; be 8; read book; be 3; take book") == "You take the Fox book."
 }
 
+// The lines that get all that the story needs from each visit, and then end it.
 const three = "read book; hide it in cave; hide fish in cave; post paper"
 const eight = "be 8; read blue book; climb stool; read red book; open box; post note"
 const fifteen = "be 15; read letter; read note; climb stool; read green book"
 const forty_four = "be 44; climb stool; read green book; read postcard"
 const finale = "think; move trunk; lift the loose board; read page; think"
+const up_to_the_finale = "{three}; {eight}; {fifteen}; {forty_four}"
+
+fn whole_story() -> List<Text> {
+  "{up_to_the_finale}; {finale}".split(';').map(line => "{line}")
+}
 
 test "the whole story" {
   var session = Session.new()
   expect session.after("{three}; {eight}; think").contains("So Dad made it up.")
   expect session.after("{fifteen}; think").contains("He has another family")
   expect session.after("{forty_four}; think").contains("He couldn't read.")
-  expect session.after("look under board") == "The trunk is on top of it."
+  expect session.after("look under board") == covered
   ending = session.after(finale)
   expect ending.contains("* The end *") and not ending.contains("wooden fox")
-  expect not session.has_quit and session.after("hint") == "There is nothing more to find."
+  expect not session.has_quit and session.after("hint") == nothing_to_find
 }
 
 test "the story doesn't end while any one clue is unread" {
-  moves = "{three}; {eight}; {fifteen}; {forty_four}; {finale}".split(';').map(move => "{move}")
+  moves = whole_story()
   for skipped, move in moves {
     // Reading the exercise book at forty-four makes up for not reading it at fifteen.
     is_read_again = moves[skipped + 1..].has(move)
@@ -189,7 +210,7 @@ test "a conclusion waits until I think" {
 }
 
 test "the last page isn't the end until I understand it" {
-  shortcut = "read book; hide fish in cave; be 8; open box; be 44; read postcard; {finale}"
+  shortcut = "{riddle_read}; {finale}"
   expect after(shortcut).contains("You can't yet see all that he meant by it.")
 }
 
@@ -206,7 +227,7 @@ type Manner = whole | brief | with_it
 
 // What a hint says to type, going only by its printed words. It's none once there's nothing to do.
 fn suggestion(hint: Str, manner: Manner) -> Text? {
-  if hint == "There is nothing more to find." { return none }
+  if hint == nothing_to_find { return none }
   if hint.split('"').get(1) is some(quoted) { return quoted }
   for lead_in in ["Have a good ", " if you ", "You could "] {
     if hint.cut_text(lead_in) is (_, some(advice)) {
@@ -288,7 +309,7 @@ test "at every point in the story, each age is told things in its own words" {
   looks =
     plainest_names().map(name => "look at {name}") + ["look", "hint", "think", "think", "look"]
   var story = Session.new(), unknown = Set<Text>()
-  for move in "{three}; {eight}; {fifteen}; {forty_four}; {finale}".split(';') {
+  for move in whole_story() {
     answer = story.answer(move)
     unknown.extend(unknown_words(story.game.age(), answer))
     for age in Age.all {
@@ -315,7 +336,7 @@ test "no answer names a hidden thing that I can't get to" {
   // The help has the same examples, whatever is in the room.
   lines = every_line().filter(line => line != "help")
   var story = Session.new(), leaks = Set<Text>()
-  for move in "{three}; {eight}; {fifteen}; {forty_four}; {finale}".split(';') {
+  for move in whole_story() {
     _ = story.answer(move)
     for age in Age.all {
       var start = copy story
@@ -354,7 +375,7 @@ fn Typed.line(self) -> Text {
 }
 
 test "any lines at all are answered in known words" (progress: u8, lines: List<Typed>) {
-  moves = "{three}; {eight}; {fifteen}; {forty_four}; {finale}".split(';').map(move => "{move}")
+  moves = whole_story()
   var session = Session.new()
   for line in moves.first_items(Int(progress) % moves.size) + lines.map(typed => typed.line()) {
     answer = session.answer(line)
@@ -484,9 +505,9 @@ test "a line that ends in nonsense moves nothing" {
 
 test "trying a thing doesn't tell me what I haven't found out" {
   expect after("use fish") == after("look at fish")
-  expect after("be 8; use key") == "You can't see that here."
-  expect after("be 8; look under key") == "You can't see that here."
-  expect after("be 8; climb on postcard") == "You can't see that here."
+  expect after("be 8; use key") == not_seen
+  expect after("be 8; look under key") == not_seen
+  expect after("be 8; climb on postcard") == not_seen
 }
 
 test "a thing that isn't here is answered just as a word that means nothing is" {
@@ -499,7 +520,7 @@ test "a thing that isn't here is answered just as a word that means nothing is" 
       for lead in leads {
         var real = copy start, nonsense = copy start
         answer = real.answer("{lead} {plainest_name(:thing(thing))}")
-        is_too_soon = answer == "You do not know that word yet."
+        is_too_soon = answer == unlearned
         if not is_too_soon and answer != nonsense.answer("{lead} xyzzy") { leaks.add(lead) }
       }
     }
@@ -550,11 +571,12 @@ test "\"it\" is the stool once I've put it down to climb on" {
 }
 
 test "the story doesn't describe the room as it isn't" {
-  riddle = "read book; hide fish in cave; be 8; open box; be 44; read postcard"
-  expect not after("{riddle}; think; look").contains("hollow")
-  expect after("{riddle}; think; move trunk; look").contains("the hollow under the loose board")
-  expect not after("{riddle}; put trunk on bed; think").contains("In the corner, just at its edge")
-  expect not after("{riddle}; look at box").contains("You could force the door")
+  expect not after("{riddle_read}; think; look").contains("hollow")
+  expect after("{riddle_read}; think; move trunk; look")
+    .contains("the hollow under the loose board")
+  expect not after("{riddle_read}; put trunk on bed; think")
+    .contains("In the corner, just at its edge")
+  expect not after("{riddle_read}; look at box").contains("You could force the door")
 }
 
 test "a glance names no spot that's covered or unnoticed" {
@@ -572,11 +594,10 @@ test "everyday ways to word a move are understood" {
 }
 
 test "a right guess isn't denied, and is answered just as a wrong one is" {
-  unseen = "You do not see a place to hide things there."
-  expect after("be 44; move the trunk; look under the floor") == unseen
-  expect after("be 44; move the trunk; look under the desk") == unseen
-  expect after("look under the floor") == unseen
-  expect after("put the paper under the table") == unseen
+  expect after("be 44; move the trunk; look under the floor") == no_hiding_place
+  expect after("be 44; move the trunk; look under the desk") == no_hiding_place
+  expect after("look under the floor") == no_hiding_place
+  expect after("put the paper under the table") == no_hiding_place
 }
 
 test "I'm only told that there's nothing somewhere of a spot that I can see is empty" {
@@ -607,8 +628,7 @@ const holding_the_key = "put the fish in the cave; bigger; take the key"
 
 test "\"it\" follows me to the post box, and to the note that I put there" {
   var session = Session.new()
-  expect session.after("{holding_the_key}; look at the post box; open it")
-    == "The key turns, and the little door of the post box swings open. There is nothing in the post box."
+  expect session.after("{holding_the_key}; look at the post box; open it") == swings_open
   expect session.after("put the note in it")
     == "You put the loopy note in the post box. It will be safe there."
   expect session.after("look at it").starts_with("It fell out of Dad's pocket.")
@@ -627,15 +647,15 @@ test "the key is what I use and take, and the box is later once the key has turn
 
 test "what I use the key on is the last place, even if a thing came later" {
   var session = Session.new()
-  expect session.after("use it on it") == "Say what, too."
-  expect session.after("{holding_the_key}; use the key on it") == "Say where, too."
+  expect session.after("use it on it") == say_what
+  expect session.after("{holding_the_key}; use the key on it") == say_where
   expect session.after("look at the post box; take the note; use the key on it")
     .starts_with("The key turns")
 }
 
 test "\"under it\" and \"behind it\" lead to a gap, and then mean that same gap" {
   var session = Session.new()
-  expect session.after("take the paper; put the paper on it") == "Say where, too."
+  expect session.after("take the paper; put the paper on it") == say_where
   expect session.after("look at the bed; look under it").ends_with("There is nothing in the cave.")
   expect session.after("put it under it")
     == "You put the squiggle paper in the cave. It will be safe there."
@@ -643,8 +663,8 @@ test "\"under it\" and \"behind it\" lead to a gap, and then mean that same gap"
     .ends_with("In the crack: the shiny fish.")
   expect session.after("look behind it").ends_with("In the crack: the shiny fish.")
   expect session.after("read it").starts_with("Daddy looked at it for a long, long time.")
-  expect session.after("look behind it") == "You do not see a place to hide things there."
-  expect session.after("bigger; look at it") == "Say what, too."
+  expect session.after("look behind it") == no_hiding_place
+  expect session.after("bigger; look at it") == say_what
 }
 
 test "after a later thing, \"under it\" is only the gap as where a thing is to go" {
@@ -657,18 +677,18 @@ test "after a later thing, \"under it\" is only the gap as where a thing is to g
 
 test "with nothing for \"it\" to stand for, I'm asked what or where" {
   for line in ["look at it", "look under it", "go in it", "hide in it", "take the book from it"] {
-    expect after(line) == "Say what, too."
+    expect after(line) == say_what
   }
 
   for line in ["take it", "read it", "use it", "put it on it", "open the box with it"] {
-    expect after("look at the bed; {line}") == "Say what, too."
+    expect after("look at the bed; {line}") == say_what
   }
 
   for line in ["put it under it", "move it to it", "post it in it", "drop the book on top of it"] {
-    expect after("take the paper; {line}") == "Say where, too."
+    expect after("take the paper; {line}") == say_where
   }
 
-  expect after("look at the bed; bigger; put the note on it") == "Say where, too."
+  expect after("look at the bed; bigger; put the note on it") == say_where
   expect after("climb; get off it") == "You are on the rug."
 }
 
@@ -812,7 +832,6 @@ test "each name that can be put for \"it\" means just its own thing or spot" {
 
 const two_books = "put the book in the cave; bigger; climb on the stool"
 const which_book = "Which one: the blue book or your red reading book?"
-const not_understood = "You do not know how to do that. You can say \"help\"."
 
 test "a short answer finishes the waiting command, once" {
   var session = Session.new()
@@ -986,7 +1005,7 @@ test "the sea is the rug, the boat is the bed, and the form is the exercise book
   expect session.after("look at the sea")
     == "It is blue, so it is the sea. On the rug: the step and the Fox book."
   expect session.after("be 15; look at the boat").starts_with("Dad built it into the wall")
-  expect session.after("read the form") == "You can't see that here."
+  expect session.after("read the form") == not_seen
   expect session.after("climb on the stool; read the form").starts_with("It isn't yours.")
   expect session.after("take the form") == "You take the green exercise book."
 }
@@ -1016,10 +1035,6 @@ test "\"form\" is a short answer, and \"boat\" still picks the boat book" {
   expect after("{two_books}; read the blue book; take the book; boat") == "You take the boat book."
 }
 
-const not_seen = "You can't see that here."
-const cannot_move = "You can't move that."
-const not_a_place = "That is not a good place for things."
-
 test "a close look makes its owner \"it\", unless that's the room" {
   var session = Session.new()
   expect session.after("look at the candles")
@@ -1039,7 +1054,7 @@ test "a detail can't be moved, climbed on or used as a place" {
     == "Dad made it to fit you. Anyone with long legs would have to sit a long way back."
   expect session.after("climb on the chair")
     == "You can't climb on that. The stool is good for climbing."
-  expect session.after("look under the chair") == "You do not see a place to hide things there."
+  expect session.after("look under the chair") == no_hiding_place
   expect session.after("put the note on it") == "You put the loopy note on the desk."
 }
 
@@ -1069,17 +1084,17 @@ const two_sawdusts =
   "put the fish in the cave; be 8; open the box; climb; put the red book in the box; be 15"
 
 const which_sawdust = "Which one: the sawdust in the school reader or the sawdust in the rug?"
-const on_the_rug = "There is more of it by the desk than anywhere else."
+const close_look_at_rug_sawdust = "There is more of it by the desk than anywhere else."
 
 test "a name that fits two details means the one of \"it\", or else I'm asked" {
   var session = Session.new()
   expect session.after("{two_sawdusts}; look at the sawdust") == which_sawdust
-  expect session.after("rug") == on_the_rug
+  expect session.after("rug") == close_look_at_rug_sawdust
   expect session.after("read the reader; look at the sawdust")
     == "It is pressed right down into the middle, as if someone had the book open for a long time."
-  expect session.after("look at the sawdust in the rug") == on_the_rug
+  expect session.after("look at the sawdust in the rug") == close_look_at_rug_sawdust
   expect session.after("read the reader; look at the bed; look at the sawdust") == which_sawdust
-  expect session.after("the one in the sea") == on_the_rug
+  expect session.after("the one in the sea") == close_look_at_rug_sawdust
 }
 
 test "a name that fits a place still means that" {
@@ -1094,7 +1109,7 @@ test "a close look changes with the truth, and the moon needs the hollow noticed
   expect after("be 44; move the trunk; look at the moon") == not_seen
 
   var session = Session.new()
-  expect session.after("{three}; {eight}; {fifteen}; {forty_four}; look at the candles")
+  expect session.after("{up_to_the_finale}; look at the candles")
     == "Each one is drawn as carefully as a dovetail. He never once got the number wrong."
   expect session.after("think; look at the candles")
     == "He could not write the date, so he gave you the birthday."
@@ -1110,8 +1125,9 @@ test "a detail's full name can be typed in the middle of a line, or finished by 
   expect after("{two_sawdusts}; {line.replace("?", "the sawdust in the rug")}") == cannot_move
   expect after("{two_sawdusts}; put the sawdust on the desk") == which_sawdust
   expect after("{two_sawdusts}; put the sawdust on the desk; reader") == cannot_move
-  expect after("{two_sawdusts}; use the sawdust on the desk; rug") == on_the_rug
-  expect after("{two_sawdusts}; read the reader; use the sawdust in the rug") == on_the_rug
+  expect after("{two_sawdusts}; use the sawdust on the desk; rug") == close_look_at_rug_sawdust
+  expect after("{two_sawdusts}; read the reader; use the sawdust in the rug")
+    == close_look_at_rug_sawdust
 }
 
 test "I can say where a detail is" {
@@ -1161,8 +1177,8 @@ const refused_lines: List<(Text, Text)> = [
   ("put the step on ?", not_a_place),
   ("hide the step in ?", not_a_place),
   ("climb on ?", "You can't climb on that."),
-  ("look under ?", "You do not see a place to hide things there."),
-  ("put the step behind ?", "You do not see a place to hide things there."),
+  ("look under ?", no_hiding_place),
+  ("put the step behind ?", no_hiding_place),
 ]
 
 test "a detail answers just while its owner would be described, and nothing but \"it\" changes" {
@@ -1203,7 +1219,7 @@ test "Dad and Mum are there at every age, by the names that I have for them" {
   answer = after("be {age.years}; look at {early_name}")
   expect answer != not_seen
   expect after("be {age.years}; look at {name}")
-    == if age == :toddler { "You do not know that word yet." } else { answer[..] }
+    == if age == :toddler { unlearned } else { answer[..] }
 }
 
 test "\"the fish\" is the key while I can reach it, and otherwise the painted one" {
@@ -1285,7 +1301,7 @@ test "\"the back\" and \"the top\" can be details, but not in \"go back\" or \"o
   expect after("look at the top") == not_seen
   expect after("be 8; look under the back; wardrobe") == after("be 8; look under the desk")
   for line in ["go back", "look back", "climb back up", "put the stool on top", "take it back"] {
-    expect after("be 15; {line}") == "Say what, too."
+    expect after("be 15; {line}") == say_what
   }
 
   expect after("go back under the bed") == after("go under the bed")
@@ -1355,13 +1371,13 @@ test "the tests reach each detail at each age, but for the blue book, which nobo
 }
 
 test "a thing in a place isn't taken for a detail that has the same words" {
-  start = "{three}; {eight}; {fifteen}; {forty_four}"
-  expect after("{start}; look at the box in the book").starts_with("Whoever left the one empty")
-  expect after("{start}; take the book from the box") == "You can't see that in the toy post box."
-  expect after("{start}; open the book in the box") == "You can't see that in the toy post box."
+  expect after("{up_to_the_finale}; look at the box in the book")
+    .starts_with("Whoever left the one empty")
+  expect after("{up_to_the_finale}; take the book from the box")
+    == "You can't see that in the toy post box."
+  expect after("{up_to_the_finale}; open the book in the box")
+    == "You can't see that in the toy post box."
 }
-
-const unlearned = "You do not know that word yet."
 
 test "at three, a thing or a place answers to the words that I've just read" {
   var session = Session.new()
@@ -1388,7 +1404,7 @@ test "at eight, those words don't find what's out of reach or gone" {
 test "those words go in any order, and within a detail's name" {
   var session = Session.new()
   expect session.after("be 15; look at the blue rag rug").starts_with("A blue rag rug.")
-  expect session.after("look at the sawdust in the blue rag rug") == on_the_rug
+  expect session.after("look at the sawdust in the blue rag rug") == close_look_at_rug_sawdust
   expect session.after("move the humped brown trunk") == "The trunk is too heavy for you."
   expect session.after("be 44; move the brown humped trunk") == "You put the trunk on the rug."
   expect session.after("look at the child's desk").starts_with("Your desk.")
@@ -1559,8 +1575,6 @@ test "a word that doesn't describe the thing is refused" {
   expect after("be 44; look at the {name}") == not_seen
 }
 
-const swings_open = "The key turns, and the little door of the post box swings open. There is nothing in the post box."
-
 test "the little door opens with the key" {
   var session = Session.new()
   expect session.after("put the fish in the cave; be 8; take the little key")
@@ -1616,9 +1630,6 @@ test "opening the little door does just what opening the post box does, with the
   }
 }
 
-const no_idea = "You do not know where that is."
-const right_here = "That is right here."
-
 test "I'm told where a thing is, and asking doesn't take me there" {
   var session = Session.new()
   expect session.after("where is the fox book") == "The Fox book is on the big bed."
@@ -1659,14 +1670,14 @@ test "a name that fits several things is answered for each, and leaves \"it\" al
 
 test "asking after a place, a detail or nothing" {
   var session = Session.new()
-  expect session.after("where is it") == "Say what, too."
-  expect session.after("where is") == "Say what, too."
-  expect session.after("Where's?") == "Say what, too."
+  expect session.after("where is it") == say_what
+  expect session.after("where is") == say_what
+  expect session.after("Where's?") == say_what
   expect session.after("where is the spoon") == no_idea
   expect session.after("where is the wardrobe") == unlearned
   expect session.after("where is the key") == unlearned
   expect session.after("climb; where is the cave") == right_here
-  expect session.after("look at it") == "Say what, too."
+  expect session.after("look at it") == say_what
   expect session.after("take little fox") == "You take Little Fox."
   expect session.after("where is Daddy")
     == "He is a long way down, but the room still smells like him."
@@ -1676,7 +1687,7 @@ test "asking after a place, a detail or nothing" {
 test "in \"where is it\", it's the last thing, even if a place came later" {
   expect after("look at the bear; look at the bed; where is it")
     == "The sleeping bear is in the corner."
-  expect after("look at the bed; where is it") == "Say what, too."
+  expect after("look at the bed; where is it") == say_what
 }
 
 test "\"where\" is no command without \"is\"" {
@@ -1799,7 +1810,7 @@ test "a glimpse doesn't find a thing, and nor does having been near it" {
   expect after("be 8; look behind the wardrobe; where is the key") == no_idea
   expect after("be 15; look on the wardrobe; climb; get down; where is the form") == no_idea
   expect after("be 44; look in the box; where is the postcard") == no_idea
-  expect after("{three}; {eight}; {fifteen}; {forty_four}; think; where is the page") == no_idea
+  expect after("{up_to_the_finale}; think; where is the page") == no_idea
 }
 
 test "what I find is known to my older selves, and not to my younger ones" {
@@ -1882,9 +1893,6 @@ fn Session.answer_noting(edit self, line: Str, edit named: Set<(Age, Thing)>) ->
 
   answer
 }
-
-const no_hiding_place = "You do not see a place to hide things there."
-const covered = "The trunk is on top of it."
 
 // Leaves me at forty-four, with a thought to go before I know of the loose board.
 const riddle_read =

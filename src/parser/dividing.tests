@@ -1,7 +1,8 @@
+import ../helpers { game_at }
+
 // Divides the words of a move, for someone of fifteen, and marks each division with a bar.
 fn divided(text: Str, needs_spot: Bool = false) -> Text? {
-  var game = Game.new()
-  game.visit(:teenager)
+  game = game_at(:teenager)
   words = text.words().list()
   move = try Context { game }.divide_move(Span(words), needs_spot)
   both = "{move.thing.words.join(" ")} | {move.destination.words.join(" ")}"
