@@ -425,8 +425,8 @@ test "the end of a line isn't ignored" {
   expect not after("hide fish in cave; be 8; open box with stool").contains("The key turns")
 }
 
-// The sessions along the way through the story, each taken to every age and up on the stool.
-fn along_the_story() -> List<Session> {
+// A session for each age at each stage of the story, up on the stool. Most tests start from these.
+fn starts_at_every_stage() -> List<Session> {
   var story = Session.new(), starts = List<Session>()
   for moves in ["look", three, eight, fifteen, forty_four, "think", finale] {
     _ = story.after(moves)
@@ -457,7 +457,7 @@ fn places_meant_by(spot: Spot) -> List<Place> {
 test "a thing is only taken from the place that I name, and is if it can be" {
   set_time_limit(120s)
   link = each("from", "out of", "off")
-  for start in along_the_story() {
+  for start in starts_at_every_stage() {
     for spot in Spot.all {
       named = places_meant_by(spot)
       from_there = "{link} {plainest_name(:spot(spot))}"
@@ -475,7 +475,7 @@ test "a thing is only taken from the place that I name, and is if it can be" {
 test "a thing only ends up in the place that I name" {
   set_time_limit(120s)
   verb = each("put", "hide", "drop", "move", "post", "use", "turn")
-  for start in along_the_story() {
+  for start in starts_at_every_stage() {
     for spot in Spot.all {
       named = places_meant_by(spot)
       for thing in Thing.all {
@@ -515,7 +515,7 @@ test "a thing that isn't here is answered just as a word that means nothing is" 
   leads = every_verb[..].map(verb => "{verb}")
     + ["put step in", "put step under", "use step on", "open box with"]
   var leaks = Set<Text>()
-  for start in along_the_story() {
+  for start in starts_at_every_stage() {
     for thing in Thing.all.filter(thing => start.game.out_of_touch(thing) == :not_here) {
       for lead in leads {
         var real = copy start, nonsense = copy start
@@ -580,7 +580,7 @@ test "the story doesn't describe the room as it isn't" {
 }
 
 test "a glance names no spot that's covered or unnoticed" {
-  for start in along_the_story() {
+  for start in starts_at_every_stage() {
     glance = describe_room(start.game)
     for spot in Spot.all.filter(spot => start.game.obstacle(spot) is some(:covered | :unnoticed)) {
       expect Target.spot(spot).names().all(name => not glance.contains(name.1))
@@ -603,7 +603,7 @@ test "a right guess isn't denied, and is answered just as a wrong one is" {
 test "I'm only told that there's nothing somewhere of a spot that I can see is empty" {
   set_time_limit(120s)
   lead = each("look at", "look under", "look behind", "go under", "open", "put step under")
-  for start in along_the_story() {
+  for start in starts_at_every_stage() {
     for name in plainest_names() {
       var session = copy start
       (_, denied) = session.answer("{lead} {name}").cut_text("There is nothing ")
@@ -773,7 +773,7 @@ const lines_with_it = [
 test "a line with \"it\" does just what the line with the full name does" {
   set_time_limit(120s)
   is_place_later = each(false, true)
-  for start in along_the_story() {
+  for start in starts_at_every_stage() {
     things = Thing.all.filter(thing => start.game.out_of_touch(thing) is none)
     for at, spot in Spot.all.filter(spot => start.game.notices(spot)) {
       thing_name = start.name(things[at % things.size])
@@ -810,7 +810,7 @@ test "a line with \"it\" does just what the line with the full name does" {
 }
 
 test "each name that can be put for \"it\" means just its own thing or spot" {
-  for start in along_the_story() {
+  for start in starts_at_every_stage() {
     for target in Target.things_and_spots() {
       is_known = match target {
         :thing(thing) => start.game.place(thing) != :elsewhere
@@ -877,8 +877,8 @@ test "a waiting command keeps its \"it\", and the rest of its words" {
     == "You put your red reading book on the rug."
 }
 
-// Sessions with two books at hand, at each age that can have them.
-fn among_books() -> List<Session> {
+// Sessions in which "the book" is in doubt, at each age that can have two at hand.
+fn starts_with_two_books() -> List<Session> {
   [
     two_books,
     "{two_books}; put blue book on shelf; read blue book",
@@ -901,53 +901,53 @@ fn naming_words() -> List<Text> {
   words.keys()
 }
 
-// Each has a ? for a name, and the noun that leaves it in doubt.
+// Each has the noun that leaves its NAME in doubt.
 const doubtful_lines: List<(Text, Text)> = [
-  ("take ?", "book"),
-  ("pick ? up", "book"),
-  ("put ? down", "book"),
-  ("post ? down", "book"),
-  ("post ? down under the bed", "book"),
-  ("put ? back on the shelf", "book"),
-  ("put ? on the book", "book"),
-  ("put the red book on ?", "book"),
-  ("put ? on the place", "book"),
-  ("read ? on the shelf", "book"),
-  ("look under ?", "book"),
-  ("open ? with the key", "book"),
-  ("open the box with ?", "book"),
-  ("use ? on the desk", "book"),
-  ("climb on ?", "book"),
-  ("place the red book on ?", "place"),
-  ("post the red book on ? down", "place"),
-  ("take the book from ?", "place"),
-  ("use the book on ?", "place"),
-  ("go up to ?", "place"),
-  ("where is ?", "place"),
-  ("move ? from the shelf to the bed", "book"),
-  ("move ? to the bed from the shelf", "book"),
-  ("move the book from ? to the bed", "place"),
-  ("move the book on ? to the bed", "place"),
-  ("move the red book to ? from the shelf", "place"),
-  ("move the book to the bed from ?", "place"),
-  ("open the book on ? with the key", "place"),
-  ("use the book from ? on the desk", "place"),
+  ("take NAME", "book"),
+  ("pick NAME up", "book"),
+  ("put NAME down", "book"),
+  ("post NAME down", "book"),
+  ("post NAME down under the bed", "book"),
+  ("put NAME back on the shelf", "book"),
+  ("put NAME on the book", "book"),
+  ("put the red book on NAME", "book"),
+  ("put NAME on the place", "book"),
+  ("read NAME on the shelf", "book"),
+  ("look under NAME", "book"),
+  ("open NAME with the key", "book"),
+  ("open the box with NAME", "book"),
+  ("use NAME on the desk", "book"),
+  ("climb on NAME", "book"),
+  ("place the red book on NAME", "place"),
+  ("post the red book on NAME down", "place"),
+  ("take the book from NAME", "place"),
+  ("use the book on NAME", "place"),
+  ("go up to NAME", "place"),
+  ("where is NAME", "place"),
+  ("move NAME from the shelf to the bed", "book"),
+  ("move NAME to the bed from the shelf", "book"),
+  ("move the book from NAME to the bed", "place"),
+  ("move the book on NAME to the bed", "place"),
+  ("move the red book to NAME from the shelf", "place"),
+  ("move the book to the bed from NAME", "place"),
+  ("open the book on NAME with the key", "place"),
+  ("use the book from NAME on the desk", "place"),
 ]
 
 test "a short answer does just what the line with the full name does" {
   set_time_limit(120s)
   (line, noun) = each(doubtful_lines)
   var questions = 0
-  for start in among_books() {
+  for start in starts_with_two_books() {
     var asked = copy start
-    _ = asked.answer(line.replace("?", noun))
+    _ = asked.answer(line.replace("NAME", noun))
     question = asked.question else continue
     questions += 1
     expect asked == Session { ..start, question }
     for choice in question.choices {
       name = choice.name(start.game.mind)
       for reply in ["{name}", "{name.trim_suffix(noun)} one", "the {name.upper_ascii()}, please."] {
-        expect_alike(asked, reply, start, line.replace("?", name))
+        expect_alike(asked, reply, start, line.replace("NAME", name))
       }
     }
   }
@@ -958,7 +958,7 @@ test "a short answer does just what the line with the full name does" {
 test "a reply is only an answer if I could have named a choice with it" {
   set_time_limit(120s)
   noun = each("book", "place")
-  for start in among_books() + along_the_story() {
+  for start in starts_with_two_books() + starts_at_every_stage() {
     var asked = copy start
     _ = asked.answer("look at the {noun}")
     question = asked.question else continue
@@ -991,7 +991,7 @@ test "\"get down the book\" asks which, when two are at hand" {
 test "a doubt is asked about however the taking is worded" {
   verb = each("take", "take out", "take down", "pick up", "get", "get out", "get down", "grab")
   phrase = each("book", "book off the shelf", "book from the place", "red book from the place")
-  for start in among_books() {
+  for start in starts_with_two_books() {
     var worded = copy start, plain = copy start
     question = plain.answer("take {phrase}")
     if plain.question is not none { expect worded.answer("{verb} {phrase}") == question }
@@ -1020,7 +1020,7 @@ test "another name works wherever the usual one does" {
   )
   leads = every_verb[..].map(verb => "{verb}")
     + ["put step on", "hide paper under", "take step from", "get out"]
-  for start in along_the_story() {
+  for start in starts_at_every_stage() {
     for lead in leads {
       var one = copy start, another = copy start
       expect one.after("{lead} the {usual}") == another.after("{lead} the {other}")
@@ -1029,7 +1029,7 @@ test "another name works wherever the usual one does" {
   }
 }
 
-test "\"form\" is a short answer, and \"boat\" still picks the boat book" {
+test "\"form\" is a short answer, and \"boat\" picks the boat book" {
   books = "{three}; {eight}; put red book in box; be 15; climb; take the book"
   expect after("{books}; the form") == "You take the green exercise book."
   expect after("{two_books}; read the blue book; take the book; boat") == "You take the boat book."
@@ -1097,7 +1097,7 @@ test "a name that fits two details means the one of \"it\", or else I'm asked" {
   expect session.after("the one in the sea") == close_look_at_rug_sawdust
 }
 
-test "a name that fits a place still means that" {
+test "a name that fits both a place and a detail means the place" {
   var session = Session.new()
   expect session.after("be 15; look at the marks").starts_with("Dad marks your height here")
   expect session.after("look at the finger marks")
@@ -1121,8 +1121,14 @@ test "a close look changes with the truth, and the moon needs the hollow noticed
 }
 
 test "a detail's full name can be typed in the middle of a line, or finished by a short answer" {
-  line = each("move ?", "drop ?", "put ? on the desk", "post ? in the box", "take ? from the rug")
-  expect after("{two_sawdusts}; {line.replace("?", "the sawdust in the rug")}") == cannot_move
+  line = each(
+    "move NAME",
+    "drop NAME",
+    "put NAME on the desk",
+    "post NAME in the box",
+    "take NAME from the rug",
+  )
+  expect after("{two_sawdusts}; {line.replace("NAME", "the sawdust in the rug")}") == cannot_move
   expect after("{two_sawdusts}; put the sawdust on the desk") == which_sawdust
   expect after("{two_sawdusts}; put the sawdust on the desk; reader") == cannot_move
   expect after("{two_sawdusts}; use the sawdust on the desk; rug") == close_look_at_rug_sawdust
@@ -1137,10 +1143,11 @@ test "I can say where a detail is" {
   expect after("be 8; take the dots from the shelf") == not_seen
 }
 
-// The sessions along the story, and some more with all that can be kept at hand.
-fn among_details() -> List<Session> {
+// `starts_at_every_stage`, and some more with all that can be kept at hand, so that each detail
+// answers in one of them.
+fn starts_with_every_detail() -> List<Session> {
   kept = "{three}; hide fox in cave; {eight}; put red book in box; put fox in box"
-  var story = Session.new(), starts = along_the_story()
+  var story = Session.new(), starts = starts_at_every_stage()
   for moves in ["climb; take fox", kept, fifteen, forty_four, "think; move trunk; climb"][..] {
     _ = story.after(moves)
     starts.push(story)
@@ -1148,6 +1155,8 @@ fn among_details() -> List<Session> {
 
   starts
 }
+
+fn all_starts() -> List<Session> { starts_with_every_detail() + starts_with_two_books() }
 
 // Whether looking at the detail's owner gives the owner's description.
 fn Session.describes_owner_of(self, detail: Detail) -> Bool {
@@ -1163,27 +1172,29 @@ fn Session.describes_owner_of(self, detail: Detail) -> Bool {
   }
 }
 
-const looking_lines = ["look at ?", "touch ?", "read ?", "open ?", "use ?", "go in ?"]
+const looking_lines = [
+  "look at NAME", "touch NAME", "read NAME", "open NAME", "use NAME", "go in NAME",
+]
 
-// Each has a ? for a detail's name, and the refusal.
+// Each has the refusal that it gets when its NAME is a detail's.
 const refused_lines: List<(Text, Text)> = [
-  ("take ?", cannot_move),
-  ("pick ? up", cannot_move),
-  ("get down ?", cannot_move),
-  ("move ?", cannot_move),
-  ("drop ?", cannot_move),
-  ("post ?", cannot_move),
-  ("put ? under the bed", cannot_move),
-  ("put the step on ?", not_a_place),
-  ("hide the step in ?", not_a_place),
-  ("climb on ?", "You can't climb on that."),
-  ("look under ?", no_hiding_place),
-  ("put the step behind ?", no_hiding_place),
+  ("take NAME", cannot_move),
+  ("pick NAME up", cannot_move),
+  ("get down NAME", cannot_move),
+  ("move NAME", cannot_move),
+  ("drop NAME", cannot_move),
+  ("post NAME", cannot_move),
+  ("put NAME under the bed", cannot_move),
+  ("put the step on NAME", not_a_place),
+  ("hide the step in NAME", not_a_place),
+  ("climb on NAME", "You can't climb on that."),
+  ("look under NAME", no_hiding_place),
+  ("put the step behind NAME", no_hiding_place),
 ]
 
 test "a detail answers just while its owner would be described, and nothing but \"it\" changes" {
   set_time_limit(120s)
-  start = each(among_details())
+  start = each(starts_with_every_detail())
   mind = start.game.mind
   for detail in Detail.all.filter(detail => mind.knows(detail.since)) {
     name = Target.detail(detail).name(mind)
@@ -1194,9 +1205,9 @@ test "a detail answers just while its owner would be described, and nothing but 
     // Whatever has been the last thing has been found.
     if answers and detail.owner is :thing(thing) { noted.finds.add(mind.age, thing) }
     for wording in looking_lines {
-      if detail == :little_door and wording == "open ?" { continue }
+      if detail == :little_door and wording == "open NAME" { continue }
       var session = copy start
-      line = wording.replace("?", name)
+      line = wording.replace("NAME", name)
       expected: Text = if answers { close_look(mind, detail) } else { not_seen }
       expect (line, session.answer(line)) == (line, expected)
       expect session == noted
@@ -1205,7 +1216,7 @@ test "a detail answers just while its owner would be described, and nothing but 
     for (wording, refusal) in refused_lines {
       if detail == :wardrobe_top and refusal == not_a_place { continue }
       var session = copy start
-      line = wording.replace("?", name)
+      line = wording.replace("NAME", name)
       expected = if answers { refusal[..] } else { not_seen }
       expect (line, session.answer(line).first_bytes(expected.size)) == (line, expected)
       expect session == start
@@ -1235,7 +1246,7 @@ test "a close look into a gap doesn't take me in" {
 }
 
 test "no name of a thing or a spot ever means a detail" {
-  for start in among_details() {
+  for start in starts_with_every_detail() {
     for name in Target.things_and_spots()
         .flat_map(target => target.names().map(phrase => phrase.1)) {
       command = start.understand("look at {name}") catch _ { continue }
@@ -1245,7 +1256,7 @@ test "no name of a thing or a spot ever means a detail" {
 }
 
 test "each noun for a detail leads to it, once its owner is \"it\"" {
-  for start in among_details() {
+  for start in starts_with_every_detail() {
     mind = start.game.mind
     for detail in Detail.all.filter(detail => start.game.shows(detail)) {
       var session = copy start
@@ -1267,23 +1278,23 @@ test "each noun for a detail leads to it, once its owner is \"it\"" {
 test "whichever detail I'm offered, a short answer does what its full name does" {
   set_time_limit(120s)
   line = each(
-    "look at ?",
-    "move ?",
-    "put ? on the desk",
-    "put the step in ?",
-    "use ? on the bed",
-    "where is ?",
+    "look at NAME",
+    "move NAME",
+    "put NAME on the desk",
+    "put the step in NAME",
+    "use NAME on the bed",
+    "where is NAME",
   )
   var questions = 0
-  for start in among_details() {
+  for start in starts_with_every_detail() {
     for noun in Set.of(Detail.all.flat_map(detail => detail.nouns.words().list())) {
       var asked = copy start
-      _ = asked.answer(line.replace("?", "the {noun}"))
+      _ = asked.answer(line.replace("NAME", "the {noun}"))
       question = asked.question else continue
       questions += 1
       for choice in question.choices {
         name = choice.name(start.game.mind)
-        expect_alike(asked, name, start, line.replace("?", name))
+        expect_alike(asked, name, start, line.replace("NAME", name))
         var answered = copy asked
         _ = answered.answer(name)
         expect answered.question is none
@@ -1308,7 +1319,7 @@ test "\"the back\" and \"the top\" can be details, but not in \"go back\" or \"o
   expect after("be 15; look at the back of the wardrobe") == after("be 15; look at the wardrobe")
 }
 
-test "the wardrobe's top holds things, as it always has" {
+test "the wardrobe's top is a detail, but it holds things" {
   expect after("be 15; climb; take the green book; put it on the top")
     == "You put the green exercise book on top of the wardrobe. It will be safe there."
 }
@@ -1343,7 +1354,7 @@ table mentioned_at(age: Age) -> Str {
 
 test "I can look at whatever a description mentions, in its own words" {
   age = each(Age.all)
-  starts = among_details().filter(start => start.game.age() == age)
+  starts = starts_with_every_detail().filter(start => start.game.age() == age)
   phrases = mentioned_at(age).lines().flat_map(line => line.split(';').list())
   unanswered = phrases.filter(phrase => {
     not starts.any(start => {
@@ -1357,7 +1368,7 @@ test "I can look at whatever a description mentions, in its own words" {
 }
 
 test "the tests reach each detail at each age, but for the blue book, which nobody can hand on" {
-  starts = among_details()
+  starts = starts_with_every_detail()
   var unreached = Set<Text>()
   for detail in Detail.all {
     for age in Age.all.filter(age => not age.is_before(detail.since.earliest)) {
@@ -1456,7 +1467,7 @@ fn Session.can_describe(self, target: Target) -> Bool {
 test "whatever the narrator calls a thing or a spot, I can call it that" {
   set_time_limit(120s)
   var refused = Set<Text>()
-  for start in among_details() + among_books() {
+  for start in all_starts() {
     for target in Target.things_and_spots().filter(target => start.can_describe(target)) {
       var session = copy start
       name = target.name(start.game.mind)
@@ -1512,7 +1523,7 @@ test "a line with a description's words does just what it does with the usual na
   set_time_limit(120s)
   (target, words) = each(described_as)
   lines = lines_with_it[..].map(line => line.replace("LATER", "THING").replace("PLACE", "THING"))
-  for start in among_details() + among_books() {
+  for start in all_starts() {
     known = words.words().filter(word => knows_word(start.game.age(), word))
     usual = plainest_name(target)
     for line in lines {
@@ -1525,7 +1536,7 @@ test "a line with a description's words does just what it does with the usual na
 test "each such word goes with each noun, once I've learned it" {
   set_time_limit(120s)
   (target, words) = each(described_as)
-  for start in (among_details() + among_books()).filter(start => start.can_describe(target)) {
+  for start in all_starts().filter(start => start.can_describe(target)) {
     age = start.game.age()
     for noun in target.nouns(start.game.mind) {
       for word in words.words() {
@@ -1540,27 +1551,27 @@ test "each such word goes with each noun, once I've learned it" {
   }
 }
 
-// Names that mention another spot, each with a ? where that spot's own words can go.
+// Names that mention another spot, each with the WORDS that describe that spot.
 const names_with_landmarks: List<(Text, Text)> = [
-  ("the gap behind the ? wardrobe", "very tall"),
-  ("the dust in the gap behind the ? wardrobe", "tall"),
-  ("the cave under the ? bed", "big"),
-  ("the den under the ? boat", "big"),
-  ("the dust under the ? bed", "dovetailed"),
-  ("the sun on the ? floor", "blue"),
-  ("the sun on the ? rug", "worn blue rag"),
-  ("the path from the door to the ? desk", "child's"),
-  ("the little door with a ? keyhole", "real"),
+  ("the gap behind the WORDS wardrobe", "very tall"),
+  ("the dust in the gap behind the WORDS wardrobe", "tall"),
+  ("the cave under the WORDS bed", "big"),
+  ("the den under the WORDS boat", "big"),
+  ("the dust under the WORDS bed", "dovetailed"),
+  ("the sun on the WORDS floor", "blue"),
+  ("the sun on the WORDS rug", "worn blue rag"),
+  ("the path from the door to the WORDS desk", "child's"),
+  ("the little door with a WORDS keyhole", "real"),
 ]
 
 test "a spot that's mentioned in another name can have its own words there" {
   set_time_limit(120s)
   (name, words) = each(names_with_landmarks)
   lines = looking_lines[..].map(line => "{line}") + refused_lines.map(((line, _)) => line)
-  for start in along_the_story() {
+  for start in starts_at_every_stage() {
     known = words.words().filter(word => knows_word(start.game.age(), word)).join(" ")
-    for line in lines.map(line => line.replace("?", name)) {
-      expect_alike(start, line.replace("?", known), start, line.replace("?", ""))
+    for line in lines.map(line => line.replace("NAME", name)) {
+      expect_alike(start, line.replace("WORDS", known), start, line.replace("WORDS", ""))
     }
   }
 }
@@ -1602,29 +1613,29 @@ test "the close look at the little door is true whether it's open or shut" {
 }
 
 const opening_lines = [
-  "open ?",
-  "unlock ?",
-  "open up ?",
-  "open ? with the key",
-  "unlock ? with the fish",
-  "open ? with it",
-  "open ? with the stool",
-  "use the key on ?",
-  "use the fish on ?",
-  "use it on ?",
-  "turn the key in ?",
+  "open NAME",
+  "unlock NAME",
+  "open up NAME",
+  "open NAME with the key",
+  "unlock NAME with the fish",
+  "open NAME with it",
+  "open NAME with the stool",
+  "use the key on NAME",
+  "use the fish on NAME",
+  "use it on NAME",
+  "turn the key in NAME",
 ]
 
 test "opening the little door does just what opening the post box does, with the key or without" {
   set_time_limit(120s)
   name = each("the little door", "the door of the post box", "the locked door")
-  for story in among_details() {
+  for story in starts_with_every_detail() {
     for moves in ["hands", "take the key", "put the key on the shelf", "open the box"] {
       var start = copy story
       _ = start.answer(moves)
       if start.game.age() == :toddler { continue }
       for line in opening_lines {
-        expect_alike(start, line.replace("?", name), start, line.replace("?", "the post box"))
+        expect_alike(start, line.replace("NAME", name), start, line.replace("NAME", "the post box"))
       }
     }
   }
@@ -1726,7 +1737,7 @@ test "if I say where a thing is, I'm only told of those that are there" {
 }
 
 test "asking after a detail does just what looking at it does, if it answers" {
-  start = each(among_details())
+  start = each(starts_with_every_detail())
   mind = start.game.mind
   for detail in Detail.all.filter(detail => mind.knows(detail.since)) {
     name = Target.detail(detail).name(mind)
@@ -1739,7 +1750,7 @@ test "asking after a detail does just what looking at it does, if it answers" {
 }
 
 test "a place is right here once I've noticed it, and asking changes nothing" {
-  for start in along_the_story() {
+  for start in starts_at_every_stage() {
     for spot in Spot.all {
       var session = copy start
       expected = if start.game.notices(spot) { right_here } else { no_idea }
@@ -1797,7 +1808,7 @@ test "a thing that I've been shown can be asked after once it's out of reach" {
     == "The green exercise book is on top of the wardrobe."
 }
 
-test "so can one that a hint named, or that the key showed me" {
+test "a thing that a hint named, or that the key showed me, can be asked after too" {
   on_the_stool = "{three}; {eight}; think; be 15; read letter; read note; climb"
   expect after("{on_the_stool}; hint; get down; where is it")
     == "The green exercise book is on top of the wardrobe."
@@ -1825,7 +1836,7 @@ test "a thing stays found when I change the past" {
     == "The postcard is in the toy post box."
 }
 
-// The ticket's answer for a thing, worded from the timeline alone.
+// What `where is` should say of a thing, worded from the timeline alone.
 fn true_whereabouts(game: Game, thing: Thing) -> Text {
   name = thing_name(game.mind, thing)
   answer = match game.timeline.place(game.mind.age, thing) {
@@ -1932,7 +1943,7 @@ test "a thing that I put under or behind anything is hidden, or stays where it w
   verb = each("hide", "put", "place", "drop", "leave", "move", "push", "pull", "post")
   side = each("under", "behind", "back under", "down in behind")
   covers = plainest_names() + ["it", "the back", "the candles"]
-  for start in among_details() {
+  for start in starts_with_every_detail() {
     for thing in start.things_at_hand() {
       lines = covers.map(cover => "{verb} {start.name(thing)} {side} {cover}")
       expect lines.filter(line => start.leaves_a_thing_out(line)) == []
@@ -1940,9 +1951,9 @@ test "a thing that I put under or behind anything is hidden, or stays where it w
   }
 }
 
-test "nor is it left out if I go on to name a place" {
+test "a thing that I hide under something isn't left out if I go on to name a place" {
   set_time_limit(120s)
-  start = each(among_details())
+  start = each(starts_with_every_detail())
   for thing in start.things_at_hand() {
     for place in Spot.all.map(spot => plainest_name(:spot(spot))) {
       lines = plainest_names().map(cover => "hide {start.name(thing)} under {cover} in {place}")
@@ -1963,32 +1974,32 @@ test "a hidden thing is refused as unseen, whatever else is wrong with the line"
   expect session.after("put the red exercise book in the trunk") == not_seen
 }
 
-test "nor does a last word, or one that I haven't learned, tell a right guess from a wrong one" {
+test "a last word, or one that I haven't learned, doesn't tell a right guess from a wrong one" {
   expect after("be 44; take the {each("postcard", "diary")} out") == not_seen
   expect after("be 8; take the {each("brass", "silver")} key") == not_seen
 }
 
-// Each has a ? for a name, and an @ for whatever else it mentions.
+// NAME is a guess at a thing, and TAIL is whatever else the line mentions.
 const guessing_lines = [
-  "look at ? @",
-  "look under ? @",
-  "touch ? @",
-  "open ? @",
-  "climb on ? @",
-  "go in ? @",
-  "take ? @",
-  "get down ? @",
-  "put ? @",
-  "drop ? @",
-  "move ? @",
-  "post ? @",
-  "use ? @",
-  "where is ? @",
-  "put the step on ? @",
-  "hide the step under ? @",
-  "take the step from ? @",
-  "use the step on ? @",
-  "open the box with ? @",
+  "look at NAME TAIL",
+  "look under NAME TAIL",
+  "touch NAME TAIL",
+  "open NAME TAIL",
+  "climb on NAME TAIL",
+  "go in NAME TAIL",
+  "take NAME TAIL",
+  "get down NAME TAIL",
+  "put NAME TAIL",
+  "drop NAME TAIL",
+  "move NAME TAIL",
+  "post NAME TAIL",
+  "use NAME TAIL",
+  "where is NAME TAIL",
+  "put the step on NAME TAIL",
+  "hide the step under NAME TAIL",
+  "take the step from NAME TAIL",
+  "use the step on NAME TAIL",
+  "open the box with NAME TAIL",
 ]
 
 const guessing_tails = [
@@ -2029,7 +2040,7 @@ fn Session.unfound_things(self) -> List<Thing> {
 test "any line about a secret thing is answered just as one about a word that means nothing" {
   set_time_limit(120s)
   wording = each(guessing_lines)
-  var starts = among_details() + among_books(), leaks = Set<Text>()
+  var starts = all_starts(), leaks = Set<Text>()
   for age in Age.all {
     starts.push(Session.new())
     _ = starts[starts.size - 1].after("be {age.years}")
@@ -2038,13 +2049,13 @@ test "any line about a secret thing is answered just as one about a word that me
   for start in starts {
     for thing in start.unfound_things() {
       for tail in guessing_tails {
-        line = wording.replace("@", tail)
+        line = wording.replace("TAIL", tail)
         var nonsense = copy start
-        expected = nonsense.answer(line.replace("?", "the xyzzy"))
+        expected = nonsense.answer(line.replace("NAME", "the xyzzy"))
         for name in Target.thing(thing).names().map(name => name.1) {
           var guess = copy start
-          if guess.answer(line.replace("?", name)) != expected or guess.game != nonsense.game {
-            leaks.add(line.replace("?", name))
+          if guess.answer(line.replace("NAME", name)) != expected or guess.game != nonsense.game {
+            leaks.add(line.replace("NAME", name))
           }
         }
       }
@@ -2090,50 +2101,50 @@ test "where I say a thing is isn't taken for where it's to go, or for part of a 
     == "You can't see that on the bed."
 }
 
-// Each has a ? for a thing's name, and an @ for where it's said to be.
+// NAME is a thing's, and WHERE is where it's said to be.
 const lines_that_say_where = [
-  "look at ? @",
-  "read ? @",
-  "touch ? @",
-  "play with ? @",
-  "open ? @",
-  "open the mouth with ? @",
-  "look under ? @",
-  "climb on ? @",
-  "get on ? @",
-  "go to ? @",
-  "take ? @",
-  "pick up ? @",
-  "get down ? @",
-  "move ? @ to the table",
-  "push ? @ back onto the bed",
-  "pull ? @ into the cave",
-  "post ? @ through the door",
-  "put ? @ on the door",
-  "put ? @ on the step",
-  "put ? @ on the candles",
-  "leave ? @ behind the table",
-  "use ? @ on the door",
-  "use the step on ? @",
+  "look at NAME WHERE",
+  "read NAME WHERE",
+  "touch NAME WHERE",
+  "play with NAME WHERE",
+  "open NAME WHERE",
+  "open the mouth with NAME WHERE",
+  "look under NAME WHERE",
+  "climb on NAME WHERE",
+  "get on NAME WHERE",
+  "go to NAME WHERE",
+  "take NAME WHERE",
+  "pick up NAME WHERE",
+  "get down NAME WHERE",
+  "move NAME WHERE to the table",
+  "push NAME WHERE back onto the bed",
+  "pull NAME WHERE into the cave",
+  "post NAME WHERE through the door",
+  "put NAME WHERE on the door",
+  "put NAME WHERE on the step",
+  "put NAME WHERE on the candles",
+  "leave NAME WHERE behind the table",
+  "use NAME WHERE on the door",
+  "use the step on NAME WHERE",
 ]
 
 // In these, "from" would say where the step is.
-const lines_with_a_second_thing = ["put the step on ? @", "hide the step under ? @"]
+const lines_with_a_second_thing = ["put the step on NAME WHERE", "hide the step under NAME WHERE"]
 
 // In these, "in" or "on" would say where the thing is to go, or what it's used on.
 const lines_that_say_whence = [
-  "move ? @",
-  "push ? @",
-  "pull out ? @",
-  "drop ? @",
-  "post ? @",
-  "use ? @",
-  "put ? @ down",
-  "put ? @ on the bed",
-  "post ? @ through the mouth",
-  "hide ? @ under the bed",
-  "move ? to the cave @",
-  "put ? in the mouth @",
+  "move NAME WHERE",
+  "push NAME WHERE",
+  "pull out NAME WHERE",
+  "drop NAME WHERE",
+  "post NAME WHERE",
+  "use NAME WHERE",
+  "put NAME WHERE down",
+  "put NAME WHERE on the bed",
+  "post NAME WHERE through the mouth",
+  "hide NAME WHERE under the bed",
+  "move NAME to the cave WHERE",
+  "put NAME in the mouth WHERE",
 ]
 
 // The ways to say that a thing is in a spot, such as "on the bed".
@@ -2149,38 +2160,44 @@ fn ways_to_say_in(mind: mind.Mind, spot: Spot) -> List<Text> {
   ways
 }
 
-fn Session.expect_place_to_count(self, wording: Str, thing: Thing, spot: Spot, said: Str) {
-  line = wording.replace("?", @name(thing))
+fn Session.expect_whereabouts_to_count(self, wording: Str, thing: Thing, spot: Spot, said: Str) {
+  line = wording.replace("NAME", @name(thing))
   if places_meant_by(spot).has(@game.place(thing)) {
-    expect_alike(self, line.replace("@", said), self, line.replace("@", ""))
+    expect_alike(self, line.replace("WHERE", said), self, line.replace("WHERE", ""))
   } else {
     var session = copy self
     refusal = "You can't see that {at_spot(@game.mind, spot)}."
-    expect "{line} {said}: {session.answer(line.replace("@", said))}" == "{line} {said}: {refusal}"
+    expect "{line} {said}: {session.answer(line.replace("WHERE", said))}"
+      == "{line} {said}: {refusal}"
     expect session == self
   }
 }
 
 test "saying where a thing is changes nothing if it's there, and is refused if it isn't" {
   set_time_limit(120s)
-  start = each(among_details() + among_books())
+  start = each(all_starts())
   mind = start.game.mind
   for thing in Thing.all.filter(thing => start.game.out_of_touch(thing) != :not_here) {
     // To get down the stool is to get off it.
-    wordings =
-      lines_that_say_where[..].filter(wording => thing != :stool or wording != "get down ? @")
+    wordings = lines_that_say_where[..].filter(
+      wording => thing != :stool or wording != "get down NAME WHERE"
+    )
 
     // Nothing can be on the door, which is why the lines can use it as a second place.
     for spot in Spot.all.filter(spot => start.game.notices(spot) and spot != :door_frame) {
       ways = ways_to_say_in(mind, spot)
       for wording in wordings + lines_with_a_second_thing {
-        for said in ways { start.expect_place_to_count(wording, thing, spot, said) }
+        for said in ways {
+          start.expect_whereabouts_to_count(wording, thing, spot, said)
+        }
       }
 
       name = Target.spot(spot).name(mind)
       sources = ways.map(way => "from {way}") + ["from {name}", "out of {name}", "off {name}"]
       for wording in wordings + lines_that_say_whence {
-        for said in sources { start.expect_place_to_count(wording, thing, spot, said) }
+        for said in sources {
+          start.expect_whereabouts_to_count(wording, thing, spot, said)
+        }
       }
     }
   }
@@ -2239,22 +2256,22 @@ test "any line can say that the board is in the corner, and gives nothing away b
   // After "hide", the corner would be where the board is to go.
   lines = lines_with_it[..]
     .filter(line => line != "hide THING")
-    .map(line => line.replace("LATER", "?").replace("PLACE", "?"))
-  for start in among_details() {
+    .map(line => line.replace("LATER", "NAME").replace("PLACE", "NAME"))
+  for start in starts_with_every_detail() {
     for wording in lines {
       // The board is named once, as the line's thing if it has no other part for it.
-      line = if wording.contains("?") {
+      line = if wording.contains("NAME") {
         wording.replace("THING", "the stool")
       } else {
-        wording.replace("THING", "?")
+        wording.replace("THING", "NAME")
       }
 
       other = if start.game.notices(:under_board) { name } else { "{nonsense} in the corner" }
       expect_alike(
         start,
-        line.replace("?", "{name} in the corner"),
+        line.replace("NAME", "{name} in the corner"),
         start,
-        line.replace("?", other),
+        line.replace("NAME", other),
       )
     }
   }
@@ -2263,7 +2280,7 @@ test "any line can say that the board is in the corner, and gives nothing away b
 test "every way to take the board lifts it" {
   verb = each("take", "get", "grab", "pick up", "pick", "lift up", "pull up", "pull out", "move")
   tail = each("", "up", "in the corner", "from the corner", "out of the corner")
-  for start in among_details().filter(start => start.game.notices(:under_board)) {
+  for start in starts_with_every_detail().filter(start => start.game.notices(:under_board)) {
     for name in board_names {
       expect_alike(start, "{verb} {name} {tail}", start, "lift the board")
     }
@@ -2304,7 +2321,7 @@ test "\"get\" with a direction moves me, however it's worded" {
     ("down", "get down"),
     ("out", "get out"),
   )
-  for story in along_the_story() {
+  for story in starts_at_every_stage() {
     for look in ["look at the step", "look at the step; look at the bed"] {
       var start = copy story
       _ = start.after(look)
@@ -2323,7 +2340,7 @@ test "\"where's\" can have a curly apostrophe" {
 test "a curly apostrophe does what a straight one does, in any word" {
   lead = each("where's", "WHERE'S", "take", "look at", "put the step on")
   names = Target.things_and_spots().flat_map(target => target.names().map(name => name.1))
-  for start in among_details() {
+  for start in starts_with_every_detail() {
     for name in names + ["the child's desk", "the teacher's note", "Dad's pocket", "'the bed'"] {
       line = "{lead} {name}"
       expect_alike(start, line.replace("'", "’"), start, line)
