@@ -1,4 +1,11 @@
 // One sitting: takes each typed line, plays it, and answers.
+// These parts are empty. Each is there so that its tests can see this module's private names.
+part session_tests/time
+part session_tests/moving
+part session_tests/words
+part session_tests/story
+part session_tests/secrets
+
 import ./body { Age }
 import ./finds { Finds }
 import ./game { Game, Refusal }

@@ -36,65 +36,8 @@ fn after(lines: Str) -> Text {
   session.after(lines)
 }
 
-test "what a toddler hides, a child finds under another name" {
-  expect after("hide fish in cave; bigger; look under bed")
-    .ends_with("In your den under the bed: the fish key.")
-}
-
-test "what's left out is tidied away, and I'm told so" {
-  expect after("hide book in cave; take paper; bigger")
-    .ends_with("tidied away since then: the wooden fox and the typed letter.")
-}
-
-test "what I do later doesn't reach back" {
-  expect after("be 44; move trunk; be 15; look").contains("In the corner: the trunk.")
-  expect after("be 8; put stool on bed; be 15; look").contains("On the bed: the stool.")
-}
-
-test "going back to move one thing leaves the others as my older self left them" {
-  expect after("hide fish in cave; be 8; open box; post note; be 3; post paper; be 15; look in box")
-    .ends_with("In the toy post box: the typed letter and the note.")
-}
-
-test "a dropped thing stays in the nook that I'm in" {
-  expect after("take paper; go in crack; drop it")
-    == "You put the squiggle paper in the crack. It will be safe there."
-}
-
-test "the key opens the post box" {
-  expect after("post paper; hide fish in cave; be 8; open box")
-    .ends_with("swings open. In the post box: the typed letter.")
-  expect after("be 8; open box").contains("The post box is locked.")
-}
-
-test "refusals give the measurement that's in the way" {
-  expect after("take step") == "The step is too heavy for you."
-  expect after("take fox") == sill_too_high
-  expect after("be 15; put stool under bed") == "You are too big to get in the space under the bed."
-  expect after("put book in crack") == "The Fox book will not go in the crack."
-}
-
-test "the stool helps until I get down, or leave for another age" {
-  expect after("climb; take fox") == "You take Little Fox."
-  expect after("climb; get down; take fox") == sill_too_high
-  expect after("climb; bigger; smaller; take fox") == sill_too_high
-}
-
-test "to climb on a stool that I'm holding, I put it down" {
-  expect after("be 8; take stool; climb; take red book") == "You take your red reading book."
-}
-
 test "\"it\" doesn't carry over to another visit" {
   expect after("look at step; bigger; take it") == say_what
-}
-
-test "a glance shows the key in the keyhole" {
-  expect after("hide fish in cave; be 8; open box; look").contains("In the keyhole: the fish key.")
-}
-
-test "a visit's opening is told once" {
-  expect after("bigger").contains("It is raining")
-  expect not after("bigger; smaller; bigger").contains("It is raining")
 }
 
 const verbs = ["look at", "take", "drop", "open", "climb", "go in", "move", "look under", "hide"]
@@ -103,13 +46,6 @@ const bare_commands = [
   "look", "hands", "help", "think", "hint", "ask", "climb", "down", "take", "be 9", "xyzzy",
   "look at place", "bye", "take book", "put book on place", "red", "blue", "sunny", "take it",
   "open it", "look under it", "put it in it",
-]
-
-const setups = [
-  "look",
-  "take book; climb",
-  "hide fish in cave; post paper; be 8; open box",
-  "be 8; put stool on bed",
 ]
 
 // These work at every age.
@@ -130,32 +66,6 @@ fn every_line() -> List<Text> {
   single + double + bare_commands[..].map(line => "{line}")
 }
 
-// Speech would turn an unknown word into a squiggle. This checks that the narrator never needs it
-// to, by looking at the answer before it's spoken.
-test "every answer is in words that the character knows" {
-  var unknown = Set<Text>()
-  for setup in setups {
-    for age in Age.all {
-      var start = Session.new()
-      _ = start.after(setup)
-      if start.game.age() != age { _ = start.after("be {age.years}") }
-      for line in every_line() {
-        var session = copy start
-        answer = session.answer(line)
-        unknown.extend(unknown_words(session.game.age(), answer))
-      }
-    }
-  }
-
-  expect unknown.keys() == []
-}
-
-test "reading a thing can change its name" {
-  expect after("hide book in cave; be 8; read book").contains("There isn't a fox in it anywhere.")
-  expect after("hide book in cave; be 8; read book; take it") == "You take the boat book."
-  expect after("hide book in cave; be 8; read book; be 3; take book") == "You take the Fox book."
-}
-
 // The lines that get all that the story needs from each visit, and then end it.
 const three = "read book; hide it in cave; hide fish in cave; post paper"
 const eight = "be 8; read blue book; climb stool; read red book; open box; post note"
@@ -166,59 +76,6 @@ const up_to_the_finale = "{three}; {eight}; {fifteen}; {forty_four}"
 
 fn whole_story() -> List<Text> {
   "{up_to_the_finale}; {finale}".split(';').map(line => "{line}")
-}
-
-test "the whole story" {
-  var session = Session.new()
-  expect session.after("{three}; {eight}; think").contains("So Dad made it up.")
-  expect session.after("{fifteen}; think").contains("He has another family")
-  expect session.after("{forty_four}; think").contains("He couldn't read.")
-  expect session.after("look under board") == covered
-  ending = session.after(finale)
-  expect ending.contains("* The end *") and not ending.contains("wooden fox")
-  expect not session.has_quit and session.after("hint") == nothing_to_find
-}
-
-test "the story doesn't end while any one clue is unread" {
-  moves = whole_story()
-  for skipped, move in moves {
-    // Reading the exercise book at forty-four makes up for not reading it at fifteen.
-    is_read_again = moves[skipped + 1..].has(move)
-    if move.contains("read ") and not is_read_again {
-      rest = moves[..skipped].join(";") + ";" + moves[skipped + 1..].join(";")
-      expect not after(rest).contains("* The end *")
-    }
-  }
-}
-
-test "the fox can be passed from hand to hand, all the way" {
-  relay = "{three}; climb; hide fox in cave; {eight}; put fox in box"
-  expect after("{relay}; {fifteen}; {forty_four}; {finale}").contains("The wooden fox has come")
-}
-
-test "knowing the truth at forty-four tells me nothing at fifteen" {
-  before = after("{three}; {eight}; {fifteen}; think; think")
-  expect before.contains("another family")
-  expect after("{three}; {eight}; {fifteen}; think; {forty_four}; {finale}; be 15; think") == before
-}
-
-test "a conclusion waits until I think" {
-  var session = Session.new()
-  expect session.after("{three}; be 8; read blue book").ends_with("You should stop and think.")
-  expect session.after("look; hint; ask").contains("Can we have Fox tonight?")
-  expect not session.game.mind.knows_at(:adult, :made_up)
-}
-
-test "the last page isn't the end until I understand it" {
-  shortcut = "{riddle_read}; {finale}"
-  expect after(shortcut).contains("You can't yet see all that he meant by it.")
-}
-
-test "a hint is worded for the age that asks" {
-  expect after("stuck") == "Have a good look at the Fox book, on the big bed."
-  expect after("read book; hint") == "The Fox book is on the big bed. You could put it in the cave."
-  expect after("be 44; climb; read book; hint")
-    == "There is something to do when you are 3. Say \"be 3\"."
 }
 
 // How a player types a hint's sentence back: all of it, up to its comma, or with "it" for its
@@ -248,35 +105,6 @@ fn with_it_for_the_thing(advice: Str) -> Text {
   "look at it{advice[advice.find_or_end(',')..]}"
 }
 
-// Asks for a hint and types what it says. Returns false if there's nothing more to find.
-fn Session.obey_hint(edit self, manner: Manner) -> Bool {
-  hint = @after("hint")
-  expect not hint.contains("~")
-  line = suggestion(hint, manner) else return false
-  before = copy @game
-  _ = @after(line)
-  expect @game != before
-  true
-}
-
-fn Session.finish_by_hints(edit self, manner: Manner) {
-  for _ in 0..100 {
-    if not @obey_hint(manner) { break }
-  }
-
-  expect @game.mind.knows_at(:adult, :farewell)
-}
-
-test "typing what the hints say leads from the start to the printed ending" {
-  manner = each(Manner.all)
-  var session = Session.new(), answer = ""
-  for _ in 0..100 {
-    answer = session.after(suggestion(session.after("hint"), manner) else break)
-  }
-
-  expect answer.contains("* The end *")
-}
-
 test "\"it\" is the thing that the hint was about" {
   expect after("read book; look at step; hint; put it in the cave")
     == "You put the Fox book in the cave. It will be safe there."
@@ -285,74 +113,11 @@ test "\"it\" is the thing that the hint was about" {
     == "You climb on the stool. Now you can reach more."
 }
 
-test "no one typed move keeps the printed hints from leading to the end" {
-  set_time_limit(120s)
-  var story = Session.new()
-  while story.obey_hint(:brief) {
-    for age in Age.all {
-      var start = copy story
-      _ = start.after("be {age.years}; climb")
-      for thing in Thing.all.map(thing => plainest_name(:thing(thing))) {
-        moves = Spot.all.map(spot => "put {thing} in {plainest_name(:spot(spot))}")
-        for line in moves + ["take {thing}"] {
-          var spoiled = copy start
-          _ = spoiled.answer(line)
-          if spoiled.game != start.game { spoiled.finish_by_hints(:whole) }
-        }
-      }
-    }
-  }
-}
-
-test "at every point in the story, each age is told things in its own words" {
-  set_time_limit(120s)
-  looks =
-    plainest_names().map(name => "look at {name}") + ["look", "hint", "think", "think", "look"]
-  var story = Session.new(), unknown = Set<Text>()
-  for move in whole_story() {
-    answer = story.answer(move)
-    unknown.extend(unknown_words(story.game.age(), answer))
-    for age in Age.all {
-      var session = copy story
-      for line in ["be {age.years}", "hint"][..].map(line => "{line}") + looks {
-        unknown.extend(unknown_words(age, session.answer(line)))
-      }
-    }
-  }
-
-  expect unknown.keys() == []
-}
-
 // The hidden things that I can't get to.
 fn out_of_sight(game: Game) -> List<Thing> {
   Thing.all.filter(
     thing => game.place(thing) is :at(spot) and spot.hides and game.out_of_touch(thing) is not none
   )
-}
-
-test "no answer names a hidden thing that I can't get to" {
-  set_time_limit(120s)
-
-  // The help has the same examples, whatever is in the room.
-  lines = every_line().filter(line => line != "help")
-  var story = Session.new(), leaks = Set<Text>()
-  for move in whole_story() {
-    _ = story.answer(move)
-    for age in Age.all {
-      var start = copy story
-      _ = start.answer("be {age.years}")
-      hidden = out_of_sight(start.game)
-      for line in lines {
-        var session = copy start
-        answer = session.answer(line).lower_ascii()
-        for thing in out_of_sight(session.game).filter(thing => hidden.has(thing)) {
-          if answer.contains(session.name(thing).lower_ascii()) { leaks.add("{line}: {answer}") }
-        }
-      }
-    }
-  }
-
-  expect leaks.keys() == []
 }
 
 type Typed =
@@ -372,46 +137,6 @@ fn Typed.line(self) -> Text {
     :where_is(target) => "where is {plainest_name(target)}"
     :noise(text) => text
   }
-}
-
-test "any lines at all are answered in known words" (progress: u8, lines: List<Typed>) {
-  moves = whole_story()
-  var session = Session.new()
-  for line in moves.first_items(Int(progress) % moves.size) + lines.map(typed => typed.line()) {
-    answer = session.answer(line)
-    expect not answer.is_empty() and unknown_words(session.game.age(), answer) == []
-  }
-}
-
-// Random lines alone seldom get far, so hints are followed between them.
-test "whatever I've typed, the printed hints lead to the end" (
-  rounds: List<(u8, List<Typed>)>,
-  manner: Manner,
-) {
-  var session = Session.new()
-  for (hints, lines) in rounds {
-    for _ in 0..Int(hints) % 12 { _ = session.obey_hint(manner) }
-    for typed in lines { _ = session.answer(typed.line()) }
-  }
-
-  session.finish_by_hints(manner)
-}
-
-test "the family never explains, but what I ask depends on what I know" {
-  expect after("be 8; ask Dad about Fox").contains("Can we have Fox tonight?")
-  expect after("{three}; {eight}; think; ask").contains("who wrote Fox?")
-}
-
-test "I can't take a thing into a gap that it won't go in" {
-  expect not after("be 8; take stool; go under bed; look").contains("You are in your den")
-  expect after("be 8; take stool; go under bed; drop it") == "You put the stool on the rug."
-  expect after("take book; look in crack; drop it") == "You put the Fox book on the rug."
-}
-
-test "I can still look into such a gap, and take in what does fit" {
-  expect after("take book; look in crack")
-    .ends_with("You can't get in with the Fox book. In the crack: the shiny fish.")
-  expect after("take book; go in cave; look").contains("You are in the cave")
 }
 
 test "the end of a line isn't ignored" {
@@ -503,125 +228,9 @@ test "a line that ends in nonsense moves nothing" {
   }
 }
 
-test "trying a thing doesn't tell me what I haven't found out" {
-  expect after("use fish") == after("look at fish")
-  expect after("be 8; use key") == not_seen
-  expect after("be 8; look under key") == not_seen
-  expect after("be 8; climb on postcard") == not_seen
-}
-
-test "a thing that isn't here is answered just as a word that means nothing is" {
-  set_time_limit(120s)
-  leads = every_verb[..].map(verb => "{verb}")
-    + ["put step in", "put step under", "use step on", "open box with"]
-  var leaks = Set<Text>()
-  for start in starts_at_every_stage() {
-    for thing in Thing.all.filter(thing => start.game.out_of_touch(thing) == :not_here) {
-      for lead in leads {
-        var real = copy start, nonsense = copy start
-        answer = real.answer("{lead} {plainest_name(:thing(thing))}")
-        is_too_soon = answer == unlearned
-        if not is_too_soon and answer != nonsense.answer("{lead} xyzzy") { leaks.add(lead) }
-      }
-    }
-  }
-
-  expect leaks.keys() == []
-}
-
-test "until I know about keys, no verb leads from a thing to the post box, but for posting it" {
-  for verb in every_verb[..].filter(verb => verb != "post") {
-    for thing in Thing.all {
-      expect not after("{verb} {plainest_name(:thing(thing))}").contains("red mouth")
-    }
-  }
-}
-
-test "after a bounce on the bed, I'm on the floor" {
-  expect after("climb; climb on bed").ends_with("so you get down.")
-  expect after("climb; climb on bed; take fox").ends_with("It is too high.")
-  expect after("take paper; go in cave; climb on bed; drop it")
-    == "You put the squiggle paper on the rug."
-}
-
-test "I'm wherever the narrator says that I've gone" {
-  set_time_limit(120s)
-  var start = Session.new()
-  _ = start.after("be {each(Age.all).years}; {each("look", "climb", "go in cave", "go in crack")}")
-  for line in every_line().filter(line => line != "help") {
-    var session = copy start
-    answer = session.answer(line)
-    stance = session.game.stance
-    if ["you get down", "you get up", "You are on the rug"].any(said => answer.contains(said)) {
-      expect stance == :on_floor
-    } else if answer.contains("You climb on") {
-      expect stance == :on_stool
-    } else if answer.contains("You crawl right in") or answer.contains("You can just squeeze in") {
-      expect stance is :inside(nook)
-        and answer.contains(at_spot(session.game.mind, nook).trim_prefix("in "))
-    } else if session.game.timeline == start.game.timeline {
-      expect stance == start.game.stance
-    }
-  }
-}
-
 test "\"it\" is the stool once I've put it down to climb on" {
   expect after("be 8; take stool; read note; climb; put it on the bed")
     == "You put the stool on the bed."
-}
-
-test "the story doesn't describe the room as it isn't" {
-  expect not after("{riddle_read}; think; look").contains("hollow")
-  expect after("{riddle_read}; think; move trunk; look")
-    .contains("the hollow under the loose board")
-  expect not after("{riddle_read}; put trunk on bed; think")
-    .contains("In the corner, just at its edge")
-  expect not after("{riddle_read}; look at box").contains("You could force the door")
-}
-
-test "a glance names no spot that's covered or unnoticed" {
-  for start in starts_at_every_stage() {
-    glance = describe_room(start.game)
-    for spot in Spot.all.filter(spot => start.game.obstacle(spot) is some(:covered | :unnoticed)) {
-      expect Target.spot(spot).names().all(name => not glance.contains(name.1))
-    }
-  }
-}
-
-test "everyday ways to word a move are understood" {
-  expect after("be 44; move the trunk to the rug") == "You put the trunk on the rug."
-  expect after("be 8; take stool; put down the stool on the bed") == "You put the stool on the bed."
-}
-
-test "a right guess isn't denied, and is answered just as a wrong one is" {
-  expect after("be 44; move the trunk; look under the floor") == no_hiding_place
-  expect after("be 44; move the trunk; look under the desk") == no_hiding_place
-  expect after("look under the floor") == no_hiding_place
-  expect after("put the paper under the table") == no_hiding_place
-}
-
-test "I'm only told that there's nothing somewhere of a spot that I can see is empty" {
-  set_time_limit(120s)
-  lead = each("look at", "look under", "look behind", "go under", "open", "put step under")
-  for start in starts_at_every_stage() {
-    for name in plainest_names() {
-      var session = copy start
-      (_, denied) = session.answer("{lead} {name}").cut_text("There is nothing ")
-      place = denied else continue
-      game = session.game
-      empty =
-        Spot.all.filter(spot => game.obstacle(spot) is none and game.things_in(:at(spot)) == [])
-      expect empty.any(spot => place == "{at_spot(game.mind, spot)}.")
-    }
-  }
-}
-
-test "each age can be typed as its heading says it, with hyphens or with spaces" {
-  age = each(Age.all)
-  lead = each("", "be", "age", "visit")
-  heading = after("be {age.years}").split('*').get(1) else panic("a visit has no heading")
-  said = heading.trim().trim_prefix("You are ").replace("-", each("-", " "))
-  expect Session.new().understand("{lead} {said}") == :visit(age)
 }
 
 const holding_the_key = "put the fish in the cave; bigger; take the key"
@@ -1586,61 +1195,6 @@ test "a word that doesn't describe the thing is refused" {
   expect after("be 44; look at the {name}") == not_seen
 }
 
-test "the little door opens with the key" {
-  var session = Session.new()
-  expect session.after("put the fish in the cave; be 8; take the little key")
-    == "You take the fish key."
-  expect session.after("open the little door") == swings_open
-  expect session.after("put the note in it")
-    == "You put the loopy note in the post box. It will be safe there."
-  expect session.after("open the door").starts_with("Dad marks how tall you are here")
-}
-
-test "the little door isn't there at three, and is locked without the key" {
-  var session = Session.new()
-  expect session.after("open the little door") == not_seen
-  expect session.after("be 8; open the little door")
-    .ends_with("The post box is locked. Only flat things will go through the slot.")
-  expect session.after("be 3; put the fish in the cave; be 8; unlock the little door with the key")
-    == swings_open
-  expect session.after("take the key") == "You take the fish key."
-  expect session.after("use the key on the little door") == swings_open
-}
-
-test "the close look at the little door is true whether it's open or shut" {
-  expect after("{holding_the_key}; {each("look", "open the box")}; look at the little door")
-    == "When it is shut, it fits so well that you can't get a finger round it. It only listens to the lock."
-}
-
-const opening_lines = [
-  "open NAME",
-  "unlock NAME",
-  "open up NAME",
-  "open NAME with the key",
-  "unlock NAME with the fish",
-  "open NAME with it",
-  "open NAME with the stool",
-  "use the key on NAME",
-  "use the fish on NAME",
-  "use it on NAME",
-  "turn the key in NAME",
-]
-
-test "opening the little door does just what opening the post box does, with the key or without" {
-  set_time_limit(120s)
-  name = each("the little door", "the door of the post box", "the locked door")
-  for story in starts_with_every_detail() {
-    for moves in ["hands", "take the key", "put the key on the shelf", "open the box"] {
-      var start = copy story
-      _ = start.answer(moves)
-      if start.game.age() == :toddler { continue }
-      for line in opening_lines {
-        expect_alike(start, line.replace("NAME", name), start, line.replace("NAME", "the post box"))
-      }
-    }
-  }
-}
-
 test "I'm told where a thing is, and asking doesn't take me there" {
   var session = Session.new()
   expect session.after("where is the fox book") == "The Fox book is on the big bed."
@@ -1962,109 +1516,6 @@ test "a thing that I hide under something isn't left out if I go on to name a pl
   }
 }
 
-test "a hidden thing is refused as unseen, whatever else is wrong with the line" {
-  var session = Session.new()
-  expect session.after("be 44; put the postcard on the trunk") == not_seen
-  expect session.after("put the diary on the trunk") == not_seen
-  expect session.after("hide the page under the desk") == not_seen
-  expect session.after("use the postcard on it") == not_seen
-  expect session.after("put the postcard on the candles") == not_seen
-  expect session.after("put the stool on the trunk") == "The trunk is not a good place for things."
-  expect session.after("be 15; put the green exercise book in the trunk") == not_seen
-  expect session.after("put the red exercise book in the trunk") == not_seen
-}
-
-test "a last word, or one that I haven't learned, doesn't tell a right guess from a wrong one" {
-  expect after("be 44; take the {each("postcard", "diary")} out") == not_seen
-  expect after("be 8; take the {each("brass", "silver")} key") == not_seen
-}
-
-// NAME is a guess at a thing, and TAIL is whatever else the line mentions.
-const guessing_lines = [
-  "look at NAME TAIL",
-  "look under NAME TAIL",
-  "touch NAME TAIL",
-  "open NAME TAIL",
-  "climb on NAME TAIL",
-  "go in NAME TAIL",
-  "take NAME TAIL",
-  "get down NAME TAIL",
-  "put NAME TAIL",
-  "drop NAME TAIL",
-  "move NAME TAIL",
-  "post NAME TAIL",
-  "use NAME TAIL",
-  "where is NAME TAIL",
-  "put the step on NAME TAIL",
-  "hide the step under NAME TAIL",
-  "take the step from NAME TAIL",
-  "use the step on NAME TAIL",
-  "open the box with NAME TAIL",
-]
-
-const guessing_tails = [
-  "",
-  "out",
-  "down",
-  "in",
-  "from",
-  "under",
-  "on it",
-  "from it",
-  "on the rug",
-  "in the mouth",
-  "out of the mouth",
-  "behind the giant",
-  "off the giant",
-  "under the floor",
-  "under the table",
-  "on the bear",
-  "on the candles",
-  "on the place",
-  "from the place",
-  "on the book",
-  "from the book",
-  "from the boat",
-  "on the windowsill",
-  "with the step",
-  "in xyzzy",
-  "from the mouth to the rug",
-  "on the rug from the giant",
-]
-
-// The things that came in hidden and are still there, unfound and out of my reach.
-fn Session.unfound_things(self) -> List<Thing> {
-  out_of_sight(@game).filter(thing => thing.home.hides and not @finds.has(@game.age(), thing))
-}
-
-test "any line about a secret thing is answered just as one about a word that means nothing" {
-  set_time_limit(120s)
-  wording = each(guessing_lines)
-  var starts = all_starts(), leaks = Set<Text>()
-  for age in Age.all {
-    starts.push(Session.new())
-    _ = starts[starts.size - 1].after("be {age.years}")
-  }
-
-  for start in starts {
-    for thing in start.unfound_things() {
-      for tail in guessing_tails {
-        line = wording.replace("TAIL", tail)
-        var nonsense = copy start
-        expected = nonsense.answer(line.replace("NAME", "the xyzzy"))
-        for name in Target.thing(thing).names().map(name => name.1) {
-          var guess = copy start
-          if guess.answer(line.replace("NAME", name)) != expected or guess.game != nonsense.game {
-            leaks.add(line.replace("NAME", name))
-          }
-        }
-      }
-    }
-  }
-
-  expect leaks.keys() == []
-}
-
 test "the trunk can be moved from where it is, and only from there" {
   var session = Session.new()
   expect session.after("be 44; move the trunk from the rug to the corner")
@@ -2273,77 +1724,6 @@ test "any line can say that the board is in the corner, and gives nothing away b
         start,
         line.replace("NAME", other),
       )
-    }
-  }
-}
-
-test "every way to take the board lifts it" {
-  verb = each("take", "get", "grab", "pick up", "pick", "lift up", "pull up", "pull out", "move")
-  tail = each("", "up", "in the corner", "from the corner", "out of the corner")
-  for start in starts_with_every_detail().filter(start => start.game.notices(:under_board)) {
-    for name in board_names {
-      expect_alike(start, "{verb} {name} {tail}", start, "lift the board")
-    }
-  }
-}
-
-test "getting up on the stool, or back into the cave, moves me and not the thing" {
-  on_the_stool = "You climb on the stool. Now you can reach more."
-  var session = Session.new()
-  expect session.after("get up on the step") == "You climb on the step. Now you can reach more."
-  expect session.after("get back down") == "You are on the rug."
-  expect session.after("get inside the cave") == after("get in the cave")
-  expect session.after("get back out") == "You are on the rug."
-  expect session.after("get back in the cave") == after("get in the cave")
-  expect session.after("get out; get back the book") == "You take the Fox book."
-  expect session.after("be 8; get up onto the stool") == on_the_stool
-  expect session.after("get down; get back on the stool") == on_the_stool
-  expect session.after("get down; get back up on the stool") == on_the_stool
-  expect session.after("hands") == "Your hands are empty."
-}
-
-test "\"get\" with a direction moves me, however it's worded" {
-  set_time_limit(120s)
-  lead = each("get", "get back", "get up", "get back up", "get up back")
-  (direction, plain) = each(
-    ("on", "climb on"),
-    ("onto", "climb on"),
-    ("on top of", "climb on"),
-    ("in", "go in"),
-    ("into", "go in"),
-    ("inside", "go in"),
-    ("through", "go in"),
-    ("under", "go under"),
-    ("behind", "go behind"),
-    ("off", "climb off"),
-    ("out of", "go out of"),
-    ("down from", "climb down from"),
-    ("down", "get down"),
-    ("out", "get out"),
-  )
-  for story in starts_at_every_stage() {
-    for look in ["look at the step", "look at the step; look at the bed"] {
-      var start = copy story
-      _ = start.after(look)
-      for name in plainest_names() + ["it", ""] {
-        expect_alike(start, "{lead} {direction} {name}", start, "{plain} {name}")
-      }
-    }
-  }
-}
-
-test "\"where's\" can have a curly apostrophe" {
-  expect after("where’s the step") == "The step is on the rug."
-  expect after("take the book; Where’s the book?") == "You have the Fox book."
-}
-
-test "a curly apostrophe does what a straight one does, in any word" {
-  lead = each("where's", "WHERE'S", "take", "look at", "put the step on")
-  names = Target.things_and_spots().flat_map(target => target.names().map(name => name.1))
-  for start in starts_with_every_detail() {
-    for name in names + ["the child's desk", "the teacher's note", "Dad's pocket", "'the bed'"] {
-      line = "{lead} {name}"
-      expect_alike(start, line.replace("'", "’"), start, line)
     }
   }
 }
