@@ -5,6 +5,10 @@ part session_tests/moving
 part session_tests/words
 part session_tests/story
 part session_tests/secrets
+part session_tests/details
+part session_tests/descriptions
+part session_tests/it
+part session_tests/which_one
 
 import ./body { Age }
 import ./finds { Finds }

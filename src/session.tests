@@ -3,7 +3,6 @@ import ./helpers { unknown_words }
 import ./names { owner_of }
 import ./script { spot_view, thing_view }
 import ./timeline { Place }
-import ./vocabulary { knows_word, plain_words }
 
 // The answers that many tests expect.
 const not_seen = "You can't see that here."
@@ -34,10 +33,6 @@ fn Session.after(edit self, lines: Str) -> Text {
 fn after(lines: Str) -> Text {
   var session = Session.new()
   session.after(lines)
-}
-
-test "\"it\" doesn't carry over to another visit" {
-  expect after("look at step; bigger; take it") == say_what
 }
 
 const verbs = ["look at", "take", "drop", "open", "climb", "go in", "move", "look under", "hide"]
@@ -103,14 +98,6 @@ fn with_it_for_the_thing(advice: Str) -> Text {
   if advice.starts_with("put it ") { return advice }
   if advice.starts_with("climb on ") { return "climb on it" }
   "look at it{advice[advice.find_or_end(',')..]}"
-}
-
-test "\"it\" is the thing that the hint was about" {
-  expect after("read book; look at step; hint; put it in the cave")
-    == "You put the Fox book in the cave. It will be safe there."
-  expect after("look at bed; hint; look at it") == after("look at the Fox book")
-  expect after("{three}; be 8; read blue book; think; open box; hint; climb on it")
-    == "You climb on the stool. Now you can reach more."
 }
 
 // The hidden things that I can't get to.
@@ -228,83 +215,7 @@ test "a line that ends in nonsense moves nothing" {
   }
 }
 
-test "\"it\" is the stool once I've put it down to climb on" {
-  expect after("be 8; take stool; read note; climb; put it on the bed")
-    == "You put the stool on the bed."
-}
-
 const holding_the_key = "put the fish in the cave; bigger; take the key"
-
-test "\"it\" follows me to the post box, and to the note that I put there" {
-  var session = Session.new()
-  expect session.after("{holding_the_key}; look at the post box; open it") == swings_open
-  expect session.after("put the note in it")
-    == "You put the loopy note in the post box. It will be safe there."
-  expect session.after("look at it").starts_with("It fell out of Dad's pocket.")
-  expect session.after("open the post box; look in it")
-    .ends_with("In the post box: the loopy note.")
-}
-
-test "the key is what I use and take, and the box is later once the key has turned" {
-  var session = Session.new()
-  expect session.after("{holding_the_key}; look at the post box; use it")
-    .starts_with("The key turns")
-  expect session.after("look in it").ends_with("tummy. There is nothing in the post box.")
-  expect session.after("take it") == "You take the fish key."
-  expect session.after("look at the box; open it with it").starts_with("The key turns")
-}
-
-test "what I use the key on is the last place, even if a thing came later" {
-  var session = Session.new()
-  expect session.after("use it on it") == say_what
-  expect session.after("{holding_the_key}; use the key on it") == say_where
-  expect session.after("look at the post box; take the note; use the key on it")
-    .starts_with("The key turns")
-}
-
-test "\"under it\" and \"behind it\" lead to a gap, and then mean that same gap" {
-  var session = Session.new()
-  expect session.after("take the paper; put the paper on it") == say_where
-  expect session.after("look at the bed; look under it").ends_with("There is nothing in the cave.")
-  expect session.after("put it under it")
-    == "You put the squiggle paper in the cave. It will be safe there."
-  expect session.after("look at the giant; look behind it")
-    .ends_with("In the crack: the shiny fish.")
-  expect session.after("look behind it").ends_with("In the crack: the shiny fish.")
-  expect session.after("read it").starts_with("Daddy looked at it for a long, long time.")
-  expect session.after("look behind it") == no_hiding_place
-  expect session.after("bigger; look at it") == say_what
-}
-
-test "after a later thing, \"under it\" is only the gap as where a thing is to go" {
-  var session = Session.new()
-  expect session.after("look under the bed; look at the bear; look under it")
-    == "This is where the bear sleeps. In the corner: the sleeping bear."
-  expect session.after("look under the bed; take the fish; put it under it")
-    == "You put the shiny fish in the cave. It will be safe there."
-}
-
-test "with nothing for \"it\" to stand for, I'm asked what or where" {
-  for line in ["look at it", "look under it", "go in it", "hide in it", "take the book from it"] {
-    expect after(line) == say_what
-  }
-
-  for line in ["take it", "read it", "use it", "put it on it", "open the box with it"] {
-    expect after("look at the bed; {line}") == say_what
-  }
-
-  for line in ["put it under it", "move it to it", "post it in it", "drop the book on top of it"] {
-    expect after("take the paper; {line}") == say_where
-  }
-
-  expect after("look at the bed; bigger; put the note on it") == say_where
-  expect after("climb; get off it") == "You are on the rug."
-}
-
-test "\"it\" can be part of a longer name" {
-  expect after("be 8; look at the box; look at the slot in it") == after("be 8; look at the box")
-  expect after("be 8; look at the bed; go in the den under it") == after("be 8; go in the den")
-}
 
 // Checks that two sessions answer their lines alike, and are then alike in every way.
 fn expect_alike(start: Session, line: Str, other_start: Session, other_line: Str) {
@@ -379,112 +290,7 @@ const lines_with_it = [
   "ask about LATER",
 ]
 
-test "a line with \"it\" does just what the line with the full name does" {
-  set_time_limit(120s)
-  is_place_later = each(false, true)
-  for start in starts_at_every_stage() {
-    things = Thing.all.filter(thing => start.game.out_of_touch(thing) is none)
-    for at, spot in Spot.all.filter(spot => start.game.notices(spot)) {
-      thing_name = start.name(things[at % things.size])
-      place_name = Target.spot(spot).name(start.game.mind)
-      (earlier, later) = if is_place_later {
-        (thing_name[..], place_name)
-      } else {
-        (place_name, thing_name[..])
-      }
-
-      // Looking in a gap takes me off the stool, so I climb back up. The first look at a thing can
-      // change its name, but the old one still works.
-      var session = copy start
-      _ = session.after("look at {earlier}; climb; look at {later}")
-      for line in lines_with_it {
-        var named: Text = line
-        for (gap, side, cover) in [
-          (Spot.under_bed, "under", "bed"),
-          (:behind_wardrobe, "behind", "giant"),
-        ] {
-          if spot == gap {
-            named = named.replace("{side} PLACE", "{side} {cover}")
-            if is_place_later { named = named.replace("{side} LATER", "{side} {cover}") }
-          }
-        }
-
-        named =
-          named.replace("THING", thing_name).replace("PLACE", place_name).replace("LATER", later)
-        brief = line.replace("THING", "it").replace("PLACE", "it").replace("LATER", "it")
-        expect_alike(session, brief, session, named)
-      }
-    }
-  }
-}
-
-test "each name that can be put for \"it\" means just its own thing or spot" {
-  for start in starts_at_every_stage() {
-    for target in Target.things_and_spots() {
-      is_known = match target {
-        :thing(thing) => start.game.place(thing) != :elsewhere
-        :spot(spot) => start.game.notices(spot)
-        :detail(detail) => start.game.shows(detail)
-      }
-
-      if not is_known { continue }
-      name = target.name(start.game.mind)
-      if target is :thing(thing) and out_of_sight(start.game).has(thing) {
-        expect start.understand("look at {name}") fails :no_such_thing
-        expect start.understand("where is {name}") == :locate([thing])
-      } else {
-        expect start.understand("look at {name}") == :examine(target)
-      }
-    }
-  }
-}
-
 const two_books = "put the book in the cave; bigger; climb on the stool"
-const which_book = "Which one: the blue book or your red reading book?"
-
-test "a short answer finishes the waiting command, once" {
-  var session = Session.new()
-  expect session.after("{two_books}; read the book") == which_book
-  expect session.after("the red one").starts_with("You left it in your bag last night")
-  expect session.after("take the book") == which_book
-  expect session.after("book") == which_book
-  expect session.after("blue") == "You take the blue book."
-  expect session.after("red") == not_understood
-  expect session.after("hands") == "You have the blue book."
-}
-
-test "a second doubt is asked about next" {
-  var session = Session.new()
-  expect session.after("{two_books}; put the book on the place") == which_book
-  expect session.after("red book") == "Which one: the windowsill or the shelf?"
-  expect session.after("windowsill") == "You put your red reading book on the windowsill."
-  expect session.after("put the book on the book; red") == which_book
-  expect session.after("blue") == "The blue book is not a good place for things."
-}
-
-test "any other line drops the question" {
-  for line in ["hands", "", "one", "the one", "red blue", "red it", "stool", "take", "be 8"] {
-    expect after("{two_books}; take the book; {line}") == after("{two_books}; {line}")
-    expect after("{two_books}; take the book; {line}; blue") == not_understood
-  }
-}
-
-test "only words that could name a choice now count as an answer" {
-  expect after("{two_books}; take the book; the boat one") == not_understood
-  expect after("{two_books}; take the book; the boat one; blue") == not_understood
-  expect after("{two_books}; read blue book; take the book; the boat one")
-    == "You take the boat book."
-  expect after("look at the place") == "Which one: the sunny place or the high place?"
-  expect after("look at the place; sunny").starts_with("The sun sits here in the morning.")
-  expect after("look at the place; shelf") == not_understood
-}
-
-test "a waiting command keeps its \"it\", and the rest of its words" {
-  expect after("climb; take the paper; put it on the place; place; sunny")
-    == "You put the squiggle paper on the sunny place."
-  expect after("{two_books}; take red book; put the book down; red")
-    == "You put your red reading book on the rug."
-}
 
 // Sessions in which "the book" is in doubt, at each age that can have two at hand.
 fn starts_with_two_books() -> List<Session> {
@@ -500,250 +306,7 @@ fn starts_with_two_books() -> List<Session> {
   })
 }
 
-// Every word of every name, however late it's earned, and every noun.
-fn naming_words() -> List<Text> {
-  var words = Set.of<Text>(["manual", "reader", "window", "sill", "hollow", "xyzzy"])
-  for target in Target.things_and_spots() {
-    for (_, name) in target.names() { words.extend(plain_words(name)) }
-  }
-
-  words.keys()
-}
-
-// Each has the noun that leaves its NAME in doubt.
-const doubtful_lines: List<(Text, Text)> = [
-  ("take NAME", "book"),
-  ("pick NAME up", "book"),
-  ("put NAME down", "book"),
-  ("post NAME down", "book"),
-  ("post NAME down under the bed", "book"),
-  ("put NAME back on the shelf", "book"),
-  ("put NAME on the book", "book"),
-  ("put the red book on NAME", "book"),
-  ("put NAME on the place", "book"),
-  ("read NAME on the shelf", "book"),
-  ("look under NAME", "book"),
-  ("open NAME with the key", "book"),
-  ("open the box with NAME", "book"),
-  ("use NAME on the desk", "book"),
-  ("climb on NAME", "book"),
-  ("place the red book on NAME", "place"),
-  ("post the red book on NAME down", "place"),
-  ("take the book from NAME", "place"),
-  ("use the book on NAME", "place"),
-  ("go up to NAME", "place"),
-  ("where is NAME", "place"),
-  ("move NAME from the shelf to the bed", "book"),
-  ("move NAME to the bed from the shelf", "book"),
-  ("move the book from NAME to the bed", "place"),
-  ("move the book on NAME to the bed", "place"),
-  ("move the red book to NAME from the shelf", "place"),
-  ("move the book to the bed from NAME", "place"),
-  ("open the book on NAME with the key", "place"),
-  ("use the book from NAME on the desk", "place"),
-]
-
-test "a short answer does just what the line with the full name does" {
-  set_time_limit(120s)
-  (line, noun) = each(doubtful_lines)
-  var questions = 0
-  for start in starts_with_two_books() {
-    var asked = copy start
-    _ = asked.answer(line.replace("NAME", noun))
-    question = asked.question else continue
-    questions += 1
-    expect asked == Session { ..start, question }
-    for choice in question.choices {
-      name = choice.name(start.game.mind)
-      for reply in ["{name}", "{name.trim_suffix(noun)} one", "the {name.upper_ascii()}, please."] {
-        expect_alike(asked, reply, start, line.replace("NAME", name))
-      }
-    }
-  }
-
-  expect questions > 0
-}
-
-test "a reply is only an answer if I could have named a choice with it" {
-  set_time_limit(120s)
-  noun = each("book", "place")
-  for start in starts_with_two_books() + starts_at_every_stage() {
-    var asked = copy start
-    _ = asked.answer("look at the {noun}")
-    question = asked.question else continue
-    for word in naming_words().filter(word => word is not "the" | "your") {
-      // The choices that the word would name in a whole command, with that choice's own name.
-      fitting = question.choices.filter(choice => {
-        line = "look at {word} {choice.name(start.game.mind)}"
-        (start.understand(line) == :examine(choice)) catch _ { false }
-      })
-
-      match fitting[..] {
-        [] => expect_alike(asked, word, start, word)
-        [only] => expect_alike(asked, word, start, "look at {only.name(start.game.mind)}")
-        else => {
-          var again = copy asked
-          _ = again.answer(word)
-          expect again == Session { ..start, question: Question { ..question, choices: fitting } }
-        }
-      }
-    }
-  }
-}
-
-test "\"get down the book\" asks which, when two are at hand" {
-  expect after("{two_books}; get down the book") == which_book
-  expect after("{two_books}; get down the book; red") == "You take your red reading book."
-  expect after("{two_books}; get out the place") == "You are on the rug."
-}
-
-test "a doubt is asked about however the taking is worded" {
-  verb = each("take", "take out", "take down", "pick up", "get", "get out", "get down", "grab")
-  phrase = each("book", "book off the shelf", "book from the place", "red book from the place")
-  for start in starts_with_two_books() {
-    var worded = copy start, plain = copy start
-    question = plain.answer("take {phrase}")
-    if plain.question is not none { expect worded.answer("{verb} {phrase}") == question }
-  }
-}
-
-test "the sea is the rug, the boat is the bed, and the form is the exercise book" {
-  var session = Session.new()
-  expect session.after("put the paper in the boat") == "You put the squiggle paper on the big bed."
-  expect session.after("put the book in the sea") == "You put the Fox book on the rug."
-  expect session.after("look at the sea")
-    == "It is blue, so it is the sea. On the rug: the step and the Fox book."
-  expect session.after("be 15; look at the boat").starts_with("Dad built it into the wall")
-  expect session.after("read the form") == not_seen
-  expect session.after("climb on the stool; read the form").starts_with("It isn't yours.")
-  expect session.after("take the form") == "You take the green exercise book."
-}
-
-test "another name works wherever the usual one does" {
-  set_time_limit(120s)
-  (usual, other) = each(
-    ("rug", "sea"),
-    ("bed", "boat"),
-    ("space under the bed", "space under the boat"),
-    ("exercise book", "form"),
-  )
-  leads = every_verb[..].map(verb => "{verb}")
-    + ["put step on", "hide paper under", "take step from", "get out"]
-  for start in starts_at_every_stage() {
-    for lead in leads {
-      var one = copy start, another = copy start
-      expect one.after("{lead} the {usual}") == another.after("{lead} the {other}")
-      expect one == another
-    }
-  }
-}
-
-test "\"form\" is a short answer, and \"boat\" picks the boat book" {
-  books = "{three}; {eight}; put red book in box; be 15; climb; take the book"
-  expect after("{books}; the form") == "You take the green exercise book."
-  expect after("{two_books}; read the blue book; take the book; boat") == "You take the boat book."
-}
-
-test "a close look makes its owner \"it\", unless that's the room" {
-  var session = Session.new()
-  expect session.after("look at the candles")
-    == "Daddy draws them tall and thin, with a tiny sun on top."
-  expect session.after("touch the dip") == "It is still a bit warm from Daddy."
-  expect session.after("look at Daddy")
-    == "He is a long way down, but the room still smells like him."
-  expect session.after("look at it").starts_with("It is a boat.")
-}
-
-test "a detail can't be moved, climbed on or used as a place" {
-  var session = Session.new()
-  expect session.after("take the candles") == cannot_move
-  expect session.after("put the paper on the candles") == not_a_place
-  expect session.after("hands") == "Your hands are empty."
-  expect session.after("be 8; look at the chair")
-    == "Dad made it to fit you. Anyone with long legs would have to sit a long way back."
-  expect session.after("climb on the chair")
-    == "You can't climb on that. The stool is good for climbing."
-  expect session.after("look under the chair") == no_hiding_place
-  expect session.after("put the note on it") == "You put the loopy note on the desk."
-}
-
-test "a detail answers from when it's first mentioned, and not for a younger self" {
-  var session = Session.new()
-  expect session.after("look at the chair") == not_seen
-  expect session.after("take the chair") == not_seen
-  expect session.after("be 8; look at the boatyard")
-    == "It is a long way off, but sometimes you think you can hear Dad in there."
-  expect session.after("be 44; look at the boatyard")
-    == "It closed the year after he retired. You still look for it first."
-  expect session.after("be 3; look at the boatyard") == not_seen
-}
-
-test "a thing's detail needs the thing within reach, and teaches nothing" {
-  var session = Session.new()
-  expect session.after("be 8; look at the dots") == not_seen
-  expect session.after("take the dots") == not_seen
-  expect session.after("climb on the stool; look at the pencil dots")
-    == "They go on right to the end. Not one word has been left out."
-  expect session.after("think") == "Why did Dad stop the story?"
-  expect session.after("take it") == "You take your red reading book."
-  expect session.after("read it; think").contains("Someone went through your reading book")
-}
-
-const two_sawdusts =
-  "put the fish in the cave; be 8; open the box; climb; put the red book in the box; be 15"
-
-const which_sawdust = "Which one: the sawdust in the school reader or the sawdust in the rug?"
 const close_look_at_rug_sawdust = "There is more of it by the desk than anywhere else."
-
-test "a name that fits two details means the one of \"it\", or else I'm asked" {
-  var session = Session.new()
-  expect session.after("{two_sawdusts}; look at the sawdust") == which_sawdust
-  expect session.after("rug") == close_look_at_rug_sawdust
-  expect session.after("read the reader; look at the sawdust")
-    == "It is pressed right down into the middle, as if someone had the book open for a long time."
-  expect session.after("look at the sawdust in the rug") == close_look_at_rug_sawdust
-  expect session.after("read the reader; look at the bed; look at the sawdust") == which_sawdust
-  expect session.after("the one in the sea") == close_look_at_rug_sawdust
-}
-
-test "a name that fits both a place and a detail means the place" {
-  var session = Session.new()
-  expect session.after("be 15; look at the marks").starts_with("Dad marks your height here")
-  expect session.after("look at the finger marks")
-    == "They are much too big to be yours, and too high to be Mum's."
-  expect session.after("look behind it").starts_with("A thin, dusty gap.")
-}
-
-test "a close look changes with the truth, and the moon needs the hollow noticed and uncovered" {
-  expect after("be 44; move the trunk; look at the moon") == not_seen
-
-  var session = Session.new()
-  expect session.after("{up_to_the_finale}; look at the candles")
-    == "Each one is drawn as carefully as a dovetail. He never once got the number wrong."
-  expect session.after("think; look at the candles")
-    == "He could not write the date, so he gave you the birthday."
-  expect session.after("look at the moon") == not_seen
-  expect session.after("move the trunk; look at the moon")
-    == "He painted it three times over, knowing that nobody might ever see it."
-  expect session.after("be 3; look at the candles")
-    == "Daddy draws them tall and thin, with a tiny sun on top."
-}
-
-test "a detail's full name can be typed in the middle of a line, or finished by a short answer" {
-  line = each(
-    "move NAME",
-    "drop NAME",
-    "put NAME on the desk",
-    "post NAME in the box",
-    "take NAME from the rug",
-  )
-  expect after("{two_sawdusts}; {line.replace("NAME", "the sawdust in the rug")}") == cannot_move
-  expect after("{two_sawdusts}; put the sawdust on the desk") == which_sawdust
-  expect after("{two_sawdusts}; put the sawdust on the desk; reader") == cannot_move
-  expect after("{two_sawdusts}; use the sawdust on the desk; rug") == close_look_at_rug_sawdust
-  expect after("{two_sawdusts}; read the reader; use the sawdust in the rug")
-    == close_look_at_rug_sawdust
-}
 
 test "I can say where a detail is" {
   expect after("be 8; climb; look at the dots on the shelf")
@@ -801,195 +364,6 @@ const refused_lines: List<(Text, Text)> = [
   ("put the step behind NAME", no_hiding_place),
 ]
 
-test "a detail answers just while its owner would be described, and nothing but \"it\" changes" {
-  set_time_limit(120s)
-  start = each(starts_with_every_detail())
-  mind = start.game.mind
-  for detail in Detail.all.filter(detail => mind.knows(detail.since)) {
-    name = Target.detail(detail).name(mind)
-    answers = start.describes_owner_of(detail)
-    var noted = copy start
-    if answers and owner_of(detail) is some(owner) { noted.recent.note(owner) }
-
-    // Whatever has been the last thing has been found.
-    if answers and detail.owner is :thing(thing) { noted.finds.add(mind.age, thing) }
-    for wording in looking_lines {
-      if detail == :little_door and wording == "open NAME" { continue }
-      var session = copy start
-      line = wording.replace("NAME", name)
-      expected: Text = if answers { close_look(mind, detail) } else { not_seen }
-      expect (line, session.answer(line)) == (line, expected)
-      expect session == noted
-    }
-
-    for (wording, refusal) in refused_lines {
-      if detail == :wardrobe_top and refusal == not_a_place { continue }
-      var session = copy start
-      line = wording.replace("NAME", name)
-      expected = if answers { refusal[..] } else { not_seen }
-      expect (line, session.answer(line).first_bytes(expected.size)) == (line, expected)
-      expect session == start
-    }
-  }
-}
-
-test "Dad and Mum are there at every age, by the names that I have for them" {
-  age = each(Age.all)
-  (name, early_name) = each(("Dad", "Daddy"), ("Mum", "Mummy"))
-  answer = after("be {age.years}; look at {early_name}")
-  expect answer != not_seen
-  expect after("be {age.years}; look at {name}")
-    == if age == :toddler { unlearned } else { answer[..] }
-}
-
-test "\"the fish\" is the key while I can reach it, and otherwise the painted one" {
-  expect after("be 8; look at the fish").starts_with("It is gold")
-  expect after("{holding_the_key}; look at the fish").starts_with("A little key")
-  expect after("{holding_the_key}; look at the tiny fish").starts_with("It is gold")
-  expect after("{holding_the_key}; put the fish in the keyhole; take the fish from the keyhole")
-    == "You take the fish key."
-}
-
-test "a close look into a gap doesn't take me in" {
-  expect after("be 8; climb; look at the dust; look").ends_with("You are up on the stool.")
-}
-
-test "no name of a thing or a spot ever means a detail" {
-  for start in starts_with_every_detail() {
-    for name in Target.things_and_spots()
-        .flat_map(target => target.names().map(phrase => phrase.1)) {
-      command = start.understand("look at {name}") catch _ { continue }
-      expect command is not :examine(:detail(_))
-    }
-  }
-}
-
-test "each noun for a detail leads to it, once its owner is \"it\"" {
-  for start in starts_with_every_detail() {
-    mind = start.game.mind
-    for detail in Detail.all.filter(detail => start.game.shows(detail)) {
-      var session = copy start
-      session.recent = Recent()
-      session.recent.note(:detail(detail))
-      for noun in detail.nouns.words().filter(noun => knows_word(mind.age, noun)) {
-        command = session.understand("look at the {noun}") catch Question(question) {
-          expect detail.owner == :room and question.choices.last() == :detail(detail)
-          continue
-        }
-
-        // A thing or a spot has first claim on a name.
-        if command is :examine(:detail(meant)) { expect meant == detail }
-      }
-    }
-  }
-}
-
-test "whichever detail I'm offered, a short answer does what its full name does" {
-  set_time_limit(120s)
-  line = each(
-    "look at NAME",
-    "move NAME",
-    "put NAME on the desk",
-    "put the step in NAME",
-    "use NAME on the bed",
-    "where is NAME",
-  )
-  var questions = 0
-  for start in starts_with_every_detail() {
-    for noun in Set.of(Detail.all.flat_map(detail => detail.nouns.words().list())) {
-      var asked = copy start
-      _ = asked.answer(line.replace("NAME", "the {noun}"))
-      question = asked.question else continue
-      questions += 1
-      for choice in question.choices {
-        name = choice.name(start.game.mind)
-        expect_alike(asked, name, start, line.replace("NAME", name))
-        var answered = copy asked
-        _ = answered.answer(name)
-        expect answered.question is none
-      }
-    }
-  }
-
-  expect questions > 0
-}
-
-test "\"the back\" and \"the top\" can be details, but not in \"go back\" or \"on top\"" {
-  expect after("look at the back").starts_with("You pat it")
-  expect after("look at his round back").starts_with("You pat it")
-  expect after("take the back") == cannot_move
-  expect after("look at the top") == not_seen
-  expect after("be 8; look under the back; wardrobe") == after("be 8; look under the desk")
-  for line in ["go back", "look back", "climb back up", "put the stool on top", "take it back"] {
-    expect after("be 15; {line}") == say_what
-  }
-
-  expect after("go back under the bed") == after("go under the bed")
-  expect after("be 15; look at the back of the wardrobe") == after("be 15; look at the wardrobe")
-}
-
-test "the wardrobe's top is a detail, but it holds things" {
-  expect after("be 15; climb; take the green book; put it on the top")
-    == "You put the green exercise book on top of the wardrobe. It will be safe there."
-}
-
-// Read off the descriptions by hand, and worded as they word it.
-table mentioned_at(age: Age) -> Str {
-  :toddler  => """
-    the sun on the floor; Daddy; Mummy; a dip at the end; the end; four legs; your coat in his tummy
-    his tummy; the wall; a line; your head; candles; a tiny sun; a round back; a tree; his ear
-    teeth on its tail; its tail; your chin; your knees; your feet
-    """
-  :child    => """
-    the rain; Dad; old shirts; the chair; the boatyard; a bit of the river; your books
-    school clothes; the back; wood; the dust; a little door with a keyhole; a tiny fish; bare boards
-    three legs; a round lid; blankets; every page; a top shaped like a fish; very long words
-    your bag; a pencil dot under every word; sawdust down the middle of every page; Dad's pocket
-    """
-  :teenager => """
-    a clean shirt; Mum; the radio; the rags; rows of letters; a pencil; the wood; men; the ceiling
-    the top; finger marks along the edge; the edge; the screws; your name; the hump; the folds
-    quick, sloping handwriting; huge, wobbly pencil letters; the staples; the cover; jargon; pages
-    """
-  :adult    => """
-    the house; a small back bedroom; pale oblongs; the posters; a path from the door to the desk
-    the worn places; ash; the dovetails; a few inches of dust; the drawer; the flats; one plank
-    the lettering; his pencil; the low marks; the high ones; a small, effortful word; the join
-    two joists; cedar; the bottom; a full moon; old tools; pear wood; a pocket knife; one ear
-    your tooth marks; the last line; the box for the pupil's name; the box for age; the harbour
-    a picture of the harbour; pencil capitals; one sheet; the mistakes
-    """
-}
-
-test "I can look at whatever a description mentions, in its own words" {
-  age = each(Age.all)
-  starts = starts_with_every_detail().filter(start => start.game.age() == age)
-  phrases = mentioned_at(age).lines().flat_map(line => line.split(';').list())
-  unanswered = phrases.filter(phrase => {
-    not starts.any(start => {
-      (start.understand("look at {phrase}") is :examine(:detail(_))) catch failure {
-        failure is Question(question) and question.choices.all(choice => choice is :detail(_))
-      }
-    })
-  })
-
-  expect unanswered == []
-}
-
-test "the tests reach each detail at each age, but for the blue book, which nobody can hand on" {
-  starts = starts_with_every_detail()
-  var unreached = Set<Text>()
-  for detail in Detail.all {
-    for age in Age.all.filter(age => not age.is_before(detail.since.earliest)) {
-      if not starts.any(start => start.game.age() == age and start.game.shows(detail)) {
-        unreached.add("{age.years}: {detail.owner}")
-      }
-    }
-  }
-
-  expect unreached.keys() == ["15: thing(blue_book)", "44: thing(blue_book)"]
-}
-
 test "a thing in a place isn't taken for a detail that has the same words" {
   expect after("{up_to_the_finale}; look at the box in the book")
     .starts_with("Whoever left the one empty")
@@ -997,202 +371,6 @@ test "a thing in a place isn't taken for a detail that has the same words" {
     == "You can't see that in the toy post box."
   expect after("{up_to_the_finale}; open the book in the box")
     == "You can't see that in the toy post box."
-}
-
-test "at three, a thing or a place answers to the words that I've just read" {
-  var session = Session.new()
-  expect session.after("look at the big blue book") == after("look at the blue book")
-  expect session.after("take the big book") == "You take the Fox book."
-  expect session.after("put it on the blue rug") == "You put the Fox book on the rug."
-  expect session.after("look at the big brown bear").starts_with("He is big and brown")
-  expect session.after("put the cold fish in the dark cave")
-    == "You put the shiny fish in the cave. It will be safe there."
-  expect session.after("look at the green rug") == not_seen
-  expect session.after("look at the blue rag rug") == unlearned
-}
-
-test "at eight, those words don't find what's out of reach or gone" {
-  var session = Session.new()
-  expect session.after("be 8; look at the thin dusty gap").starts_with("A thin, dusty gap.")
-  expect session.after("take the lost key") == not_seen
-  expect session.after("look at the big blue book") == not_seen
-  expect session.after("look at the brown chest").starts_with("It is brown, with a round lid.")
-  expect session.after("put the note on top of the tall wardrobe")
-    == "You can't reach what is on top of the wardrobe. It is too high."
-}
-
-test "those words go in any order, and within a detail's name" {
-  var session = Session.new()
-  expect session.after("be 15; look at the blue rag rug").starts_with("A blue rag rug.")
-  expect session.after("look at the sawdust in the blue rag rug") == close_look_at_rug_sawdust
-  expect session.after("move the humped brown trunk") == "The trunk is too heavy for you."
-  expect session.after("be 44; move the brown humped trunk") == "You put the trunk on the rug."
-  expect session.after("look at the child's desk").starts_with("Your desk.")
-  expect session.after("look at the worn path").starts_with("You try it, and have to stretch.")
-}
-
-test "one of those words is a short answer" {
-  var session = Session.new()
-  expect session.after("{two_books}; take the book") == which_book
-  expect session.after("the big one") == "You take the blue book."
-  expect session.after("hands") == "You have the blue book."
-}
-
-// The words between "a", "the" or "your" and one of these nouns, as in "a thin, dusty gap".
-fn words_before(nouns: [Str], text: Str) -> List<Text> {
-  var found = List<Text>()
-  for words in text.split('.').map(sentence => plain_words(sentence)) {
-    for at, word in words {
-      start = words[..at].find_last_where(other => other is "a" | "the" | "your") else continue
-      if nouns.has(word) and at - start <= 3 { found.extend(words[start + 1..at]) }
-    }
-  }
-
-  found
-}
-
-// The words that a sentence says of "it" or "he", as in "it is dark and warm".
-fn words_said_of_it(text: Str) -> List<Text> {
-  var found = List<Text>()
-  for words in text.split('.').map(sentence => plain_words(sentence)) {
-    if words is not ["it" | "he", "is", ..] { continue }
-    said = words[2..].filter(word => word is not "very" | "too" | "all" | "just")
-    found.extend(said.first_items(1))
-    if said is [_, "and", second, ..] { found.push(second) }
-  }
-
-  found.filter(word => word is not "a" | "the")
-}
-
-fn Session.can_describe(self, target: Target) -> Bool {
-  match target {
-    :thing(thing) => @game.out_of_touch(thing) is none
-    :spot(spot) => @game.obstacle(spot) is not some(:unnoticed | :covered)
-    :detail(detail) => @game.shows(detail)
-  }
-}
-
-// If a word is added to this list, make sure that it doesn't say what the thing or spot is like.
-test "whatever the narrator calls a thing or a spot, I can call it that" {
-  set_time_limit(120s)
-  var refused = Set<Text>()
-  for start in all_starts() {
-    for target in Target.things_and_spots().filter(target => start.can_describe(target)) {
-      var session = copy start
-      name = target.name(start.game.mind)
-      answer = session.answer("look at {name}")
-      told = answer.lines().filter(line => not line.starts_with(" ")).join(" ")
-      nouns = target.nouns(session.game.mind)
-      for word in words_before(nouns, "{session.say(:opening)} {told}") + words_said_of_it(told) {
-        meant = session.understand("look at {word} {name}") catch _ { Command.look }
-        if meant != :examine(target) { refused.add("{plainest_name(target)}: {word}") }
-      }
-    }
-  }
-
-  // "The low marks" and "joined up" are details. The rest are of something else, or no description.
-  expect refused.keys().sorted() == [
-    "Little Fox: looking",
-    "the Fox book: like",
-    "the cave: hard",
-    "the door: low",
-    "the giant: he",
-    "the giant: high",
-    "the high place: where",
-    "the loopy note: joined",
-    "the sleeping bear: dad",
-  ]
-}
-
-// Read off the descriptions by hand. No clue is needed for any of these.
-const described_as: List<(Target, Text)> = [
-  (:thing(:stool), "heavy"),
-  (:thing(:trunk), "big brown humped ugly full heavy"),
-  (:thing(:blue_book), "big heavy"),
-  (:thing(:fox), "carved"),
-  (:thing(:key), "cold little lost"),
-  (:thing(:letter), "soft"),
-  (:thing(:reader), "old baby"),
-  (:thing(:copybook), "full filled stapled"),
-  (:thing(:postcard), "hardly faded"),
-  (:thing(:last_page), "thin worn rewritten"),
-  (:spot(:rug), "blue rag worn"),
-  (:spot(:bed), "big dovetailed"),
-  (:spot(:under_bed), "dark warm"),
-  (:spot(:desk), "child's"),
-  (:spot(:shelf), "perfectly level"),
-  (:spot(:wardrobe), "very tall full"),
-  (:spot(:behind_wardrobe), "thin dark dusty"),
-  (:spot(:post_box), "locked"),
-  (:spot(:keyhole), "real"),
-  (:spot(:under_board), "lined shorter"),
-]
-
-test "a line with a description's words does just what it does with the usual name" {
-  set_time_limit(120s)
-  (target, words) = each(described_as)
-  lines = lines_with_it[..].map(line => line.replace("LATER", "THING").replace("PLACE", "THING"))
-  for start in all_starts() {
-    known = words.words().filter(word => knows_word(start.game.age(), word))
-    usual = plainest_name(target)
-    for line in lines {
-      named = line.replace("THING", usual)
-      expect_alike(start, line.replace("THING", "{known.join(" ")} {usual}"), start, named)
-    }
-  }
-}
-
-test "each such word goes with each noun, once I've learned it" {
-  set_time_limit(120s)
-  (target, words) = each(described_as)
-  for start in all_starts().filter(start => start.can_describe(target)) {
-    age = start.game.age()
-    for noun in target.nouns(start.game.mind) {
-      for word in words.words() {
-        line = "look at the {word} {noun}"
-        if knows_word(age, word) and knows_word(age, noun) {
-          expect (line, start.understand(line)) == (line, :examine(target))
-        } else {
-          expect start.understand(line) fails :unlearned_word
-        }
-      }
-    }
-  }
-}
-
-// Names that mention another spot, each with the WORDS that describe that spot.
-const names_with_landmarks: List<(Text, Text)> = [
-  ("the gap behind the WORDS wardrobe", "very tall"),
-  ("the dust in the gap behind the WORDS wardrobe", "tall"),
-  ("the cave under the WORDS bed", "big"),
-  ("the den under the WORDS boat", "big"),
-  ("the dust under the WORDS bed", "dovetailed"),
-  ("the sun on the WORDS floor", "blue"),
-  ("the sun on the WORDS rug", "worn blue rag"),
-  ("the path from the door to the WORDS desk", "child's"),
-  ("the little door with a WORDS keyhole", "real"),
-]
-
-test "a spot that's mentioned in another name can have its own words there" {
-  set_time_limit(120s)
-  (name, words) = each(names_with_landmarks)
-  lines = looking_lines[..].map(line => "{line}") + refused_lines.map(((line, _)) => line)
-  for start in starts_at_every_stage() {
-    known = words.words().filter(word => knows_word(start.game.age(), word)).join(" ")
-    for line in lines.map(line => line.replace("NAME", name)) {
-      expect_alike(start, line.replace("WORDS", known), start, line.replace("WORDS", ""))
-    }
-  }
-}
-
-test "it can have them in a short answer too" {
-  expect after("look at the sun; the blue rug") == after("look at the sun on the rug")
-  expect after("look at the sun; blue") == not_understood
-}
-
-test "a word that doesn't describe the thing is refused" {
-  name = each("tall gap", "big cave", "blue sun", "child's path", "real door", "level sunny place")
-  expect after("be 44; look at the {name}") == not_seen
 }
 
 test "I'm told where a thing is, and asking doesn't take me there" {
@@ -1726,12 +904,4 @@ test "any line can say that the board is in the corner, and gives nothing away b
       )
     }
   }
-}
-
-test "I can look at the toast that Mummy is making" {
-  var session = Session.new()
-  expect session.after("look at mummy").contains("making toast")
-  expect session.after("look at the toast")
-    == "It is a long way down, but it smells nice. It is for you."
-  expect session.after("take the toast") == cannot_move
 }
