@@ -9,6 +9,9 @@ part session_tests/details
 part session_tests/descriptions
 part session_tests/it
 part session_tests/which_one
+part session_tests/saying_where
+part session_tests/hiding_under
+part session_tests/where_is
 
 import ./body { Age }
 import ./finds { Finds }
