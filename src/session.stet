@@ -1,4 +1,5 @@
 // One sitting: takes each typed line, plays it, and answers.
+
 // These parts are empty. Each is there so that its tests can see this module's private names.
 part session_tests/time
 part session_tests/moving
