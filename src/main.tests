@@ -50,3 +50,20 @@ test "each transcript plays exactly as it's written" with scenarios {
     expect (name, result.exit_code, result.stdout) == (name, 0, greeting + printed_in(transcript))
   })
 }
+
+const readme: [u8] = embed "../README.md"
+
+fn between(text: Str, start: Str, end: Str) -> Str {
+  from text
+
+  (_, some(rest)) = text.cut_text(start) else panic("README.md has lost its example")
+  rest.cut_text(end).0
+}
+
+test "the example in README.md runs exactly as shown" with scenarios {
+  page = readme.utf8() else panic("README.md isn't UTF-8")
+  typed = between(page, "printf '", "' | tmp/main").replace("\\n", "\n")
+  with_game(() => {
+    expect run_command("", input: typed).stdout == between(page, "```text\n", "```")
+  })
+}
