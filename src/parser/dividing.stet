@@ -1,5 +1,4 @@
-// Works out where each name in a line ends. No other part does that, and this one refuses nothing
-// and asks nothing.
+// Works out where each name in a line ends. It refuses nothing and asks nothing.
 //
 // A name ends at the next link, such as "on" or "from". There are two exceptions, which have their
 // own sections below: the name of a detail, and that of a spot, can each have a link in it.

@@ -1,8 +1,8 @@
 // Puts a name in place of each "it", before the line is read.
 part of parser
 
-// The line can then only do what it would with that name. An "it" with nothing to stand for is left
-// as it is. Returns none if there's no "it".
+// With the name spelled out, the line can only do what it would with that name. An "it" with
+// nothing to stand for is left as it is. Returns none if there's no "it".
 fn Context.spell_out_it(self, line: Span) -> List<Text>? {
   if not line.has("it") { return none }
   words = line.words
