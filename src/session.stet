@@ -238,6 +238,14 @@ fn Session.answer(edit self, line: Str) -> Text {
 }
 
 fn Session.play(edit self, command: Command) -> Text {
+  // This repeats a claim of `respond`, which is quicker to prove here, away from the parser.
+  claim every thing: Thing {
+    now = (old @game).age()
+    if @game.timeline.place(now, thing) != (old @game).timeline.place(now, thing) {
+      @recent.thing == thing
+    }
+  }
+
   match command {
     :look => describe_room(@game)
     :examine(target) | :enter(target) => @examine(target)
